@@ -1,0 +1,15 @@
+# Notes
+
+## Open questions about the spec
+- **Does "commoner in the background" compare counts or rates?** Rates: occurrences for each token, boundary words included. By raw counts, a large background would rule out nearly everything. An equal rate doesn't qualify either.
+- **Is a fragment listed if it only appears inside several different longer phrases?** It can be, as the spec says "one longer chosen phrase". If "solar" only appears in "solar panel" and "solar farm", it's what they have in common.
+- **Can a boundary word be inside a phrase, as in "bill of rights"?** No. A caller who wants that phrase doesn't declare "of".
+
+## Rules that must always hold
+1. Every phrase that I'm given is in my text word for word, just as it's shown.
+2. No phrase has a boundary word in it, or runs from one document into the next.
+3. A phrase's count and positions are exact: none is missing, made up or given twice.
+4. A fragment that appears only inside one longer listed phrase isn't listed too.
+5. A phrase that's commoner in the background is never listed.
+6. Variants of a phrase are listed once, under the form that's written most often.
+7. The best phrases come first, and the same input always gives the same list.
