@@ -1,0 +1,42 @@
+// Ways to fold a word's variants together. Each turns a token into a key, and tokens that have the
+// same key count as the same word.
+
+pub module
+
+import unicode
+
+// Ignores case, whitespace at either end, and whether an accent was typed as its own character.
+pub fn ignore_case(token: Str) -> Text { unicode.name_key(token) }
+
+// Also ignores regular English plurals and possessives. It goes by spelling alone, so it misses
+// "mice", and takes "news" for the plural of "new". A key needn't be a real word.
+pub fn english_plurals(token: Str) -> Text {
+  key = ignore_case(token)
+  without_silent_ending(without_plural_s(without_possessive(key)))
+}
+
+fn without_possessive(word: Str) -> Str {
+  for ending in ["'s", "’s", "'", "’"] {
+    if word.strip_suffix(ending) is some(owner) and not owner.is_empty() { return owner }
+  }
+
+  word
+}
+
+// Very short words, such as "gas" and "its", and those like "glass" and "virus" aren't plurals.
+fn without_plural_s(word: Str) -> Str {
+  if word.size <= 3 or word.ends_with("ss") or word.ends_with("us") { return word }
+  word.trim_suffix("s")
+}
+
+// Spelling doesn't say whether "-ies" comes from "city" or "movie", or "-ches" from "batch" or
+// "cache". So the singular is folded too, and both meet at "movy" or "cach".
+fn without_silent_ending(word: Str) -> Text {
+  if word.size <= 3 { return word }
+  if word.strip_suffix("ie") is some(stem) { return "{stem}y" }
+  if ["sse", "xe", "che", "she"].any(ending => word.ends_with(ending)) {
+    return word.trim_suffix("e")
+  }
+
+  word
+}
