@@ -1,0 +1,46 @@
+import ./helpers { documents, tokens }
+
+const stop_words: List<Text> = ["the", "a", "and", "of", "."]
+
+fn listed(extractor: Extractor, texts: [Text], options: Options = Options {}) -> List<Text> {
+  extractor.extract(documents(texts), options).map(phrase => phrase.text())
+}
+
+test "variants are counted together, under their commonest form" {
+  extractor = Extractor.new(stop_words, folding.english_plurals)
+  found = extractor.extract(documents(["Panel and the panels", "", "of panels"]))
+  expect found.size == 1 and found[0].words == ["panels"] and found[0].count() == 3
+  expect found[0].occurrences.map(place => (place.document, place.start))
+    == [(0, 0), (0, 3), (2, 1)]
+}
+
+test "of two forms that are equally common, the first is shown" {
+  expect listed(Extractor.new([]), ["sun", "Sun", "SUN", "SUN", "Sun"]) == ["Sun"]
+}
+
+test "the form that's shown was written as a whole, and isn't a mix of its words' forms" {
+  texts: List<Text> = ["Red Sea", "Red sea", "red Sea", "RED SEA", "RED SEA"]
+  expect listed(Extractor.new([]), texts).has("RED SEA")
+}
+
+fn letters_only(token: Str) -> Text {
+  if token.bytes.all(b => b.is_letter()) { token } else { "" }
+}
+
+test "a fold of the caller's own can make a whole class of tokens into boundaries" {
+  expect listed(Extractor.new([], letters_only), ["sun 42 !", "sun 42 !"]) == ["sun"]
+}
+
+test "the limit and the least count can be changed" {
+  extractor = Extractor.new(stop_words)
+  texts: List<Text> = ["wind . sun . tide", "sun . wind", "sun"]
+  expect listed(extractor, texts) == ["sun", "wind"]
+  expect listed(extractor, texts, Options { min_count: 1 }) == ["sun", "wind", "tide"]
+  expect listed(extractor, texts, Options { limit: 1 }) == ["sun"]
+  expect listed(extractor, texts, Options { limit: 0 }).is_empty()
+}
+
+test "a text with no words has no phrases" {
+  extractor = Extractor.new(stop_words)
+  expect listed(extractor, []).is_empty() and listed(extractor, ["", "the . the ."]).is_empty()
+}
