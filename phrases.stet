@@ -2,6 +2,7 @@
 
 pub module
 
+import ./core/cohesion { Frequencies }
 import ./core/lexicon { Lexicon, Vocabulary }
 import ./core/runs { Run }
 import ./folding
@@ -56,6 +57,8 @@ pub fn Extractor.extract(
   var vocabulary = Vocabulary.new()
   text = documents.map(tokens => vocabulary.encode(@lexicon, tokens))
   var found = runs.find_runs(text, @max_words, options.min_count)
+  frequencies = Frequencies.new(found, documents.sum(tokens => tokens.size))
+  found.retain(run => frequencies.holds_together(run.terms))
   found.sort_by(run => -run.places.size)
   found.truncate(options.limit)
   found.map(run => Phrase { words: commonest_form(documents, run), occurrences: run.places })

@@ -44,3 +44,18 @@ test "a text with no words has no phrases" {
   extractor = Extractor.new(stop_words)
   expect listed(extractor, []).is_empty() and listed(extractor, ["", "the . the ."]).is_empty()
 }
+
+test "words that meet only by chance aren't a phrase" {
+  // Each of the three words follows each one equally often, and "fig tree" stands apart.
+  texts: List<Text> = ["x x y x z y y z z x x y x z y y z z x", "fig tree", "fig tree"]
+  found = listed(Extractor.new([]), texts, Options { limit: 99 })
+  expect found.has("fig tree") and not found.has("x y") and not found.has("z z")
+}
+
+test "a common word that happens to be beside a phrase doesn't join it" {
+  var texts = List<Text>.filled(40, "see .")
+  texts.append(List<Text>.filled(4, "see fig tree"))
+  texts.append(List<Text>.filled(4, "fig tree"))
+  found = listed(Extractor.new(stop_words), texts)
+  expect found.has("fig tree") and not found.has("see fig tree")
+}
