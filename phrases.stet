@@ -2,6 +2,7 @@
 
 pub module
 
+import ./core/background { Background }
 import ./core/cohesion { Frequencies }
 import ./core/lexicon { Lexicon, Vocabulary }
 import ./core/runs { Run }
@@ -32,7 +33,9 @@ pub data Options {
   min_count: Positive = 2,
 }
 
-pub type Extractor { lexicon: Lexicon, max_words: Positive }
+// Holds the background along with the rules that it was counted by, so that a text is always
+// compared with it by the same rules. Make one, and use it for any number of texts.
+pub type Extractor { lexicon: Lexicon, max_words: Positive, background: Background }
 
 // No phrase will have more than max_words words, or contain one of the boundaries, which are
 // usually stop words and punctuation.
@@ -44,7 +47,12 @@ pub fn Extractor.new(
   take fold: fn(Str) -> Text = folding.ignore_case,
   max_words: Positive = 4,
 ) -> Extractor {
-  Extractor { lexicon: Lexicon.new(boundaries, fold), max_words }
+  Extractor { lexicon: Lexicon.new(boundaries, fold), max_words, background: Background.new() }
+}
+
+// Counts a document into the background. The document itself isn't kept.
+pub fn Extractor.add_background(edit self, tokens: [Text]) {
+  @background.add_document(@lexicon, tokens, @max_words)
 }
 
 // Returns the phrases that characterize the documents, best first. Each document is a list of
@@ -57,8 +65,13 @@ pub fn Extractor.extract(
   var vocabulary = Vocabulary.new()
   text = documents.map(tokens => vocabulary.encode(@lexicon, tokens))
   var found = runs.find_runs(text, @max_words, options.min_count)
-  frequencies = Frequencies.new(found, documents.sum(tokens => tokens.size))
-  found.retain(run => frequencies.holds_together(run.terms))
+  token_count = documents.sum(tokens => tokens.size)
+  frequencies = Frequencies.new(found, token_count)
+  found.retain(run => {
+    frequencies.holds_together(run.terms)
+      and @background.is_rarer(vocabulary.keys_of(run.terms), run.places.size, token_count)
+  })
+
   found.sort_by(run => -run.places.size)
   found.truncate(options.limit)
   found.map(run => Phrase { words: commonest_form(documents, run), occurrences: run.places })

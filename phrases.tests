@@ -59,3 +59,16 @@ test "a common word that happens to be beside a phrase doesn't join it" {
   found = listed(Extractor.new(stop_words), texts)
   expect found.has("fig tree") and not found.has("see fig tree")
 }
+
+test "a phrase that's commoner in the background isn't listed, however it's written there" {
+  var extractor = Extractor.new(stop_words, folding.english_plurals)
+  extractor.add_background(tokens("People . people . PEOPLES . the tide and the sea"))
+  expect listed(extractor, ["people and the tide", "the tide . the people"]) == ["tide"]
+}
+
+test "nothing sets a text apart from itself" {
+  texts: List<Text> = ["the fig tree . fig", "a fig tree"]
+  var extractor = Extractor.new(stop_words)
+  for document in documents(texts) { extractor.add_background(document) }
+  expect listed(extractor, texts).is_empty()
+}

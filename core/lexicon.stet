@@ -29,6 +29,8 @@ pub fn Vocabulary.new() -> Vocabulary { Vocabulary {} }
 
 pub fn Vocabulary.find(self, key: Str) -> Term? { try @by_key.get(key) }
 
+pub fn Vocabulary.keys_of(self, terms: [Term]) -> List<Text> { terms.map(term => @keys[term]) }
+
 // Returns each token's term, or none for a boundary.
 pub fn Vocabulary.encode(edit self, lexicon: Lexicon, tokens: [Text]) -> List<Term?> {
   var terms = List<Term?>()
