@@ -14,6 +14,12 @@ pub type Positive = Int where it >= 1
 // document's tokens.
 pub type Place = runs.Place
 
+// A line of a frequency table, such as `Count { words: ["last", "year"], count: 5_200 }`.
+pub type Count = background.Count
+
+// Why a frequency table was refused.
+pub type CountError = background.CountError
+
 pub data Phrase {
   // The commonest written form. If several are equally common, it's the one that comes first.
   words: List<Text>,
@@ -53,6 +59,16 @@ pub fn Extractor.new(
 // Counts a document into the background. The document itself isn't kept.
 pub fn Extractor.add_background(edit self, tokens: [Text]) {
   @background.add_document(@lexicon, tokens, @max_words)
+}
+
+// Adds a frequency table to the background. token_count is the size of the collection that it was
+// made from, boundaries included. Variants are added up, and a phrase that isn't in the table is
+// taken not to occur in that collection. If this fails, nothing is added.
+pub fn Extractor.add_background_counts(edit self, counts: [Count], token_count: Int)
+    fails CountError {
+  claim if fails { identical(self, old self) }
+
+  @background.add_counts(@lexicon, counts, token_count)
 }
 
 // Returns the phrases that characterize the documents, best first. Each document is a list of

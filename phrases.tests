@@ -72,3 +72,13 @@ test "nothing sets a text apart from itself" {
   for document in documents(texts) { extractor.add_background(document) }
   expect listed(extractor, texts).is_empty()
 }
+
+test "the background can be a frequency table" {
+  var extractor = Extractor.new(stop_words)
+  extractor.add_background_counts([Count { words: ["People"], count: 400 }], 1000)
+  expect listed(extractor, ["people and the tide", "the tide . the people"]) == ["tide"]
+  expect extractor.add_background_counts(
+    [Count { words: ["tide"], count: 2 }],
+    1,
+  ) fails :more_than_the_tokens(0)
+}

@@ -10,6 +10,22 @@ pub type Background {
   counts: Map<(Int, Term), Int> = Map(),
 }
 
+// A line of a frequency table: a word or a phrase, as tokens, and how often it occurs.
+pub data Count { words: List<Text>, count: Int }
+
+// The number in a case is the index of the Count that's at fault.
+pub type CountError = negative_count(Int) | more_than_the_tokens(Int) | bad_token_count
+
+CountError is Shown {
+  fn text(self) -> Text {
+    match self {
+      :negative_count(index) => "count {index} is negative"
+      :more_than_the_tokens(index) => "count {index}, with its variants, exceeds the token count"
+      :bad_token_count => "the token count is negative, or takes the background past 2^56 tokens"
+    }
+  }
+}
+
 // What stands before a phrase's first word.
 const root = -1
 
@@ -28,6 +44,42 @@ pub fn Background.add_document(edit self, lexicon: Lexicon, tokens: [Text], max_
   }
 
   @token_count += tokens.size
+}
+
+// Adds a table of counts that was made from token_count tokens.
+pub fn Background.add_counts(edit self, lexicon: Lexicon, counts: [Count], token_count: Int)
+    fails CountError {
+  claim if fails { identical(self, old self) }
+
+  if not 0 <= token_count <= (1 << 56) - @token_count { fail :bad_token_count }
+  for keys, count in fold_counts(lexicon, counts, token_count) {
+    var entry = root
+    for key in keys {
+      entry = @counts.position_or_insert((entry, @vocabulary.add_key(key)), 0)
+    }
+
+    @counts.value_at(entry) += count
+  }
+
+  @token_count += token_count
+}
+
+// Checks the counts, and adds up those of each phrase's variants. It leaves out lines that no
+// phrase could match, since they have no words or have a boundary.
+fn fold_counts(lexicon: Lexicon, counts: [Count], token_count: Int) -> Map<List<Text>, Int>
+    fails CountError {
+  var totals = Map<List<Text>, Int>()
+  for index, line in counts {
+    if line.count < 0 { fail :negative_count(index) }
+    keys = line.words.filter_map(word => lexicon.key(word))
+    if keys.is_empty() or keys.size < line.words.size { continue }
+
+    edit total = totals.get_or_insert(keys, 0)
+    if line.count > token_count - total { fail :more_than_the_tokens(index) }
+    total += line.count
+  }
+
+  totals
 }
 
 // Returns how often the phrase with these keys occurs.

@@ -22,3 +22,48 @@ test "a phrase is rarer by its rate, and an equal rate isn't rarer" {
 test "everything is rarer in an empty background" {
   expect Background.new().is_rarer(["sea"], 1, 1000)
 }
+
+fn line(phrase: Str, count: Int) -> Count { Count { words: tokens(phrase), count } }
+
+test "a table's variants add up, with each other and with documents" {
+  var background = Background.new()
+  background.add_document(rules, tokens("red sea"), 2)
+  background.add_counts(rules, [line("Red Sea", 5), line("sea", 40), line("red sea", 2)], 100)
+  expect background.token_count == 102
+  expect background.count(["red", "sea"]) == 8 and background.count(["sea"]) == 41
+  expect background.count(["red"]) == 1
+}
+
+test "a line with a boundary or with no words counts for no phrase" {
+  var background = Background.new()
+  background.add_counts(rules, [line("red . sea", 5), line("", 5)], 100)
+  expect background.count(["red", "sea"]) == 0 and background.count(["red"]) == 0
+}
+
+test "an impossible table is refused, and none of it is added" {
+  var background = Background.new()
+  expect background.add_counts(rules, [line("sea", 1), line("red", -1)], 9) fails :negative_count(1)
+  expect background.add_counts(
+    rules,
+    [line("sea", 5), line("Sea", 5)],
+    9,
+  ) fails :more_than_the_tokens(1)
+  expect background.add_counts(rules, [], each(-1, Int.max_value())) fails :bad_token_count
+  expect background.token_count == 0 and background.count(["sea"]) == 0
+}
+
+test "rates are compared exactly, at the largest size" {
+  var background = Background.new()
+  background.add_counts(rules, [line("less", (1 << 55) - 1), line("half", 1 << 55)], 1 << 56)
+  expect background.is_rarer(["less"], 1, 2) and not background.is_rarer(["half"], 1, 2)
+  expect background.add_counts(rules, [], 1) fails :bad_token_count
+}
+
+test "any table is either added or refused" (tables: List<(List<Count>, Int)>) {
+  var background = Background.new()
+  for (counts, token_count) in tables {
+    before = background.token_count
+    background.add_counts(rules, counts, token_count) catch _ { continue }
+    expect background.token_count == before + token_count
+  }
+}
