@@ -4,6 +4,7 @@ pub module
 
 import ./core/background { Background }
 import ./core/cohesion { Frequencies }
+import ./core/fragments
 import ./core/lexicon { Lexicon, Vocabulary }
 import ./core/runs { Run }
 import ./folding
@@ -88,9 +89,12 @@ pub fn Extractor.extract(
       and @background.is_rarer(vocabulary.keys_of(run.terms), run.places.size, token_count)
   })
 
-  found.sort_by(run => -run.places.size)
-  found.truncate(options.limit)
-  found.map(run => Phrase { words: commonest_form(documents, run), occurrences: run.places })
+  var chosen = fragments.choose(text, found)
+  chosen.sort_by(choice => -choice.standalone)
+  chosen.truncate(options.limit)
+  chosen.map(choice => {
+    Phrase { words: commonest_form(documents, choice.run), occurrences: choice.run.places }
+  })
 }
 
 fn commonest_form(documents: [List<Text>], run: Run) -> List<Text> {

@@ -82,3 +82,11 @@ test "the background can be a frequency table" {
     1,
   ) fails :more_than_the_tokens(0)
 }
+
+test "the parts of a phrase aren't listed beside it, unless they also appear elsewhere" {
+  extractor = Extractor.new(stop_words)
+  expect listed(extractor, ["the old fig tree", "one old fig tree"]) == ["old fig tree"]
+
+  found = extractor.extract(documents(["the old fig tree", "one old fig tree", "a fig"]))
+  expect found.map(phrase => (phrase.text(), phrase.count())) == [("old fig tree", 2), ("fig", 3)]
+}

@@ -7,6 +7,9 @@ import ./lexicon { Term }
 // Where an occurrence begins: which document, and which of its tokens. Both count from 0.
 pub data Place { document: Size, start: Size }
 
+// Places compare in reading order.
+pub Place is Ordered
+
 // The places are in reading order, and may overlap, as those of "ha ha" do in "ha ha ha".
 pub data Run { terms: List<Term>, places: List<Place> }
 

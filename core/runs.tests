@@ -1,13 +1,11 @@
-// Each digit is a term, and any other character is a boundary.
+import ../helpers { digit_text }
+
 fn summary(documents: [Text], max_words: Int, min_count: Int) -> List<Text> {
-  text = documents.map(document => document.bytes.map(byte => term_of(byte)))
-  find_runs(text, max_words, min_count).map(run => {
+  find_runs(digit_text(documents), max_words, min_count).map(run => {
     terms = run.terms.map(term => "{term}").join("")
     "{terms} at {run.places.map(place => "{place.document}:{place.start}").join(" ")}"
   })
 }
-
-fn term_of(byte: u8) -> Term? { Term(try byte.to_digit(10)) }
 
 test "repeated runs are found with all of their places" {
   expect summary(["1231", "412"], 4, 2) == ["1 at 0:0 0:3 1:1", "2 at 0:1 1:2", "12 at 0:0 1:1"]

@@ -1,0 +1,28 @@
+import ../helpers { digit_text }
+
+// Lists each choice's terms, and how many of its occurrences stand alone.
+fn choices(documents: [Text], max_words: Int = 4) -> List<Text> {
+  text = digit_text(documents)
+  choose(text, runs.find_runs(text, max_words, 2)).map(choice => {
+    "{choice.run.terms.map(term => "{term}").join("")} x{choice.standalone}"
+  })
+}
+
+test "a run that only appears inside one longer run is dropped" {
+  expect choices(["123", "123"]) == ["123 x2"]
+  expect choices(["121", "121"]) == ["121 x2"]
+}
+
+test "a run that also appears alone keeps just those occurrences" {
+  expect choices(["123", "123", "12"]) == ["123 x2", "12 x1"]
+}
+
+test "a run inside several longer ones is discounted by the commonest" {
+  expect choices(["12", "12", "12", "13", "13"]) == ["12 x3", "13 x2", "1 x2"]
+}
+
+test "a long passage is listed in pieces that don't overlap" {
+  expect choices(["12345678", "12345678"], 3) == ["123 x2", "456 x2", "78 x2"]
+}
+
+test "a run isn't a fragment of itself" { expect choices(["7777"], 2) == ["77 x3"] }
