@@ -4,9 +4,10 @@ pub module
 
 import ./core/background { Background }
 import ./core/cohesion { Frequencies }
-import ./core/fragments
+import ./core/fragments { Choice }
 import ./core/lexicon { Lexicon, Vocabulary }
 import ./core/runs { Run }
+import ./core/scoring
 import ./folding
 
 pub type Positive = Int where it >= 1
@@ -26,6 +27,8 @@ pub data Phrase {
   words: List<Text>,
   // Every occurrence of every variant, in reading order.
   occurrences: List<Place>,
+  // Higher is better. Scores can only be compared within one list.
+  score: F64,
 }
 
 // Returns the phrase's words with a space between each pair.
@@ -89,12 +92,36 @@ pub fn Extractor.extract(
       and @background.is_rarer(vocabulary.keys_of(run.terms), run.places.size, token_count)
   })
 
-  var chosen = fragments.choose(text, found)
-  chosen.sort_by(choice => -choice.standalone)
-  chosen.truncate(options.limit)
-  chosen.map(choice => {
-    Phrase { words: commonest_form(documents, choice.run), occurrences: choice.run.places }
+  chosen = fragments.choose(text, found)
+  scores = chosen.map(choice => {
+    @score(documents, token_count, choice, vocabulary.keys_of(choice.run.terms))
   })
+
+  best_first(scores, options.limit).map(index => {
+    run = chosen[index].run
+    Phrase { words: commonest_form(documents, run), occurrences: run.places, score: scores[index] }
+  })
+}
+
+fn Extractor.score(
+  self,
+  documents: [List<Text>],
+  token_count: Size,
+  choice: Choice,
+  keys: [Text],
+) -> F64 {
+  count = F64(choice.run.places.size)
+  scoring.unusualness(@background, keys, count / F64(token_count))
+    * scoring.spread(documents, choice.run.places) * (F64(choice.standalone) / count)
+}
+
+// Returns the indexes of the highest scores. Equal scores stay in the order they were chosen in,
+// which is longest first, then commonest, then earliest.
+fn best_first(scores: [F64], limit: Size) -> List<Int> {
+  var indexes = List.filled_by(scores.size, index => index)
+  indexes.sort_by(index => -scores[index])
+  indexes.truncate(limit)
+  indexes
 }
 
 fn commonest_form(documents: [List<Text>], run: Run) -> List<Text> {

@@ -90,3 +90,35 @@ test "the parts of a phrase aren't listed beside it, unless they also appear els
   found = extractor.extract(documents(["the old fig tree", "one old fig tree", "a fig"]))
   expect found.map(phrase => (phrase.text(), phrase.count())) == [("old fig tree", 2), ("fig", 3)]
 }
+
+test "an unusual phrase outranks a more frequent one that's nearly as common in the background" {
+  var extractor = Extractor.new(stop_words)
+  extractor.add_background_counts([Count { words: ["said"], count: 250 }], 1000)
+  expect listed(extractor, ["said . tide", "said . tide", "said . .", "said . ."])
+    == ["tide", "said"]
+}
+
+test "a phrase in several documents outranks a more frequent one in just one" {
+  expect listed(Extractor.new(stop_words), ["sun . sun . sun . sun . tide", "tide", "tide"])
+    == ["tide", "sun"]
+}
+
+test "in one document, a phrase that's all through it outranks one that's bunched" {
+  filler = ". ".repeat(30)
+  expect listed(Extractor.new(stop_words), [
+    "sun . sun . sun . tide {filler} tide {filler} tide {filler}",
+  ]) == ["tide", "sun"]
+}
+
+test "with only single words in the background, a phrase of common words ranks lower" {
+  var extractor = Extractor.new(stop_words)
+  common = ["last", "year"].map(word => Count { words: [word], count: 5_000 })
+  extractor.add_background_counts(common, 1_000_000)
+  expect listed(extractor, ["last year . quantum dot", "last year . quantum dot"])
+    == ["quantum dot", "last year"]
+}
+
+test "of phrases with equal scores, the longer comes first, and then the earlier" {
+  expect listed(Extractor.new(stop_words), ["wind . sun . fig tree", "sun . wind . fig tree"])
+    == ["fig tree", "wind", "sun"]
+}

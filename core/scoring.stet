@@ -1,0 +1,52 @@
+// Measures how unusual a phrase is, and how widely it's spread.
+
+import ./background { Background }
+import ./runs { Place }
+
+// Returns the logarithm of how many times commoner a phrase is in the text than in the background.
+// `rate` is its occurrences for each token of the text.
+pub fn unusualness(background: Background, keys: [Text], rate: F64) -> F64 {
+  // With nothing to compare with, the other factors decide the ranking.
+  if background.token_count == 0 { return 1.0 }
+
+  // Adding the same amount to both counts keeps a phrase that the background lacks from being
+  // infinitely unusual, and never changes which of them is larger.
+  smoothing = 0.5 + chance_count(background, keys)
+  at_text_rate = rate * F64(background.token_count)
+  ((at_text_rate + smoothing) / (F64(background.count(keys)) + smoothing)).ln()
+}
+
+// Returns how often chance would put these words together in the background. This is what tells
+// "last year" from "quantum dot" when the background only counts single words.
+fn chance_count(background: Background, keys: [Text]) -> F64 {
+  if keys.size == 1 { return 0.0 }
+
+  total = F64(background.token_count)
+  var count = total
+  for at in 0..keys.size { count *= F64(background.count(keys[at..at + 1])) / total }
+  count
+}
+
+// Each document that has the phrase adds at least 1. It adds the square root of its occurrences if
+// they're evenly spaced, and little more than 1 if they're bunched together.
+pub fn spread(documents: [List<Text>], places: [Place]) -> F64 {
+  var total = 0.0
+  for group in places.chunks_by(place => place.document) {
+    total += reduced_frequency(group, documents[group[0].document].size).sqrt()
+  }
+
+  total
+}
+
+// Savický and Hlaváčová's average reduced frequency. An occurrence counts in full if it's at least
+// the average gap from the one before, and in proportion if it's nearer. The document is taken as a
+// ring, so that the first occurrence has a gap too.
+fn reduced_frequency(places: [Place], token_count: Size) -> F64 {
+  var previous = places[places.size - 1].start - token_count, total = 0.0
+  for place in places {
+    total += min(F64(place.start - previous) * F64(places.size) / F64(token_count), 1.0)
+    previous = place.start
+  }
+
+  total
+}
