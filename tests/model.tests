@@ -1,0 +1,228 @@
+// Compares the package with a slow, plain model, which shares no code with it.
+import phrases { Count, Extractor, Options, Phrase, Place }
+import random
+import phrases/folding
+
+type Documents = List<List<Text>>
+
+// With so few words, runs repeat and overlap all the time.
+const spellings: List<Text> = ["ant", "Ant", "ants", "bee", "BEES", "cow", "doe", "the", "The", ""]
+
+// Returns what a token's variants share, or "" for a boundary.
+table stem(token: Str) -> Str {
+  "ant" or "Ant" or "ants" => "a"
+  "bee" or "BEES"          => "b"
+  "cow"                    => "c"
+  "doe"                    => "d"
+  else                     => ""
+}
+
+fn stems(tokens: [Text]) -> List<Text> { tokens.map(token => Text(stem(token))) }
+
+data Case { text: Documents, background: Documents, max_words: Int, min_count: Int }
+
+// Builds documents from a few stock passages, since independent tokens would seldom form a phrase.
+fn random_documents(edit rng: random.Rng, stock: Documents) -> Documents {
+  List.filled_by(rng.below(6), _ => {
+    var tokens = List<Text>()
+    for _ in 0..rng.below(9) { tokens.extend(stock[rng.below(stock.size)]) }
+    tokens
+  })
+}
+
+fn random_case(seed: u64) -> Case {
+  var rng = random.new(seed)
+  stock = List.filled_by(6, _ => {
+    List.filled_by(1 + rng.below(4), _ => Text(spellings[rng.below(spellings.size)]))
+  })
+
+  Case {
+    text: random_documents(edit rng, stock[..4]),
+    background: random_documents(edit rng, stock[2..]),
+    max_words: 1 + rng.below(5),
+    min_count: 1 + rng.below(3),
+  }
+}
+
+fn new_extractor(case: Case) -> Extractor {
+  Extractor.new(["the"], folding.english_plurals, case.max_words)
+}
+
+fn extract(case: Case, limit: Size = 9999) -> List<Phrase> {
+  var extractor = new_extractor(case)
+  for tokens in case.background { extractor.add_background(tokens) }
+  extractor.extract(case.text, Options { limit, min_count: case.min_count })
+}
+
+fn size_of(documents: Documents) -> Int { documents.sum(tokens => tokens.size) }
+
+// Returns each run of up to max_words tokens as it's written, in reading order.
+fn windows(documents: Documents, max_words: Int) -> List<(Place, List<Text>)> {
+  var found = List<(Place, List<Text>)>()
+  for document, tokens in documents {
+    for start in 0..tokens.size {
+      for end in start + 1..=min(start + max_words, tokens.size) {
+        found.push((Place { document, start }, copy tokens[start..end]))
+      }
+    }
+  }
+
+  found
+}
+
+fn places_by_stems(documents: Documents, max_words: Int) -> Map<List<Text>, List<Place>> {
+  var found = Map<List<Text>, List<Place>>()
+  for (place, words) in windows(documents, max_words) {
+    if not stems(words).has("") { found.get_or_insert(stems(words), []).push(place) }
+  }
+
+  found
+}
+
+// This is the likelihood ratio in terms of entropies, and not of expected counts.
+fn beats_chance(both: Int, left: Int, right: Int, total: Int) -> Bool {
+  if both * total <= left * right { return false }
+  cells = entropy([both, left - both, right - both, total - left - right + both])
+  2.0 * (entropy([left, total - left]) + entropy([right, total - right]) - cells) >= 3.84
+}
+
+fn entropy(counts: [Int]) -> F64 {
+  var sum = 0.0
+  for count in counts {
+    if count > 0 { sum += F64(count) * (F64(counts.sum()) / F64(count)).ln() }
+  }
+
+  sum
+}
+
+fn overlap(a: Place, a_size: Int, b: Place, b_size: Int) -> Bool {
+  a.document == b.document and a.start < b.start + b_size and b.start < a.start + a_size
+}
+
+fn model_spread(text: Documents, places: [Place]) -> F64 {
+  var spread = 0.0
+  for document, tokens in text {
+    starts = places.filter(place => place.document == document).map(place => place.start)
+    if starts.is_empty() { continue }
+
+    average = F64(tokens.size) / F64(starts.size)
+    var sum = 0.0
+    for at, start in starts {
+      next = starts.get(at + 1) else { starts[0] + tokens.size }
+      sum += min(F64(next - start), average)
+    }
+
+    spread += (sum / average).sqrt()
+  }
+
+  spread
+}
+
+fn model_form(text: Documents, places: [Place], size: Int) -> List<Text> {
+  forms = places.map(place => copy text[place.document][place.start..place.start + size])
+  forms.first_where(form => {
+    forms.all(other => forms.count(f => f == other) <= forms.count(f => f == form))
+  }) else panic("some form is the commonest")
+}
+
+// Returns the phrases in the order they're chosen, and not by score.
+fn model(case: Case) -> List<Phrase> {
+  here = places_by_stems(case.text, case.max_words)
+  there = places_by_stems(case.background, case.max_words)
+  (total, total_there) = (size_of(case.text), size_of(case.background))
+
+  var chosen = List<Phrase>()
+  for key in here.keys().sorted_by(key => (-key.size, -here[key].size)) {
+    places = here[key]
+    count_there = there.get(key)?.size else 0
+    if places.size < case.min_count { continue }
+    if count_there > 0 and count_there * total >= places.size * total_there { continue }
+    is_collocation = List.filled_by(key.size - 1, at => at + 1).all(cut => {
+      beats_chance(places.size, here[key[..cut]].size, here[key[cut..]].size, total)
+    })
+
+    discounts = chosen.map(other => {
+      places.count(a => other.occurrences.any(b => overlap(a, key.size, b, other.words.size)))
+    })
+
+    standalone = places.size - (discounts.max() else 0)
+    if not is_collocation or standalone == 0 { continue }
+
+    var score = model_spread(case.text, places) * F64(standalone) / F64(places.size)
+    if total_there > 0 {
+      var chance = if key.size == 1 { 0.0 } else { F64(total_there) }
+      for word in key {
+        chance *= F64(there.get([word])?.size else 0) / F64(total_there)
+      }
+
+      expected = F64(places.size * total_there) / F64(total)
+      score *= (expected + chance + 0.5).ln() - (F64(count_there) + chance + 0.5).ln()
+    }
+
+    words = model_form(case.text, places, key.size)
+    chosen.push(Phrase { words, occurrences: places, score })
+  }
+
+  chosen
+}
+
+test "the phrases, their forms, their places and their scores are the model's" (seed: u64) {
+  case = random_case(seed)
+  (found, expected) = (extract(case), model(case))
+  expect found.size == expected.size
+  for phrase in expected {
+    same = found.first_where(other => other.words == phrase.words) else panic("{phrase.text()}")
+    expect same.occurrences == phrase.occurrences and (same.score - phrase.score).abs() < 1e-9
+  }
+}
+
+test "the list is ranked, and a limit only cuts it short" (seed: u64, limit: u8) {
+  case = random_case(seed)
+  found = extract(case)
+  expect found.all(phrase => phrase.score > 0.0 and phrase.score.is_finite())
+  for at in 1..found.size { expect found[at - 1].score >= found[at].score }
+  expect extract(case, limit % 8) == found.first_items(limit % 8)
+}
+
+test "no phrase is listed twice, or only appears inside a longer one" (seed: u64) {
+  found = extract(random_case(seed))
+  for at, phrase in found {
+    for other_at, other in found {
+      is_fragment = phrase.occurrences.all(a => other.occurrences.any(b => {
+        a.document == b.document
+          and b.start <= a.start
+          and a.start + phrase.words.size <= b.start + other.words.size
+      }))
+
+      expect is_fragment == (at == other_at)
+    }
+  }
+}
+
+test "a background gives the same list as a table of its counts" (seed: u64) {
+  case = random_case(seed)
+  var extractor = new_extractor(case)
+  counts = windows(case.background, 6).map(((_, words)) => Count { words, count: 1 })
+  extractor.add_background_counts(counts, size_of(case.background))
+  options = Options { limit: 9999, min_count: case.min_count }
+  expect extractor.extract(case.text, options) == extract(case)
+}
+
+test "the random cases often have long phrases, and phrases that the background rules out" {
+  cases = List.filled_by(100, seed => random_case(u64(seed)))
+  expect cases.count(case => extract(case).any(phrase => phrase.words.size >= 3)) >= 20
+  expect cases.count(case => extract(case).size < extract(Case { ..case, background: [] }).size)
+    >= 20
+}
+
+test "any tokens at all give phrases that are in the text" (
+  text: Documents,
+  boundaries: List<Text>,
+) {
+  for phrase in Extractor.new(boundaries).extract(text, Options { min_count: 1 }) {
+    expect not phrase.words.any(word => boundaries.has(word))
+    expect phrase.occurrences.any(place => {
+      text[place.document][place.start..place.start + phrase.words.size] == phrase.words
+    })
+  }
+}
