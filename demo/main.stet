@@ -1,0 +1,57 @@
+// Prints the phrases that set some English text files apart from others.
+import cli
+import io
+import phrases { Extractor, Options }
+import unicode
+import extra/ucd/breaks
+import phrases/folding
+
+const stop_words = """
+  a about after all also an and any are as at be because been before both but by can could did do
+  does each for from had has have he her his how i if in into is it its may more most must my no
+  not of on only or other our out over shall she should so some such than that the their them then
+  there these they this those to under up was we were what when where whether which while who will
+  with without would you your
+  """
+
+// Prints the phrases that characterize the files. Each file is one document.
+data Arguments {
+  files: List<cli.File>,
+  background: List<cli.File>,  // a file to compare with, which can be given many times
+  limit: Size = 10,            // the most phrases to print
+} where not files.is_empty(), "needs a file"
+
+Arguments is cli.Cli {
+  files as "FILE", background as "-b --background", limit as "-n --limit"
+}
+
+// Punctuation is kept as tokens, so that it can end a phrase.
+fn tokenize(text: Str) -> List<Text> {
+  var tokens = List<Text>()
+  for piece in breaks.split_word_bounds(text) {
+    if not unicode.trim(piece).is_empty() { tokens.push(piece) }
+  }
+
+  tokens
+}
+
+// An empty key makes a boundary of each token that has no letter, such as a comma or a number.
+fn fold(token: Str) -> Text {
+  if token.chars.any(c => unicode.is_letter(c)) { folding.english_plurals(token) } else { "" }
+}
+
+fn main() -> u8 {
+  arguments = cli.read<Arguments>("demo") catch e { return cli.report(e) }
+  var extractor = Extractor.new(tokenize(stop_words), fold)
+  for file in arguments.background {
+    extractor.add_background(tokenize(io.read_text(file.path())))
+  }
+
+  documents = arguments.files.map(file => tokenize(io.read_text(file.path())))
+  for phrase in extractor.extract(documents, Options { limit: arguments.limit }) {
+    score = phrase.score.to_fixed(2).pad_start(8)
+    Console.print("{score}  {phrase.text()} ({phrase.count().with_noun("time", "times")})")
+  }
+
+  0
+}
