@@ -1,0 +1,50 @@
+// Runs large texts through the package, and prints how long each takes.
+import phrases { Extractor, Options, Phrase }
+import random
+
+data WrongAnswer { about: Text }
+
+const document_size = 500
+
+// Word number n turns up about 1/n as often as the first, as in real text.
+fn random_document(edit rng: random.Rng) -> List<Text> {
+  List.filled_by(document_size, _ => "w{100_000.0.pow(rng.float()).to_int_clamped(1, 100_000)}")
+}
+
+fn timed(name: Str, extract: fn() -> List<Phrase>) -> List<Phrase> {
+  start = Clock.monotonic()
+  found = extract()
+  Console.print("{name}: {found.size} phrases in {(Clock.monotonic() - start).ms()} ms")
+  found
+}
+
+fn check(about: Str, holds: Bool) {
+  if not holds { fail WrongAnswer { about } }
+}
+
+fn main() {
+  var rng = random.new(1)
+  var extractor = Extractor.new(List.filled_by(30, n => "w{n + 1}"))
+  start = Clock.monotonic()
+  for _ in 0..10_000 { extractor.add_background(random_document(edit rng)) }
+  Console.print("a background of 5 million tokens: {(Clock.monotonic() - start).ms()} ms")
+
+  // A phrase is planted in every fourth document of a million tokens of noise.
+  var documents = List.filled_by(2_000, _ => random_document(edit rng))
+  for at in 0..documents.size by 4 { documents[at].replace_range(7, 10, ["old", "fig", "tree"]) }
+  found = timed("noise", () => extractor.extract(documents))
+  check("the planted phrase", found[0].text() == "old fig tree" and found[0].count() == 500)
+  check("its fragments", found[1..].all(phrase => not phrase.words.has("fig")))
+
+  everything = Options { limit: 1 << 40, min_count: 1 }
+  unique = timed("noise, listing every phrase", () => extractor.extract(documents, everything))
+  check("the whole list", unique.any(phrase => phrase.text() == "old fig tree"))
+
+  copies = List.filled(2_000, documents[0])
+  copied = timed("copies of one document", () => extractor.extract(copies))
+  check("the copies", copied.size == 10 and copied.all(phrase => phrase.count() % 2_000 == 0))
+
+  chant = [List<Text>.filled(1_000_000, "la")]
+  chanted = timed("one word over and over", () => extractor.extract(chant))
+  check("the chant", chanted.size == 1 and chanted[0].count() == 1_000_000)
+}
