@@ -8,22 +8,61 @@
 // max_words words is listed in pieces that lie end to end, and not once for each word.
 
 import ./lexicon { Term }
-import ./runs { Run }
+import ./runs { Place, Run }
 
 // `standalone` is how many of the run's occurrences are left after the discount.
-pub data Choice { run: Run, standalone: Int }
+pub data Choice { run: Run, standalone: Size }
 
 // For each token of each document, the index of each choice that has an occurrence over it.
 type Cover = List<List<List<Int>>>
 
 pub fn choose(text: [List<Term?>], take candidates: List<Run>) -> List<Choice> {
+  proved require every run in candidates { run.terms.size >= 1 }
+
+  claim every choice in result { (old candidates).has(choice.run) }
+  claim every choice in result {
+    every other in result {
+      not is_fragment(
+        choice.run.places, choice.run.terms.size, other.run.places, other.run.terms.size,
+      )
+    }
+  }
+
   candidates.sort_by(run => (-run.terms.size, -run.places.size, run.places[0]))
 
   var cover: Cover = text.map(terms => List.filled(terms.size, List<Int>()))
   var chosen = List<Choice>()
-  for run in take candidates {
-    standalone = run.places.size - largest_overlap(cover, run)
+  spec sorted = candidates
+  prove every j in 0..sorted.size {
+    every i in 0..j { sorted[i].terms.size >= sorted[j].terms.size }
+  }
+
+  for at, run in take candidates {
+    invariant every choice in chosen { sorted.has(choice.run) }
+    invariant every choice in chosen {
+      every j in at..sorted.size { choice.run.terms.size >= sorted[j].terms.size }
+    }
+
+    invariant every index, choice in chosen {
+      if choice.run.terms.size > 1 { is_marked(cover, choice.run, index) }
+    }
+
+    invariant every choice in chosen {
+      every other in chosen {
+        not is_fragment(
+          choice.run.places, choice.run.terms.size, other.run.places, other.run.terms.size,
+        )
+      }
+    }
+
+    standalone = Size(run.places.size - largest_overlap(cover, run))
     if standalone == 0 { continue }
+
+    prove every index, other in chosen {
+      if is_fragment(run.places, run.terms.size, other.run.places, other.run.terms.size) {
+        every place in run.places { is_covered(cover, place.document, place.start, index) }
+      }
+    }
 
     // Only single words come after a single word, and those can't overlap it.
     if run.terms.size > 1 { mark(edit cover, run, chosen.size) }
@@ -35,23 +74,101 @@ pub fn choose(text: [List<Term?>], take candidates: List<Run>) -> List<Choice> {
 
 // Returns the most occurrences of a run that overlap any one choice.
 fn largest_overlap(cover: Cover, run: Run) -> Int {
+  proved require run.terms.size >= 1
+
+  claim every choice: Int {
+    if every place in run.places { is_covered(cover, place.document, place.start, choice) } {
+      result >= run.places.size
+    }
+  }
+
   var overlaps = Map<Int, Int>(), touched = List<Int>()
-  for place in run.places {
-    touched.clear()
-    for choices in cover[place.document][place.start..place.start + run.terms.size] {
-      for choice in choices { touched.push_unique(choice) }
+  for at, place in run.places {
+    invariant every _, count in overlaps { count >= 0 }
+    invariant every choice: Int {
+      if every done in run.places[..at] { is_covered(cover, done.document, done.start, choice) } {
+        (overlaps.get(choice) else 0) >= at
+      }
     }
 
-    for choice in touched { overlaps.increment(choice) }
+    touched.clear()
+    for k, choices in cover[place.document][place.start..place.start + run.terms.size] {
+      invariant if k > 0 {
+        every choice in cover[place.document][place.start] { touched.has(choice) }
+      }
+
+      spec earlier = touched
+      for n, choice in choices {
+        invariant every other in earlier { touched.has(other) }
+        invariant every other in choices[..n] { touched.has(other) }
+
+        touched.push_unique(choice)
+      }
+    }
+
+    spec before = overlaps
+    for n, choice in touched {
+      invariant every _, count in overlaps { count >= 0 }
+      invariant every other: Int { (overlaps.get(other) else 0) >= (before.get(other) else 0) }
+      invariant every other in touched[..n] {
+        (overlaps.get(other) else 0) >= min((before.get(other) else 0) + 1, Int.max_value())
+      }
+
+      overlaps.increment(choice)
+    }
   }
 
   overlaps.values().max() else 0
 }
 
 fn mark(edit cover: Cover, run: Run, choice: Int) {
-  for place in run.places {
+  claim is_marked(cover, run, choice) and keeps_marks(old cover, cover)
+
+  for n, place in run.places {
+    invariant keeps_marks(old cover, cover)
+    invariant every done in run.places[..n] {
+      every at in done.start..done.start + run.terms.size {
+        is_covered(cover, done.document, at, choice)
+      }
+    }
+
+    spec before = cover
     for at in place.start..place.start + run.terms.size {
+      invariant keeps_marks(before, cover)
+      invariant every done in place.start..at { is_covered(cover, place.document, done, choice) }
+
       cover[place.document][at].push_unique(choice)
+    }
+  }
+}
+
+// Every occurrence of a phrase of `words` words lies inside an occurrence of one that's longer.
+pub spec fn is_fragment(places: [Place], words: Int, longer: [Place], longer_words: Int) -> Bool {
+  words < longer_words and every place in places {
+    any outer in longer {
+      outer.document == place.document
+        and outer.start <= place.start
+        and place.start + words <= outer.start + longer_words
+    }
+  }
+}
+
+spec fn is_covered(cover: Cover, document: Int, at: Int, choice: Int) -> Bool {
+  0 <= document < cover.size and 0 <= at < cover[document].size and cover[document][at].has(choice)
+}
+
+spec fn is_marked(cover: Cover, run: Run, choice: Int) -> Bool {
+  every place in run.places {
+    every at in place.start..place.start + run.terms.size {
+      is_covered(cover, place.document, at, choice)
+    }
+  }
+}
+
+spec fn keeps_marks(before: Cover, after: Cover) -> Bool {
+  every document in 0..before.size {
+    every at in 0..before[document].size {
+      every choice in before[document][at] { is_covered(after, document, at, choice) }
     }
   }
 }
