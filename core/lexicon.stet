@@ -3,6 +3,8 @@
 pub type Lexicon { fold: fn(Str) -> Text, boundaries: Set<Text> }
 
 pub fn Lexicon.new(boundaries: [Text], take fold: fn(Str) -> Text) -> Lexicon {
+  claim every word in boundaries { result.key(word) is none }
+
   keys = Set.of(boundaries.map(word => fold(word)))
   Lexicon { fold, boundaries: keys }
 }
@@ -24,8 +26,14 @@ pub type Vocabulary {
   // Folding is slow, so each spelling is only folded once.
   by_spelling: Map<Text, Term?> = Map(),
 }
+  claim every term, key in @keys { @by_key.get(key) == term }
+  claim every key, term in @by_key { term < @keys.size and @keys[term] == key }
 
-pub fn Vocabulary.new() -> Vocabulary { Vocabulary {} }
+pub fn Vocabulary.new() -> Vocabulary {
+  claim every lexicon: Lexicon { result.follows(lexicon) }
+
+  Vocabulary {}
+}
 
 pub fn Vocabulary.find(self, key: Str) -> Term? { try @by_key.get(key) }
 
@@ -33,12 +41,30 @@ pub fn Vocabulary.keys_of(self, terms: [Term]) -> List<Text> { terms.map(term =>
 
 // Returns each token's term, or none for a boundary.
 pub fn Vocabulary.encode(edit self, lexicon: Lexicon, tokens: [Text]) -> List<Term?> {
+  claim (old @keys).is_prefix_of(@keys)
+  claim if (old self).follows(lexicon) {
+    @follows(lexicon) and encodes(lexicon, @keys, tokens, result)
+  }
+
   var terms = List<Term?>()
-  for token in tokens { terms.push(@add_token(lexicon, token)) }
+  for at, token in tokens {
+    invariant (old @keys).is_prefix_of(@keys)
+    invariant if (old self).follows(lexicon) {
+      @follows(lexicon) and encodes(lexicon, @keys, tokens[..at], terms)
+    }
+
+    terms.push(@add_token(lexicon, token))
+  }
+
   terms
 }
 
 fn Vocabulary.add_token(edit self, lexicon: Lexicon, token: Str) -> Term? {
+  claim (old @keys).is_prefix_of(@keys)
+  claim if (old self).follows(lexicon) {
+    @follows(lexicon) and stands_for(lexicon, @keys, token, result)
+  }
+
   if @by_spelling.get(token) is some(known) { return known }
   term: Term? = if lexicon.key(token) is some(key) { @add_key(key) } else { none }
   @by_spelling[token] = term
@@ -51,4 +77,22 @@ pub fn Vocabulary.add_key(edit self, key: Str) -> Term {
   @keys.push(key)
   @by_key[key] = term
   term
+}
+
+// Each spelling that's remembered has the term that this lexicon would give it.
+pub spec fn Vocabulary.follows(self, lexicon: Lexicon) -> Bool {
+  every token, term in @by_spelling { stands_for(lexicon, @keys, token, term) }
+}
+
+pub spec fn encodes(lexicon: Lexicon, keys: [Text], tokens: [Text], terms: [Term?]) -> Bool {
+  terms.size == tokens.size
+    and every at in 0..tokens.size { stands_for(lexicon, keys, tokens[at], terms[at]) }
+}
+
+pub spec fn stands_for(lexicon: Lexicon, keys: [Text], token: Str, slot: Term?) -> Bool {
+  if slot is some(term) {
+    term < keys.size and lexicon.key(token) == keys[term]
+  } else {
+    lexicon.key(token) is none
+  }
 }
