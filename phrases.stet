@@ -2,10 +2,12 @@
 
 pub module
 
+part guarantees
+
 import ./core/background { Background }
 import ./core/cohesion { Frequencies }
 import ./core/fragments { Choice }
-import ./core/lexicon { Lexicon, Vocabulary }
+import ./core/lexicon { Lexicon, Term, Vocabulary }
 import ./core/runs { Run }
 import ./core/scoring
 import ./folding
@@ -46,6 +48,7 @@ pub data Options {
 // Holds the background along with the rules that it was counted by, so that a text is always
 // compared with it by the same rules. Make one, and use it for any number of texts.
 pub type Extractor { lexicon: Lexicon, max_words: Positive, background: Background }
+  claim every pub method { identical(@lexicon, old @lexicon) }
 
 // No phrase will have more than max_words words, or contain one of the boundaries, which are
 // usually stop words and punctuation.
@@ -57,6 +60,8 @@ pub fn Extractor.new(
   take fold: fn(Str) -> Text = folding.ignore_case,
   max_words: Positive = 4,
 ) -> Extractor {
+  claim every word in boundaries { result.is_boundary(word) }
+
   Extractor { lexicon: Lexicon.new(boundaries, fold), max_words, background: Background.new() }
 }
 
@@ -82,8 +87,29 @@ pub fn Extractor.extract(
   documents: [List<Text>],
   options: Options = Options {},
 ) -> List<Phrase> {
-  var vocabulary = Vocabulary.new()
-  text = documents.map(tokens => vocabulary.encode(@lexicon, tokens))
+  claim result.size <= options.limit
+  claim every phrase in result {
+    1 <= phrase.words.size <= @max_words and phrase.count() >= options.min_count
+  }
+
+  claim every phrase in result { is_verbatim(documents, phrase.words, phrase.occurrences) }
+  claim every phrase in result {
+    every word in phrase.words { not @is_boundary(word) }
+  }
+
+  claim every phrase in result {
+    @has_exact_places(documents, phrase.words, phrase.occurrences)
+  }
+
+  claim every phrase in result {
+    every other in result {
+      not fragments.is_fragment(
+        phrase.occurrences, phrase.words.size, other.occurrences, other.words.size,
+      )
+    }
+  }
+
+  (vocabulary, text) = @lexicon.encode(documents)
   var found = runs.find_runs(text, @max_words, options.min_count)
   token_count = documents.sum(tokens => tokens.size)
   frequencies = Frequencies.new(found, token_count)
@@ -97,10 +123,32 @@ pub fn Extractor.extract(
     @score(documents, token_count, choice, vocabulary.keys_of(choice.run.terms))
   })
 
-  best_first(scores, options.limit).map(index => {
+  var phrases = List<Phrase>()
+  best = best_first(scores, options.limit)
+  for at, index in best {
+    invariant phrases.size == at
+    invariant every k in 0..at {
+      0 <= best[k] < chosen.size
+        and phrases[k].occurrences == chosen[best[k]].run.places
+        and phrases[k].words.size == chosen[best[k]].run.terms.size
+    }
+
+    invariant every phrase in phrases { is_verbatim(documents, phrase.words, phrase.occurrences) }
+    invariant every phrase in phrases {
+      every word in phrase.words { not @is_boundary(word) }
+    }
+
+    invariant every phrase in phrases {
+      @has_exact_places(documents, phrase.words, phrase.occurrences)
+    }
+
     run = chosen[index].run
-    Phrase { words: commonest_form(documents, run), occurrences: run.places, score: scores[index] }
-  })
+    words = commonest_form(documents, run)
+    proof form_has_the_runs_places(self, documents, vocabulary.keys, text, run, words)
+    phrases.push(Phrase { words, occurrences: run.places, score: scores[index] })
+  }
+
+  phrases
 }
 
 fn Extractor.score(
@@ -125,8 +173,14 @@ fn best_first(scores: [F64], limit: Size) -> List<Int> {
 }
 
 fn commonest_form(documents: [List<Text>], run: Run) -> List<Text> {
+  claim result.size == run.terms.size and is_verbatim(documents, result, run.places)
+
   var counts = Map<List<Text>, Int>()
   for place in run.places {
+    invariant every form, _ in counts {
+      form.size == run.terms.size and is_verbatim(documents, form, run.places)
+    }
+
     counts.increment(documents[place.document][place.start..place.start + run.terms.size])
   }
 

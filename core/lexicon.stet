@@ -59,6 +59,20 @@ pub fn Vocabulary.encode(edit self, lexicon: Lexicon, tokens: [Text]) -> List<Te
   terms
 }
 
+// Encodes each document, with a vocabulary of just their words.
+pub fn Lexicon.encode(self, documents: [List<Text>]) -> (Vocabulary, List<List<Term?>>) {
+  claim encodes_all(self, result.0.keys, documents, result.1) and is_distinct(result.0.keys)
+
+  var vocabulary = Vocabulary.new(), text = List<List<Term?>>()
+  for at, tokens in documents {
+    invariant vocabulary.follows(self) and encodes_all(self, vocabulary.keys, documents[..at], text)
+
+    text.push(vocabulary.encode(self, tokens))
+  }
+
+  (vocabulary, text)
+}
+
 fn Vocabulary.add_token(edit self, lexicon: Lexicon, token: Str) -> Term? {
   claim (old @keys).is_prefix_of(@keys)
   claim if (old self).follows(lexicon) {
@@ -82,6 +96,22 @@ pub fn Vocabulary.add_key(edit self, key: Str) -> Term {
 // Each spelling that's remembered has the term that this lexicon would give it.
 pub spec fn Vocabulary.follows(self, lexicon: Lexicon) -> Bool {
   every token, term in @by_spelling { stands_for(lexicon, @keys, token, term) }
+}
+
+pub spec fn is_distinct(keys: [Text]) -> Bool {
+  every j in 0..keys.size {
+    every i in 0..j { keys[i] != keys[j] }
+  }
+}
+
+pub spec fn encodes_all(
+  lexicon: Lexicon,
+  keys: [Text],
+  documents: [List<Text>],
+  text: [List<Term?>],
+) -> Bool {
+  text.size == documents.size
+    and every at in 0..text.size { encodes(lexicon, keys, documents[at], text[at]) }
 }
 
 pub spec fn encodes(lexicon: Lexicon, keys: [Text], tokens: [Text], terms: [Term?]) -> Bool {

@@ -1,0 +1,61 @@
+// The terms that the claims in phrases.stet are written in. None of this is compiled.
+
+part of phrases
+
+pub spec fn Extractor.is_boundary(self, token: Str) -> Bool { @lexicon.key(token) is none }
+
+// The words are written just so at one of the places.
+pub spec fn is_verbatim(documents: [List<Text>], words: [Text], places: [Place]) -> Bool {
+  any place in places {
+    fits(documents, place, words.size)
+      and documents[place.document][place.start..place.start + words.size] == words
+  }
+}
+
+// The places are all those where the words or their variants occur, once each and in order.
+pub spec fn Extractor.has_exact_places(
+  self,
+  documents: [List<Text>],
+  words: [Text],
+  places: [Place],
+) -> Bool {
+  runs.in_reading_order(places)
+    and every place: Place { places.has(place) == @occurs_at(documents, words, place) }
+}
+
+pub spec fn Extractor.occurs_at(
+  self,
+  documents: [List<Text>],
+  words: [Text],
+  place: Place,
+) -> Bool {
+  fits(documents, place, words.size) and every k in 0..words.size {
+    @lexicon.key(documents[place.document][place.start + k]) == @lexicon.key(words[k])
+  }
+}
+
+pub spec fn fits(documents: [List<Text>], place: Place, size: Int) -> Bool {
+  place.document < documents.size and place.start + size <= documents[place.document].size
+}
+
+// Carries what's known of a run's terms over to the words that are shown for it.
+proof fn form_has_the_runs_places(
+  extractor: Extractor,
+  documents: [List<Text>],
+  keys: [Text],
+  text: [List<Term?>],
+  run: Run,
+  words: [Text],
+) {
+  require lexicon.encodes_all(extractor.lexicon, keys, documents, text), lexicon.is_distinct(keys)
+  require runs.is_exact(text, run),
+    is_verbatim(documents, words, run.places),
+    words.size == run.terms.size,
+    words.size >= 1
+
+  claim every k in 0..words.size {
+    run.terms[k] < keys.size and extractor.lexicon.key(words[k]) == keys[run.terms[k]]
+  }
+
+  claim extractor.has_exact_places(documents, words, run.places)
+}
