@@ -34,6 +34,21 @@ pub spec fn Extractor.occurs_at(
   }
 }
 
+// The background either lacks the phrase, or has less of it for each token than the documents do.
+pub spec fn Extractor.is_rarer_in_background(
+  self,
+  documents: [List<Text>],
+  words: [Text],
+  count: Int,
+) -> Bool {
+  there = @background.count(@keys_of(words))
+  there == 0 or there * documents.sum(tokens => tokens.size) < count * @background.token_count
+}
+
+pub spec fn Extractor.keys_of(self, words: [Text]) -> List<Text> {
+  words.map(word => @lexicon.key(word) else "")
+}
+
 pub spec fn fits(documents: [List<Text>], place: Place, size: Int) -> Bool {
   place.document < documents.size and place.start + size <= documents[place.document].size
 }

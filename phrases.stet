@@ -109,6 +109,10 @@ pub fn Extractor.extract(
     }
   }
 
+  claim every phrase in result {
+    @is_rarer_in_background(documents, phrase.words, phrase.count())
+  }
+
   (vocabulary, text) = @lexicon.encode(documents)
   var found = runs.find_runs(text, @max_words, options.min_count)
   token_count = documents.sum(tokens => tokens.size)
@@ -142,9 +146,14 @@ pub fn Extractor.extract(
       @has_exact_places(documents, phrase.words, phrase.occurrences)
     }
 
+    invariant every phrase in phrases {
+      @is_rarer_in_background(documents, phrase.words, phrase.count())
+    }
+
     run = chosen[index].run
     words = commonest_form(documents, run)
     proof form_has_the_runs_places(self, documents, vocabulary.keys, text, run, words)
+    prove @keys_of(words) == vocabulary.keys_of(run.terms)
     phrases.push(Phrase { words, occurrences: run.places, score: scores[index] })
   }
 
