@@ -6,10 +6,24 @@ pub spec fn Extractor.is_boundary(self, token: Str) -> Bool { @lexicon.key(token
 
 // The words are written just so at one of the places.
 pub spec fn is_verbatim(documents: [List<Text>], words: [Text], places: [Place]) -> Bool {
-  any place in places {
-    fits(documents, place, words.size)
-      and documents[place.document][place.start..place.start + words.size] == words
+  any place in places { is_written_at(documents, words, place) }
+}
+
+pub spec fn is_commonest(documents: [List<Text>], words: [Text], places: [Place]) -> Bool {
+  every form: List<Text> {
+    if form.size == words.size {
+      times_written(documents, form, places) <= times_written(documents, words, places)
+    }
   }
+}
+
+pub spec fn times_written(documents: [List<Text>], words: [Text], places: [Place]) -> Int {
+  places.count(place => is_written_at(documents, words, place))
+}
+
+pub spec fn is_written_at(documents: [List<Text>], words: [Text], place: Place) -> Bool {
+  fits(documents, place, words.size)
+    and documents[place.document][place.start..place.start + words.size] == words
 }
 
 // The places are all those where the words or their variants occur, once each and in order.

@@ -93,6 +93,7 @@ pub fn Extractor.extract(
   }
 
   claim every phrase in result { is_verbatim(documents, phrase.words, phrase.occurrences) }
+  claim every phrase in result { is_commonest(documents, phrase.words, phrase.occurrences) }
   claim every phrase in result {
     every word in phrase.words { not @is_boundary(word) }
   }
@@ -138,6 +139,7 @@ pub fn Extractor.extract(
     }
 
     invariant every phrase in phrases { is_verbatim(documents, phrase.words, phrase.occurrences) }
+    invariant every phrase in phrases { is_commonest(documents, phrase.words, phrase.occurrences) }
     invariant every phrase in phrases {
       every word in phrase.words { not @is_boundary(word) }
     }
@@ -183,9 +185,16 @@ fn best_first(scores: [F64], limit: Size) -> List<Int> {
 
 fn commonest_form(documents: [List<Text>], run: Run) -> List<Text> {
   claim result.size == run.terms.size and is_verbatim(documents, result, run.places)
+  claim is_commonest(documents, result, run.places)
 
   var counts = Map<List<Text>, Int>()
-  for place in run.places {
+  for at, place in run.places {
+    invariant every form: List<Text> {
+      if form.size == run.terms.size {
+        (counts.get(form) else 0) == times_written(documents, form, run.places[..at])
+      }
+    }
+
     invariant every form, _ in counts {
       form.size == run.terms.size and is_verbatim(documents, form, run.places)
     }
