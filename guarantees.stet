@@ -67,8 +67,29 @@ pub spec fn fits(documents: [List<Text>], place: Place, size: Int) -> Bool {
   place.document < documents.size and place.start + size <= documents[place.document].size
 }
 
-// Carries what's known of a run's terms over to the words that are shown for it.
-proof fn form_has_the_runs_places(
+// The rest carries what's known of a run's terms over to the words that are shown for it.
+
+spec fn shows(documents: [List<Text>], phrase: Phrase, run: Run) -> Bool {
+  phrase.occurrences == run.places
+    and phrase.words.size == run.terms.size
+    and is_verbatim(documents, phrase.words, run.places)
+    and is_commonest(documents, phrase.words, run.places)
+}
+
+spec fn Extractor.stands_for(
+  self,
+  documents: [List<Text>],
+  keys: [Text],
+  words: [Text],
+  run: Run,
+) -> Bool {
+  @has_exact_places(documents, words, run.places)
+    and (every word in words { not @is_boundary(word) })
+    and (every term in run.terms { term < keys.size })
+    and @keys_of(words) == run.terms.map(term => keys[term])
+}
+
+proof fn form_stands_for_its_run(
   extractor: Extractor,
   documents: [List<Text>],
   keys: [Text],
@@ -77,14 +98,12 @@ proof fn form_has_the_runs_places(
   words: [Text],
 ) {
   require lexicon.encodes_all(extractor.lexicon, keys, documents, text), lexicon.is_distinct(keys)
-  require runs.is_exact(text, run),
-    is_verbatim(documents, words, run.places),
-    words.size == run.terms.size,
-    words.size >= 1
+  require runs.is_exact(text, run), is_verbatim(documents, words, run.places)
+  require words.size == run.terms.size, words.size >= 1
 
-  claim every k in 0..words.size {
+  claim extractor.stands_for(documents, keys, words, run)
+
+  prove every k in 0..words.size {
     run.terms[k] < keys.size and extractor.lexicon.key(words[k]) == keys[run.terms[k]]
   }
-
-  claim extractor.has_exact_places(documents, words, run.places)
 }

@@ -115,8 +115,8 @@ pub fn Extractor.extract(
   }
 
   (vocabulary, text) = @lexicon.encode(documents)
-  var found = runs.find_runs(text, @max_words, options.min_count)
   token_count = documents.sum(tokens => tokens.size)
+  var found = runs.find_runs(text, @max_words, options.min_count)
   frequencies = Frequencies.new(found, token_count)
   found.retain(run => {
     frequencies.holds_together(run.terms)
@@ -128,35 +128,15 @@ pub fn Extractor.extract(
     @score(documents, token_count, choice, vocabulary.keys_of(choice.run.terms))
   })
 
-  var phrases = List<Phrase>()
-  best = best_first(scores, options.limit)
-  for at, index in best {
-    invariant phrases.size == at
-    invariant every k in 0..at {
-      0 <= best[k] < chosen.size
-        and phrases[k].occurrences == chosen[best[k]].run.places
-        and phrases[k].words.size == chosen[best[k]].run.terms.size
+  phrases = best_phrases(documents, chosen, scores, options.limit)
+  prove every phrase in phrases {
+    every choice in chosen {
+      if shows(documents, phrase, choice.run) {
+        @stands_for(documents, vocabulary.keys, phrase.words, choice.run)
+      }
     }
-
-    invariant every phrase in phrases { is_verbatim(documents, phrase.words, phrase.occurrences) }
-    invariant every phrase in phrases { is_commonest(documents, phrase.words, phrase.occurrences) }
-    invariant every phrase in phrases {
-      every word in phrase.words { not @is_boundary(word) }
-    }
-
-    invariant every phrase in phrases {
-      @has_exact_places(documents, phrase.words, phrase.occurrences)
-    }
-
-    invariant every phrase in phrases {
-      @is_rarer_in_background(documents, phrase.words, phrase.count())
-    }
-
-    run = chosen[index].run
-    words = commonest_form(documents, run)
-    proof form_has_the_runs_places(self, documents, vocabulary.keys, text, run, words)
-    prove @keys_of(words) == vocabulary.keys_of(run.terms)
-    phrases.push(Phrase { words, occurrences: run.places, score: scores[index] })
+  } by {
+    form_stands_for_its_run(self, documents, vocabulary.keys, text, choice.run, phrase.words)
   }
 
   phrases
@@ -174,13 +154,24 @@ fn Extractor.score(
     * scoring.spread(documents, choice.run.places) * (F64(choice.standalone) / count)
 }
 
-// Returns the indexes of the highest scores. Equal scores stay in the order they were chosen in,
-// which is longest first, then commonest, then earliest.
-fn best_first(scores: [F64], limit: Size) -> List<Int> {
-  var indexes = List.filled_by(scores.size, index => index)
-  indexes.sort_by(index => -scores[index])
-  indexes.truncate(limit)
-  indexes
+// Equal scores stay in the order they were chosen in: longest first, then commonest, then earliest.
+fn best_phrases(
+  documents: [List<Text>],
+  chosen: [Choice],
+  scores: [F64],
+  limit: Size,
+) -> List<Phrase> {
+  claim result.size <= limit
+  claim every phrase in result {
+    any choice in chosen { shows(documents, phrase, choice.run) }
+  }
+
+  var ranking = List.filled_by(scores.size, index => index)
+  ranking.sort_by(index => -scores[index])
+  ranking.first_items(limit).map(index => {
+    run = chosen[index].run
+    Phrase { words: commonest_form(documents, run), occurrences: run.places, score: scores[index] }
+  })
 }
 
 fn commonest_form(documents: [List<Text>], run: Run) -> List<Text> {
