@@ -102,8 +102,4 @@ proof fn form_stands_for_its_run(
   require words.size == run.terms.size, words.size >= 1
 
   claim extractor.stands_for(documents, keys, words, run)
-
-  prove every k in 0..words.size {
-    run.terms[k] < keys.size and extractor.lexicon.key(words[k]) == keys[run.terms[k]]
-  }
 }

@@ -33,12 +33,8 @@ pub fn choose(text: [List<Term?>], take candidates: List<Run>) -> List<Choice> {
   var cover: Cover = text.map(terms => List.filled(terms.size, List<Int>()))
   var chosen = List<Choice>()
   spec sorted = candidates
-  prove every j in 0..sorted.size {
-    every i in 0..j { sorted[i].terms.size >= sorted[j].terms.size }
-  }
 
   for at, run in take candidates {
-    invariant every choice in chosen { sorted.has(choice.run) }
     invariant every choice in chosen {
       every j in at..sorted.size { choice.run.terms.size >= sorted[j].terms.size }
     }
@@ -58,6 +54,7 @@ pub fn choose(text: [List<Term?>], take candidates: List<Run>) -> List<Choice> {
     standalone = Size(run.places.size - largest_overlap(cover, run))
     if standalone == 0 { continue }
 
+    // A fragment would have had every occurrence discounted, so it can't have got this far.
     prove every index, other in chosen {
       if is_fragment(run.places, run.terms.size, other.run.places, other.run.terms.size) {
         every place in run.places { is_covered(cover, place.document, place.start, index) }
@@ -84,7 +81,6 @@ fn largest_overlap(cover: Cover, run: Run) -> Int {
 
   var overlaps = Map<Int, Int>(), touched = List<Int>()
   for at, place in run.places {
-    invariant every _, count in overlaps { count >= 0 }
     invariant every choice: Int {
       if every done in run.places[..at] { is_covered(cover, done.document, done.start, choice) } {
         (overlaps.get(choice) else 0) >= at
@@ -97,9 +93,7 @@ fn largest_overlap(cover: Cover, run: Run) -> Int {
         every choice in cover[place.document][place.start] { touched.has(choice) }
       }
 
-      spec earlier = touched
       for n, choice in choices {
-        invariant every other in earlier { touched.has(other) }
         invariant every other in choices[..n] { touched.has(other) }
 
         touched.push_unique(choice)
@@ -108,7 +102,6 @@ fn largest_overlap(cover: Cover, run: Run) -> Int {
 
     spec before = overlaps
     for n, choice in touched {
-      invariant every _, count in overlaps { count >= 0 }
       invariant every other: Int { (overlaps.get(other) else 0) >= (before.get(other) else 0) }
       invariant every other in touched[..n] {
         (overlaps.get(other) else 0) >= min((before.get(other) else 0) + 1, Int.max_value())
@@ -124,19 +117,8 @@ fn largest_overlap(cover: Cover, run: Run) -> Int {
 fn mark(edit cover: Cover, run: Run, choice: Int) {
   claim is_marked(cover, run, choice) and keeps_marks(old cover, cover)
 
-  for n, place in run.places {
-    invariant keeps_marks(old cover, cover)
-    invariant every done in run.places[..n] {
-      every at in done.start..done.start + run.terms.size {
-        is_covered(cover, done.document, at, choice)
-      }
-    }
-
-    spec before = cover
+  for place in run.places {
     for at in place.start..place.start + run.terms.size {
-      invariant keeps_marks(before, cover)
-      invariant every done in place.start..at { is_covered(cover, place.document, done, choice) }
-
       cover[place.document][at].push_unique(choice)
     }
   }

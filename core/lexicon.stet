@@ -48,7 +48,6 @@ pub fn Vocabulary.encode(edit self, lexicon: Lexicon, tokens: [Text]) -> List<Te
 
   var terms = List<Term?>()
   for at, token in tokens {
-    invariant (old @keys).is_prefix_of(@keys)
     invariant if (old self).follows(lexicon) {
       @follows(lexicon) and encodes(lexicon, @keys, tokens[..at], terms)
     }

@@ -26,9 +26,6 @@ pub fn find_runs(text: [List<Term?>], max_words: Int, min_count: Int) -> List<Ru
   var runs = extensions(text, empty_run(text), min_count), next: Size = 0
   while next < runs.size and runs[next].terms.size < max_words {
     invariant every run in runs { is_exact(text, run) }
-    invariant every run in runs {
-      1 <= run.terms.size <= max_words and run.places.size >= min_count
-    }
 
     longer = extensions(text, runs[next], min_count)
     runs.append(longer)
@@ -44,13 +41,7 @@ fn empty_run(text: [List<Term?>]) -> Run {
 
   var places = List<Place>()
   for document, terms in text {
-    invariant in_reading_order(places)
-    invariant every place: Place {
-      places.has(place) == (place.document < document and place.start < text[place.document].size)
-    }
-
     for start in 0..terms.size {
-      invariant in_reading_order(places)
       invariant every place: Place {
         places.has(place)
           == (place.document < document and place.start < text[place.document].size
@@ -91,11 +82,6 @@ fn extensions(text: [List<Term?>], run: Run, min_count: Int) -> List<Run> {
 
   var longer = List<Run>()
   for term, places in by_next {
-    invariant every found in longer { is_exact(text, found) }
-    invariant every found in longer {
-      found.terms.size == run.terms.size + 1 and found.places.size >= min_count
-    }
-
     if places.size >= min_count { longer.push(Run { terms: run.terms + [term], places }) }
   }
 
