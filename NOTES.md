@@ -13,3 +13,13 @@
 5. A phrase that's commoner in the background is never listed.
 6. Variants of a phrase are listed once, under the form that's written most often.
 7. The best phrases come first, and the same input always gives the same list.
+
+## Other rules
+- A variant of a boundary word is a boundary too, so declaring "us" also stops at "US". So is a blank token, with either of the package's folds.
+- Occurrences may overlap: "ha ha" occurs twice in "ha ha ha".
+- Of written forms that are equally common, the first in the text is shown.
+- Phrases of one length are chosen commonest first, and then earliest. Equal scores are listed longest first, and then in that order.
+- A repeated passage that's longer than `max_words` is listed in pieces, and not once for each word in it.
+- `limit` only cuts the list short. A fragment stays out even if the limit cuts off its longer phrase.
+- A table's lines for the same phrase or its variants are added up, and may not exceed the table's token count. A line with a boundary or with no words is ignored, unless its count is negative.
+- A table is refused if it would take the background past 2^56 tokens.
