@@ -3,7 +3,6 @@ import cli
 import io
 import phrases { Extractor, Options }
 import unicode
-import extra/ucd/breaks
 import phrases/folding
 
 const stop_words = """
@@ -25,11 +24,16 @@ Arguments is cli.Cli {
   files as "FILE", background as "-b --background", limit as "-n --limit"
 }
 
-// Punctuation is kept as tokens, so that it can end a phrase.
+// Splits at whitespace. Punctuation at either end of a word becomes a token of its own, so that it
+// can end a phrase.
 fn tokenize(text: Str) -> List<Text> {
   var tokens = List<Text>()
-  for piece in breaks.split_word_bounds(text) {
-    if not unicode.trim(piece).is_empty() { tokens.push(piece) }
+  for piece in unicode.words(text) {
+    (opening, rest) = unicode.split_prefix_where(piece, unicode.is_punctuation_or_symbol)
+    (word, closing) = unicode.split_suffix_where(rest, unicode.is_punctuation_or_symbol)
+    for token in [opening, word, closing] {
+      if not token.is_empty() { tokens.push(token) }
+    }
   }
 
   tokens

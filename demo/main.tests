@@ -16,3 +16,6 @@ test "it prints what sets two files apart from a third" {
   expect code == 0
   expect stdout.out.utf8_lossy() == "    3.15  heat pumps (3 times)\n"
 }
+
+expect tokenize("(A well-kept\n user's) guide... —")
+  == ["(", "A", "well-kept", "user's", ")", "guide", "...", "—"]
