@@ -48,7 +48,9 @@ pub data Options {
 // Holds the background along with the rules that it was counted by, so that a text is always
 // compared with it by the same rules. Make one, and use it for any number of texts.
 pub type Extractor { lexicon: Lexicon, max_words: Positive, background: Background }
-  claim every pub method { identical(@lexicon, old @lexicon) }
+  claim every pub method {
+    identical(@lexicon, old @lexicon) and @max_words == old @max_words
+  }
 
 // No phrase will have more than max_words words, or contain one of the boundaries, which are
 // usually stop words and punctuation.
@@ -61,6 +63,7 @@ pub fn Extractor.new(
   max_words: Positive = 4,
 ) -> Extractor {
   claim every word in boundaries { result.is_boundary(word) }
+  claim result.max_words == max_words
 
   Extractor { lexicon: Lexicon.new(boundaries, fold), max_words, background: Background.new() }
 }
