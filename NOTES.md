@@ -19,6 +19,7 @@
 - Occurrences may overlap: "ha ha" occurs twice in "ha ha ha".
 - Of written forms that are equally common, the first in the text is shown.
 - Phrases of one length are chosen commonest first, and then earliest. Equal scores are listed longest first, and then in that order.
+- Scores that differ by no more than one part in 10^10 are equal, and are reported as the same number.
 - A repeated passage that's longer than `max_words` is listed in pieces, and not once for each word in it.
 - `limit` only cuts the list short. A fragment stays out even if the limit cuts off its longer phrase.
 - A table's lines for the same phrase or its variants are added up, and may not exceed the table's token count. A line with a boundary or with no words is ignored, unless its count is negative.

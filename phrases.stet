@@ -131,7 +131,7 @@ pub fn Extractor.extract(
     @score(documents, token_count, choice, vocabulary.keys_of(choice.run.terms))
   })
 
-  phrases = best_phrases(documents, chosen, scores, options.limit)
+  phrases = best_phrases(documents, chosen, scoring.level_ties(scores), options.limit)
   prove every phrase in phrases {
     every choice in chosen {
       if shows(documents, phrase, choice.run) {
@@ -152,9 +152,9 @@ fn Extractor.score(
   choice: Choice,
   keys: [Text],
 ) -> F64 {
-  count = F64(choice.run.places.size)
-  scoring.unusualness(@background, keys, count / F64(token_count))
-    * scoring.spread(documents, choice.run.places) * (F64(choice.standalone) / count)
+  count = choice.run.places.size
+  scoring.unusualness(@background, keys, count, token_count)
+    * scoring.spread(documents, choice.run.places) * (F64(choice.standalone) / F64(count))
 }
 
 // Equal scores stay in the order they were chosen in: longest first, then commonest, then earliest.

@@ -122,3 +122,24 @@ test "of phrases with equal scores, the longer comes first, and then the earlier
   expect listed(Extractor.new(stop_words), ["wind . sun . fig tree", "sun . wind . fig tree"])
     == ["fig tree", "wind", "sun"]
 }
+
+test "rounding doesn't decide between phrases that have the same gaps" {
+  texts: List<Text> = ["sun . . sun sun . .", ". . wind wind . . wind"]
+  found = Extractor.new(["."]).extract(documents(texts))
+  expect found.map(phrase => phrase.text()) == ["sun", "wind"]
+  expect found[0].score == found[1].score
+}
+
+test "of equal scores that are reached in different ways, the commoner phrase comes first" {
+  // "sun" scores √2 + √2 + √2, and "wind" scores √18.
+  var texts = List<Text>.filled(3, "sun . sun .")
+  texts.push("wind . ".repeat(18))
+  expect listed(Extractor.new(["."]), texts) == ["wind", "sun"]
+}
+
+test "a phrase that's only just rarer in a huge background still has a score above zero" {
+  var extractor = Extractor.new(["."])
+  extractor.add_background_counts([Count { words: ["sun"], count: (1 << 55) - 1 }], 1 << 56)
+  found = extractor.extract(documents(["sun . sun ."]))
+  expect found.size == 1 and found[0].score > 0.0
+}

@@ -3,17 +3,25 @@
 import ./background { Background }
 import ./runs { Place }
 
+// Scores that differ by no more than this share are equal. Rounding leaves them much closer.
+const tie_tolerance = 1e-10
+
 // Returns the logarithm of how many times commoner a phrase is in the text than in the background.
-// `rate` is its occurrences for each token of the text.
-pub fn unusualness(background: Background, keys: [Text], rate: F64) -> F64 {
+// It occurs `count` times in a text of token_count tokens.
+pub fn unusualness(background: Background, keys: [Text], count: Size, token_count: Size) -> F64 {
   // With nothing to compare with, the other factors decide the ranking.
   if background.token_count == 0 { return 1.0 }
+
+  // How many more times the background would have the phrase at the text's rate. It subtracts whole
+  // numbers, since rounding would swamp the difference between two close rates.
+  there = background.count(keys)
+  excess = F64(i128(count) * i128(background.token_count) - i128(there) * i128(token_count))
+    / F64(token_count)
 
   // Adding the same amount to both counts keeps a phrase that the background lacks from being
   // infinitely unusual, and never changes which of them is larger.
   smoothing = 0.5 + chance_count(background, keys)
-  at_text_rate = rate * F64(background.token_count)
-  ((at_text_rate + smoothing) / (F64(background.count(keys)) + smoothing)).ln()
+  (excess / (F64(there) + smoothing)).log1p()
 }
 
 // Returns how often chance would put these words together in the background. This is what tells
@@ -49,4 +57,21 @@ fn reduced_frequency(places: [Place], token_count: Size) -> F64 {
   }
 
   total
+}
+
+// Makes scores identical if only rounding sets them apart, as it does √2 + √2 + √2 and √18. Each is
+// compared with the next higher, since rounding them to fewer digits would still split some ties.
+pub fn level_ties(scores: [F64]) -> List<F64> {
+  claim result.size == scores.size
+
+  var ranking = List.filled_by(scores.size, index => index), leveled = copy scores
+  ranking.sort_by(index => -scores[index])
+  for at in 1..ranking.size {
+    (higher, lower) = (ranking[at - 1], ranking[at])
+    if scores[higher] - scores[lower] <= scores[higher] * tie_tolerance {
+      leveled[lower] = leveled[higher]
+    }
+  }
+
+  leveled
 }

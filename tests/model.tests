@@ -166,14 +166,48 @@ fn model(case: Case) -> List<Phrase> {
   chosen
 }
 
-test "the phrases, their forms, their places and their scores are the model's" (seed: u64) {
-  case = random_case(seed)
-  (found, expected) = (extract(case), model(case))
-  expect found.size == expected.size
-  for phrase in expected {
-    same = found.first_where(other => other.words == phrase.words) else panic("{phrase.text()}")
-    expect same.occurrences == phrase.occurrences and (same.score - phrase.score).abs() < 1e-9
+// Takes the best phrase that's left, again and again. Of those that tie for best, give or take
+// rounding, it takes the one that was chosen first.
+fn by_score(take left: List<Phrase>) -> List<Phrase> {
+  var ranked = List<Phrase>()
+  while left.map(phrase => phrase.score).max() is some(best) {
+    at = left.find_where(phrase => best - phrase.score < 1e-9) else panic("one has that score")
+    ranked.push(left.remove(at))
   }
+
+  ranked
+}
+
+fn expect_the_models_list(case: Case) {
+  (found, expected) = (extract(case), by_score(model(case)))
+  expect found.map(phrase => phrase.words) == expected.map(phrase => phrase.words)
+  for at, phrase in found {
+    expect phrase.occurrences == expected[at].occurrences
+    expect (phrase.score - expected[at].score).abs() < 1e-9
+  }
+}
+
+test "the phrases, their order, forms, places and scores are the model's" (seed: u64) {
+  expect_the_models_list(random_case(seed))
+}
+
+// The second half of the text is the first half backward, in other words. So each phrase has a twin
+// with the same score, whose sums are made in the opposite order.
+test "phrases that tie are in the model's order" (seed: u64) {
+  case = random_case(seed)
+  half = case.text.map(tokens => {
+    tokens.map(token => Text(if stem(token) is "a" | "b" { token } else { "the" }))
+  })
+
+  twin = half.reversed().map(tokens => {
+    tokens.reversed().map(token => Text(match stem(token) {
+      "a" => "cow"
+      "b" => "doe"
+      else => token
+    }))
+  })
+
+  expect_the_models_list(Case { ..case, text: half + twin, background: [] })
 }
 
 test "the list is ranked, and a limit only cuts it short" (seed: u64, limit: u8) {
