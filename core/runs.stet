@@ -2,6 +2,8 @@
 //
 // A text here has a list for each document, with a term for each token, or none for a boundary.
 
+part proofs/runs
+
 import ./lexicon { Term }
 
 // Where an occurrence begins: which document, and which of its tokens. Both count from 0.
@@ -15,24 +17,59 @@ pub data Run { terms: List<Term>, places: List<Place> }
 
 // Returns every run of up to max_words words that occurs at least min_count times, shortest first.
 pub fn find_runs(text: [List<Term?>], max_words: Int, min_count: Int) -> List<Run> {
-  require max_words >= 1
+  proved require max_words >= 1, min_count >= 1
 
-  claim every run in result { is_exact(text, run) }
-  claim every run in result {
-    1 <= run.terms.size <= max_words and run.places.size >= min_count
+  claim terminates
+  claim are_runs(text, result, 1, max_words, min_count)
+
+  var runs = List<Run>(), longest = extend_all(text, [empty_run(text)], 0, min_count)
+  for size in 1..max_words {
+    invariant are_runs(text, runs, 1, size - 1, min_count)
+    invariant are_runs(text, longest, size, size, min_count)
+
+    if longest.is_empty() {
+      proof none_is_longer(text, runs, size, max_words, min_count)
+      return runs
+    }
+
+    longer = extend_all(text, longest, size, min_count)
+    proof runs_join(text, runs, longest, size, min_count)
+    runs.append(longest)
+    longest = longer
   }
 
-  // A run is no commoner than its beginning, so only the runs that were kept need to be extended.
-  var runs = extensions(text, empty_run(text), min_count), next: Size = 0
-  while next < runs.size and runs[next].terms.size < max_words {
-    invariant every run in runs { is_exact(text, run) }
-
-    longer = extensions(text, runs[next], min_count)
-    runs.append(longer)
-    next += 1
-  }
-
+  proof runs_join(text, runs, longest, max_words, min_count)
+  runs.append(longest)
   runs
+}
+
+// Given the runs of one size, returns those of the next. A run is no commoner than its beginning,
+// so only the runs that were kept need to be extended.
+fn extend_all(text: [List<Term?>], runs: [Run], size: Int, min_count: Int) -> List<Run> {
+  proved require size >= 0, min_count >= 1, has_each(text, runs, size, size, min_count)
+  proved require runs.all_distinct(run => run.terms)
+  proved require every run in runs { is_exact(text, run) and run.terms.size == size }
+
+  claim are_runs(text, result, size + 1, size + 1, min_count)
+
+  var longer = List<Run>()
+  for at, run in runs {
+    invariant longer.all_distinct(found => found.terms)
+    invariant every found in longer {
+      is_exact(text, found) and found.terms.size == size + 1 and found.places.size >= min_count
+    }
+
+    invariant every found in longer {
+      every j in at..runs.size { found.terms[..size] != runs[j].terms }
+    }
+
+    invariant every done in runs[..at] { has_extensions(text, longer, done.terms, min_count) }
+
+    longer.append(extensions(text, run, min_count))
+  }
+
+  proof extensions_are_all(text, runs, longer, size, min_count)
+  longer
 }
 
 // The run of no words, which occurs at every token.
@@ -57,12 +94,17 @@ fn empty_run(text: [List<Term?>]) -> Run {
 
 // Returns the runs that are one word longer than this one, and common enough.
 fn extensions(text: [List<Term?>], run: Run, min_count: Int) -> List<Run> {
-  proved require is_exact(text, run)
+  proved require is_exact(text, run), min_count >= 1
 
   claim every found in result { is_exact(text, found) }
   claim every found in result {
-    found.terms.size == run.terms.size + 1 and found.places.size >= min_count
+    found.terms.size == run.terms.size + 1
+      and found.terms[..run.terms.size] == run.terms
+      and found.places.size >= min_count
   }
+
+  claim result.all_distinct(found => found.terms)
+  claim has_extensions(text, result, run.terms, min_count)
 
   var by_next = Map<Term, List<Place>>()
   for at, place in run.places {
@@ -80,8 +122,24 @@ fn extensions(text: [List<Term?>], run: Run, min_count: Int) -> List<Run> {
     }
   }
 
+  prove every term: Term {
+    times(text, run.terms + [term]) == (by_next.get(term)?.size else 0)
+  } by {
+    if by_next.get(term) is some(places) {
+      places_are_counted(text, run.terms + [term], places)
+    } else {
+      places_are_counted(text, run.terms + [term], [])
+    }
+  }
+
   var longer = List<Run>()
   for term, places in by_next {
+    invariant every found in longer { not _rest.has(found.terms[run.terms.size]) }
+    invariant longer.all_distinct(found => found.terms)
+    invariant every done, its_places in by_next {
+      if not _rest.has(done) and its_places.size >= min_count { lists(longer, run.terms + [done]) }
+    }
+
     if places.size >= min_count { longer.push(Run { terms: run.terms + [term], places }) }
   }
 
@@ -93,10 +151,62 @@ fn term_after(text: [List<Term?>], place: Place, words: Size) -> Term? {
   try text[place.document].get(place.start + words)
 }
 
+// These are all the runs of `shortest` to `longest` words that are common enough, once each.
+pub spec fn are_runs(
+  text: [List<Term?>],
+  runs: [Run],
+  shortest: Int,
+  longest: Int,
+  min_count: Int,
+) -> Bool {
+  has_each(text, runs, shortest, longest, min_count)
+    and runs.all_distinct(run => run.terms)
+    and every run in runs {
+      is_exact(text, run) and shortest <= run.terms.size <= longest and run.places.size >= min_count
+    }
+}
+
+pub spec fn has_each(
+  text: [List<Term?>],
+  runs: [Run],
+  shortest: Int,
+  longest: Int,
+  min_count: Int,
+) -> Bool {
+  every terms: List<Term> {
+    if shortest <= terms.size <= longest and times(text, terms) >= min_count { lists(runs, terms) }
+  }
+}
+
+pub spec fn lists(runs: [Run], terms: [Term]) -> Bool {
+  any run in runs { run.terms == terms }
+}
+
+// How often the terms occur in a text.
+pub spec fn times(text: [List<Term?>], terms: [Term]) -> Int {
+  opaque
+
+  text.sum(document => times_in(document, terms))
+}
+
+pub spec fn times_in(document: [Term?], terms: [Term]) -> Int {
+  range_list(0, document.size).count(start => begins_at(document, terms, start))
+}
+
+pub spec fn begins_at(document: [Term?], terms: [Term], start: Int) -> Bool {
+  0 <= start < document.size
+    and start + terms.size <= document.size
+    and every k in 0..terms.size { document[start + k] == terms[k] }
+}
+
 // The run has each place where its terms occur, once, and no other.
 pub spec fn is_exact(text: [List<Term?>], run: Run) -> Bool {
-  in_reading_order(run.places)
-    and every place: Place { run.places.has(place) == occurs_at(text, run.terms, place) }
+  are_places(text, run.terms, run.places)
+}
+
+pub spec fn are_places(text: [List<Term?>], terms: [Term], places: [Place]) -> Bool {
+  in_reading_order(places)
+    and every place: Place { places.has(place) == occurs_at(text, terms, place) }
 }
 
 pub spec fn in_reading_order(places: [Place]) -> Bool {
@@ -110,10 +220,7 @@ pub spec fn comes_before(a: Place, b: Place) -> Bool {
 }
 
 pub spec fn occurs_at(text: [List<Term?>], terms: [Term], place: Place) -> Bool {
-  place.document < text.size
-    and place.start < text[place.document].size
-    and place.start + terms.size <= text[place.document].size
-    and every k in 0..terms.size { text[place.document][place.start + k] == terms[k] }
+  place.document < text.size and begins_at(text[place.document], terms, place.start)
 }
 
 spec fn is_term_at(text: [List<Term?>], document: Int, at: Int, term: Term) -> Bool {
