@@ -55,8 +55,13 @@ pub spec fn Extractor.is_rarer_in_background(
   words: [Text],
   count: Int,
 ) -> Bool {
-  there = @background.count(@keys_of(words))
-  there == 0 or there * documents.sum(tokens => tokens.size) < count * @background.token_count
+  @background.has_less(@keys_of(words), count, documents.sum(tokens => tokens.size))
+}
+
+// One phrase has the higher score, or else it's longer, or else commoner, or else earlier.
+pub spec fn is_better(a: Phrase, b: Phrase) -> Bool {
+  if a.score != b.score { return a.score > b.score }
+  fragments.has_priority(a.occurrences, a.words.size, b.occurrences, b.words.size)
 }
 
 pub spec fn Extractor.keys_of(self, words: [Text]) -> List<Text> {
@@ -85,8 +90,8 @@ spec fn Extractor.stands_for(
 ) -> Bool {
   @has_exact_places(documents, words, run.places)
     and (every word in words { not @is_boundary(word) })
-    and (every term in run.terms { term < keys.size })
-    and @keys_of(words) == run.terms.map(term => keys[term])
+    and lexicon.are_known(keys, run.terms)
+    and @keys_of(words) == lexicon.spell(keys, run.terms)
 }
 
 proof fn form_stands_for_its_run(

@@ -117,32 +117,70 @@ pub fn Extractor.extract(
     @is_rarer_in_background(documents, phrase.words, phrase.count())
   }
 
+  claim result.all_distinct(phrase => @keys_of(phrase.words))
+  claim result.sorted((a, b) => is_better(a, b))
+
   (vocabulary, text) = @lexicon.encode(documents)
   token_count = documents.sum(tokens => tokens.size)
-  var found = runs.find_runs(text, @max_words, options.min_count)
+  chosen = fragments.choose(text, @propose(vocabulary, text, token_count, options.min_count))
+  scores = scoring.level_ties(chosen.map(choice => {
+    @score(documents, token_count, choice, vocabulary.keys_of(choice.run.terms))
+  }))
+
+  // Equal scores stay in the order they were chosen in: longest, then commonest, then earliest.
+  best = scoring.rank(scores).first_items(options.limit)
+  phrases = show(documents, chosen, scores, best)
+  prove every at, phrase in phrases {
+    @stands_for(documents, vocabulary.keys, phrase.words, chosen[best[at]].run)
+  } by {
+    form_stands_for_its_run(
+      self,
+      documents,
+      vocabulary.keys,
+      text,
+      chosen[best[at]].run,
+      phrase.words,
+    )
+  }
+
+  prove every j in 0..phrases.size {
+    every i in 0..j { @keys_of(phrases[i].words) != @keys_of(phrases[j].words) }
+  } by {
+    lexicon.keys_tell_terms_apart(
+      vocabulary.keys,
+      chosen[best[i]].run.terms,
+      chosen[best[j]].run.terms,
+    )
+  }
+
+  phrases
+}
+
+// Returns the runs that are common enough, hold together, and are rarer in the background.
+fn Extractor.propose(
+  self,
+  vocabulary: Vocabulary,
+  text: [List<Term?>],
+  token_count: Size,
+  min_count: Positive,
+) -> List<Run> {
+  claim result.all_distinct(run => run.terms)
+  claim every run in result {
+    runs.is_exact(text, run) and 1 <= run.terms.size <= @max_words and run.places.size >= min_count
+  }
+
+  claim every run in result {
+    @background.has_less(vocabulary.keys_of(run.terms), run.places.size, token_count)
+  }
+
+  var found = runs.find_runs(text, @max_words, min_count)
   frequencies = Frequencies.new(found, token_count)
   found.retain(run => {
     frequencies.holds_together(run.terms)
       and @background.is_rarer(vocabulary.keys_of(run.terms), run.places.size, token_count)
   })
 
-  chosen = fragments.choose(text, found)
-  scores = chosen.map(choice => {
-    @score(documents, token_count, choice, vocabulary.keys_of(choice.run.terms))
-  })
-
-  phrases = best_phrases(documents, chosen, scoring.level_ties(scores), options.limit)
-  prove every phrase in phrases {
-    every choice in chosen {
-      if shows(documents, phrase, choice.run) {
-        @stands_for(documents, vocabulary.keys, phrase.words, choice.run)
-      }
-    }
-  } by {
-    form_stands_for_its_run(self, documents, vocabulary.keys, text, choice.run, phrase.words)
-  }
-
-  phrases
+  found
 }
 
 fn Extractor.score(
@@ -157,21 +195,14 @@ fn Extractor.score(
     * scoring.spread(documents, choice.run.places) * (F64(choice.standalone) / F64(count))
 }
 
-// Equal scores stay in the order they were chosen in: longest first, then commonest, then earliest.
-fn best_phrases(
-  documents: [List<Text>],
-  chosen: [Choice],
-  scores: [F64],
-  limit: Size,
-) -> List<Phrase> {
-  claim result.size <= limit
-  claim every phrase in result {
-    any choice in chosen { shows(documents, phrase, choice.run) }
+// Makes a phrase of the choice at each index.
+fn show(documents: [List<Text>], chosen: [Choice], scores: [F64], indexes: [Int]) -> List<Phrase> {
+  claim result.size == indexes.size
+  claim every at, index in indexes {
+    shows(documents, result[at], chosen[index].run) and identical(result[at].score, scores[index])
   }
 
-  var ranking = List.filled_by(scores.size, index => index)
-  ranking.sort_by(index => -scores[index])
-  ranking.first_items(limit).map(index => {
+  indexes.map(index => {
     run = chosen[index].run
     Phrase { words: commonest_form(documents, run), occurrences: run.places, score: scores[index] }
   })

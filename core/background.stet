@@ -98,6 +98,15 @@ pub fn Background.count(self, keys: [Text]) -> Int {
 // Says whether a phrase that occurs `count` times in a text of token_count tokens is rarer here.
 // It compares whole numbers, since floats could round two close rates the wrong way.
 pub fn Background.is_rarer(self, keys: [Text], count: Size, token_count: Size) -> Bool {
+  claim result == @has_less(keys, count, token_count)
+
   here = @count(keys)
   here == 0 or i128(here) * i128(token_count) < i128(count) * i128(@token_count)
+}
+
+// The background either lacks the phrase, or has less of it for each token than a text does.
+pub spec fn Background.has_less(self, keys: [Text], count: Int, token_count: Int) -> Bool {
+  opaque
+
+  @count(keys) == 0 or @count(keys) * token_count < count * @token_count
 }

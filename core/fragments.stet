@@ -17,9 +17,12 @@ pub data Choice { run: Run, standalone: Size }
 type Cover = List<List<List<Int>>>
 
 pub fn choose(text: [List<Term?>], take candidates: List<Run>) -> List<Choice> {
-  proved require every run in candidates { run.terms.size >= 1 }
+  proved require every run in candidates { run.terms.size >= 1 and run.places.size >= 1 }
+  proved require candidates.all_distinct(run => run.terms)
 
   claim every choice in result { (old candidates).has(choice.run) }
+  claim result.all_distinct(choice => choice.run.terms)
+  claim result.sorted((a, b) => goes_first(a.run, b.run))
   claim every choice in result {
     every other in result {
       not is_fragment(
@@ -34,10 +37,19 @@ pub fn choose(text: [List<Term?>], take candidates: List<Run>) -> List<Choice> {
   var chosen = List<Choice>()
   spec sorted = candidates
 
+  prove sorted.all_distinct(run => run.terms)
+  prove sorted.sorted((a, b) => goes_first(a, b))
+
   for at, run in take candidates {
+    invariant every choice in chosen { choice.run.places.size >= 1 }
     invariant every choice in chosen {
-      every j in at..sorted.size { choice.run.terms.size >= sorted[j].terms.size }
+      every j in at..sorted.size {
+        not goes_first(sorted[j], choice.run) and sorted[j].terms != choice.run.terms
+      }
     }
+
+    invariant chosen.all_distinct(choice => choice.run.terms)
+    invariant chosen.sorted((a, b) => goes_first(a.run, b.run))
 
     invariant every index, choice in chosen {
       if choice.run.terms.size > 1 { is_marked(cover, choice.run, index) }
@@ -122,6 +134,17 @@ fn mark(edit cover: Cover, run: Run, choice: Int) {
       cover[place.document][at].push_unique(choice)
     }
   }
+}
+
+pub spec fn goes_first(a: Run, b: Run) -> Bool {
+  has_priority(a.places, a.terms.size, b.places, b.terms.size)
+}
+
+// A phrase of `words` words is longer than another, or else commoner, or else earlier.
+pub spec fn has_priority(places: [Place], words: Int, other: [Place], other_words: Int) -> Bool {
+  if words != other_words { return words > other_words }
+  if places.size != other.size { return places.size > other.size }
+  places.size > 0 and runs.comes_before(places[0], other[0])
 }
 
 // Every occurrence of a phrase of `words` words lies inside an occurrence of one that's longer.

@@ -37,7 +37,11 @@ pub fn Vocabulary.new() -> Vocabulary {
 
 pub fn Vocabulary.find(self, key: Str) -> Term? { try @by_key.get(key) }
 
-pub fn Vocabulary.keys_of(self, terms: [Term]) -> List<Text> { terms.map(term => @keys[term]) }
+pub fn Vocabulary.keys_of(self, terms: [Term]) -> List<Text> {
+  claim result == spell(@keys, terms)
+
+  terms.map(term => @keys[term])
+}
 
 // Returns each token's term, or none for a boundary.
 pub fn Vocabulary.encode(edit self, lexicon: Lexicon, tokens: [Text]) -> List<Term?> {
@@ -124,4 +128,19 @@ pub spec fn stands_for(lexicon: Lexicon, keys: [Text], token: Str, slot: Term?) 
   } else {
     lexicon.key(token) is none
   }
+}
+
+// The key of each term.
+pub spec fn spell(keys: [Text], terms: [Term]) -> [Text] {
+  terms.map(term => keys.get(term) else "")
+}
+
+pub spec fn are_known(keys: [Text], terms: [Term]) -> Bool {
+  every term in terms { term < keys.size }
+}
+
+pub proof fn keys_tell_terms_apart(keys: [Text], a: [Term], b: [Term]) {
+  require is_distinct(keys), are_known(keys, a), are_known(keys, b), a != b
+
+  claim spell(keys, a) != spell(keys, b)
 }

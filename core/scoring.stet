@@ -64,8 +64,8 @@ fn reduced_frequency(places: [Place], token_count: Size) -> F64 {
 pub fn level_ties(scores: [F64]) -> List<F64> {
   claim result.size == scores.size
 
-  var ranking = List.filled_by(scores.size, index => index), leveled = copy scores
-  ranking.sort_by(index => -scores[index])
+  ranking = rank(scores)
+  var leveled = copy scores
   for at in 1..ranking.size {
     (higher, lower) = (ranking[at - 1], ranking[at])
     if scores[higher] - scores[lower] <= scores[higher] * tie_tolerance {
@@ -74,4 +74,17 @@ pub fn level_ties(scores: [F64]) -> List<F64> {
   }
 
   leveled
+}
+
+// Returns the scores' indexes, highest score first. Equal scores stay in order.
+pub fn rank(scores: [F64]) -> List<Int> {
+  claim is_permutation(result, range_list(0, scores.size))
+  claim result.size == scores.size and every index in result { 0 <= index < scores.size }
+  claim result.all_distinct(index => index)
+  claim result.sorted((a, b) => scores[a] > scores[b])
+  claim result.sorted((a, b) => scores[a] == scores[b] and a < b)
+
+  var ranking = List.filled_by(scores.size, index => index)
+  ranking.sort_by(index => -scores[index])
+  ranking
 }
