@@ -48,6 +48,18 @@ pub spec fn Extractor.occurs_at(
   }
 }
 
+// How often the words or their variants occur in one document.
+pub spec fn Extractor.times_in(self, tokens: [Text], words: [Text]) -> Int {
+  @lexicon.times_in(tokens, @keys_of(words))
+}
+
+// The claims of `new`, `add_background` and `add_background_counts` say what these two are.
+pub spec fn Extractor.times_in_background(self, words: [Text]) -> Int {
+  @background.times(@keys_of(words))
+}
+
+pub spec fn Extractor.background_size(self) -> Int { @background.token_count }
+
 // The background either lacks the phrase, or has less of it for each token than the documents do.
 pub spec fn Extractor.is_rarer_in_background(
   self,
@@ -55,7 +67,8 @@ pub spec fn Extractor.is_rarer_in_background(
   words: [Text],
   count: Int,
 ) -> Bool {
-  @background.has_less(@keys_of(words), count, documents.sum(tokens => tokens.size))
+  there = @times_in_background(words)
+  there == 0 or there * documents.sum(tokens => tokens.size) < count * @background_size()
 }
 
 // One phrase has the higher score, or else it's longer, or else commoner, or else earlier.

@@ -48,6 +48,7 @@ pub data Options {
 // Holds the background along with the rules that it was counted by, so that a text is always
 // compared with it by the same rules. Make one, and use it for any number of texts.
 pub type Extractor { lexicon: Lexicon, max_words: Positive, background: Background }
+  claim @background.follows(@lexicon)
   claim every pub method {
     identical(@lexicon, old @lexicon) and @max_words == old @max_words
   }
@@ -64,12 +65,22 @@ pub fn Extractor.new(
 ) -> Extractor {
   claim every word in boundaries { result.is_boundary(word) }
   claim result.max_words == max_words
+  claim result.background_size() == 0
+  claim every words: List<Text> { result.times_in_background(words) == 0 }
 
   Extractor { lexicon: Lexicon.new(boundaries, fold), max_words, background: Background.new() }
 }
 
 // Counts a document into the background. The document itself isn't kept.
 pub fn Extractor.add_background(edit self, tokens: [Text]) {
+  claim @background_size() == (old self).background_size() + tokens.size
+  claim every words: List<Text> {
+    if 1 <= words.size <= @max_words {
+      @times_in_background(words)
+        == (old self).times_in_background(words) + @times_in(tokens, words)
+    }
+  }
+
   @background.add_document(@lexicon, tokens, @max_words)
 }
 
@@ -170,7 +181,7 @@ fn Extractor.propose(
   }
 
   claim every run in result {
-    @background.has_less(vocabulary.keys_of(run.terms), run.places.size, token_count)
+    @background.has_less(lexicon.spell(vocabulary.keys, run.terms), run.places.size, token_count)
   }
 
   var found = runs.find_runs(text, @max_words, min_count)
@@ -190,6 +201,8 @@ fn Extractor.score(
   choice: Choice,
   keys: [Text],
 ) -> F64 {
+  proved require not keys.is_empty()
+
   count = choice.run.places.size
   scoring.unusualness(@background, keys, count, token_count)
     * scoring.spread(documents, choice.run.places) * (F64(choice.standalone) / F64(count))

@@ -1,5 +1,7 @@
 // Counts phrases in the background collection.
 
+part proofs/background
+
 import ./lexicon { Lexicon, Term, Vocabulary }
 
 // The counts are a trie, so that a phrase takes one small entry however long it is. An entry's key
@@ -8,7 +10,10 @@ pub type Background {
   pub readonly token_count: Int = 0,
   vocabulary: Vocabulary = Vocabulary.new(),
   counts: Map<(Int, Term), Int> = Map(),
+  // The keys of each entry's phrase.
+  phrases: ProofOnly<List<List<Text>>> = proof_only([]),
 }
+  claim is_trie(@counts, @vocabulary.keys, @phrases)
 
 // A line of a frequency table: a word or a phrase, as tokens, and how often it occurs.
 pub data Count { words: List<Text>, count: Int }
@@ -29,36 +34,129 @@ CountError is Shown {
 // What stands before a phrase's first word.
 const root = -1
 
-pub fn Background.new() -> Background { Background {} }
+pub fn Background.new() -> Background {
+  claim result.token_count == 0 and every keys: List<Text> { result.times(keys) == 0 }
+  claim every lexicon: Lexicon { result.follows(lexicon) }
+
+  Background {}
+}
 
 // Counts each run of up to max_words words.
 pub fn Background.add_document(edit self, lexicon: Lexicon, tokens: [Text], max_words: Int) {
+  proved require @follows(lexicon), max_words >= 1
+
+  claim @follows(lexicon) and @token_count == old @token_count + tokens.size
+  claim every keys: List<Text> {
+    @times(keys)
+      == (old self).times(keys)
+        + if 1 <= keys.size <= max_words { lexicon.times_in(tokens, keys) } else { 0 }
+  }
+
   terms = @vocabulary.encode(lexicon, tokens)
+  spec known = @vocabulary.keys
+
   for start in 0..terms.size {
-    var entry = root
-    for slot in terms[start..].first_items(max_words) {
-      term = slot else break
-      entry = @counts.position_or_insert((entry, term), 0)
-      @counts.value_at(entry) += 1
+    invariant @follows(lexicon) and @vocabulary.keys == known and @token_count == old @token_count
+    invariant every keys: List<Text> {
+      @times(keys)
+        == (old self).times(keys)
+          + if 1 <= keys.size <= max_words { lexicon.times_before(tokens, keys, start) } else { 0 }
+    }
+
+    @add_beginnings(terms[start..].first_items(max_words))
+    prove every keys: List<Text> {
+      if 1 <= keys.size <= max_words {
+        lexicon.times_before(tokens, keys, start + 1)
+          == lexicon.times_before(tokens, keys, start)
+            + Int(begins_with(known, terms[start..].first_items(max_words), keys))
+      }
+    } by {
+      window_matches_tokens(lexicon, known, tokens, terms, start, max_words, keys)
     }
   }
 
   @token_count += tokens.size
 }
 
+// Counts the first word, the first two words and so on, up to a boundary.
+fn Background.add_beginnings(edit self, slots: [Term?]) {
+  proved require every slot in slots {
+    if slot is some(term) { term < @vocabulary.keys.size }
+  }
+
+  claim identical(@vocabulary, old @vocabulary) and @token_count == old @token_count
+  claim every keys: List<Text> {
+    @times(keys) == (old self).times(keys) + Int(begins_with(@vocabulary.keys, slots, keys))
+  }
+
+  var entry = root
+  for at, slot in slots {
+    invariant identical(@vocabulary, old @vocabulary) and @token_count == old @token_count
+    invariant root <= entry < @phrases.size and phrase_at(@phrases, entry).size == at
+    invariant at == 0 or begins_with(@vocabulary.keys, slots, phrase_at(@phrases, entry))
+    invariant every keys: List<Text> {
+      @times(keys)
+        == (old self).times(keys)
+          + Int(keys.size <= at and begins_with(@vocabulary.keys, slots, keys))
+    }
+
+    term = slot else break
+    entry = @entry_after(entry, term)
+    prove begins_with(@vocabulary.keys, slots, @phrases[entry])
+    prove every keys: List<Text> {
+      if keys.size == at + 1 and begins_with(@vocabulary.keys, slots, keys) {
+        keys == @phrases[entry]
+      }
+    }
+
+    @add_to(entry, 1)
+  }
+}
+
+// Returns the entry for another's phrase and one more word, which it adds if it's new.
+fn Background.entry_after(edit self, entry: Int, term: Term) -> Int {
+  proved require root <= entry < @phrases.size, term < @vocabulary.keys.size
+
+  claim identical(@vocabulary, old @vocabulary) and @token_count == old @token_count
+  claim 0 <= result < @phrases.size
+  claim @phrases[result] == phrase_at(old @phrases, entry) + [@vocabulary.keys[term]]
+  claim every keys: List<Text> { @times(keys) == (old self).times(keys) }
+
+  spec phrase = phrase_at(@phrases, entry) + [@vocabulary.keys[term]]
+  proof entry_is_found(self, entry, term)
+  next = @counts.position_or_insert((entry, term), 0)
+  @phrases = proof_only(if next < @phrases.size { @phrases } else { @phrases + [phrase] })
+  next
+}
+
+fn Background.add_to(edit self, entry: Int, count: Int) {
+  proved require 0 <= entry < @phrases.size
+
+  claim identical(self, Background { ..old self, counts: @counts })
+  claim every keys: List<Text> {
+    @times(keys) == (old self).times(keys) + if keys == @phrases[entry] { count } else { 0 }
+  }
+
+  @counts.value_at(entry) += count
+}
+
 // Adds a table of counts that was made from token_count tokens.
 pub fn Background.add_counts(edit self, lexicon: Lexicon, counts: [Count], token_count: Int)
     fails CountError {
+  proved require @follows(lexicon)
+
+  claim @follows(lexicon)
   claim if fails { identical(self, old self) }
 
   if not 0 <= token_count <= (1 << 56) - @token_count { fail :bad_token_count }
   for keys, count in fold_counts(lexicon, counts, token_count) {
     var entry = root
     for key in keys {
-      entry = @counts.position_or_insert((entry, @vocabulary.add_key(key)), 0)
+      term = @vocabulary.add_key(key)
+      entry = @entry_after(entry, term)
     }
 
-    @counts.value_at(entry) += count
+    @add_to(entry, count)
   }
 
   @token_count += token_count
@@ -84,10 +182,17 @@ fn fold_counts(lexicon: Lexicon, counts: [Count], token_count: Int) -> Map<List<
 
 // Returns how often the phrase with these keys occurs.
 pub fn Background.count(self, keys: [Text]) -> Int {
-  require not keys.is_empty()
+  proved require not keys.is_empty()
+
+  claim result == @times(keys)
 
   var entry = root
-  for key in keys {
+  for at, key in keys {
+    invariant root <= entry < @phrases.size and phrase_at(@phrases, entry) == keys[..at]
+
+    proof beginning_has_an_entry(self, keys, at + 1)
+    proof key_is_found(self, entry, key)
+    prove keys[..at + 1] == keys[..at] + [key]
     term = @vocabulary.find(key) else return 0
     entry = @counts.position((entry, term)) else return 0
   }
@@ -98,6 +203,8 @@ pub fn Background.count(self, keys: [Text]) -> Int {
 // Says whether a phrase that occurs `count` times in a text of token_count tokens is rarer here.
 // It compares whole numbers, since floats could round two close rates the wrong way.
 pub fn Background.is_rarer(self, keys: [Text], count: Size, token_count: Size) -> Bool {
+  proved require not keys.is_empty()
+
   claim result == @has_less(keys, count, token_count)
 
   here = @count(keys)
@@ -108,5 +215,12 @@ pub fn Background.is_rarer(self, keys: [Text], count: Size, token_count: Size) -
 pub spec fn Background.has_less(self, keys: [Text], count: Int, token_count: Int) -> Bool {
   opaque
 
-  @count(keys) == 0 or @count(keys) * token_count < count * @token_count
+  @times(keys) == 0 or @times(keys) * token_count < count * @token_count
 }
+
+// How often the phrase with these keys has been counted.
+pub spec fn Background.times(self, keys: [Text]) -> Int {
+  if @phrases.find(keys) is some(entry) { @counts.entry_list()[entry].value } else { 0 }
+}
+
+pub spec fn Background.follows(self, lexicon: Lexicon) -> Bool { @vocabulary.follows(lexicon) }

@@ -35,7 +35,14 @@ pub fn Vocabulary.new() -> Vocabulary {
   Vocabulary {}
 }
 
-pub fn Vocabulary.find(self, key: Str) -> Term? { try @by_key.get(key) }
+pub fn Vocabulary.find(self, key: Str) -> Term? {
+  claim if result is some(term) { term < @keys.size and @keys[term] == key }
+  claim every term, known in @keys {
+    if known == key { result == term }
+  }
+
+  try @by_key.get(key)
+}
 
 pub fn Vocabulary.keys_of(self, terms: [Term]) -> List<Text> {
   claim result == spell(@keys, terms)
@@ -94,6 +101,21 @@ pub fn Vocabulary.add_key(edit self, key: Str) -> Term {
   @keys.push(key)
   @by_key[key] = term
   term
+}
+
+// How often the phrase with these keys occurs in a document.
+pub spec fn Lexicon.times_in(self, tokens: [Text], keys: [Text]) -> Int {
+  @times_before(tokens, keys, tokens.size)
+}
+
+pub spec fn Lexicon.times_before(self, tokens: [Text], keys: [Text], end: Int) -> Int {
+  range_list(0, end).count(start => @begins_at(tokens, keys, start))
+}
+
+pub spec fn Lexicon.begins_at(self, tokens: [Text], keys: [Text], start: Int) -> Bool {
+  0 <= start < tokens.size
+    and start + keys.size <= tokens.size
+    and every k in 0..keys.size { @key(tokens[start + k]) == keys[k] }
 }
 
 // Each spelling that's remembered has the term that this lexicon would give it.

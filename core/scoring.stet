@@ -9,6 +9,8 @@ const tie_tolerance = 1e-10
 // Returns the logarithm of how many times commoner a phrase is in the text than in the background.
 // It occurs `count` times in a text of token_count tokens.
 pub fn unusualness(background: Background, keys: [Text], count: Size, token_count: Size) -> F64 {
+  proved require not keys.is_empty()
+
   // With nothing to compare with, the other factors decide the ranking.
   if background.token_count == 0 { return 1.0 }
 
