@@ -53,6 +53,16 @@ pub spec fn Extractor.times_in(self, tokens: [Text], words: [Text]) -> Int {
   @lexicon.times_in(tokens, @keys_of(words))
 }
 
+// What a table's lines for the words and their variants add up to.
+pub spec fn Extractor.times_listed(self, counts: [Count], words: [Text]) -> Int {
+  background.times_listed(@lexicon, counts, @keys_of(words))
+}
+
+// The table's numbers are possible, and it doesn't take the background past 2^56 tokens.
+pub spec fn Extractor.can_add(self, counts: [Count], token_count: Int) -> Bool {
+  @background.can_add(@lexicon, counts, token_count)
+}
+
 // The claims of `new`, `add_background` and `add_background_counts` say what these two are.
 pub spec fn Extractor.times_in_background(self, words: [Text]) -> Int {
   @background.times(@keys_of(words))

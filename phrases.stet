@@ -89,7 +89,18 @@ pub fn Extractor.add_background(edit self, tokens: [Text]) {
 // taken not to occur in that collection. If this fails, nothing is added.
 pub fn Extractor.add_background_counts(edit self, counts: [Count], token_count: Int)
     fails CountError {
+  claim fails == not (old self).can_add(counts, token_count)
   claim if fails { identical(self, old self) }
+  claim if succeeds {
+    @background_size() == (old self).background_size() + token_count
+  }
+
+  claim if succeeds {
+    every words: List<Text> {
+      @times_in_background(words)
+        == (old self).times_in_background(words) + @times_listed(counts, words)
+    }
+  }
 
   @background.add_counts(@lexicon, counts, token_count)
 }

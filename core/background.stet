@@ -146,32 +146,84 @@ pub fn Background.add_counts(edit self, lexicon: Lexicon, counts: [Count], token
   proved require @follows(lexicon)
 
   claim @follows(lexicon)
+  claim fails == not (old self).can_add(lexicon, counts, token_count)
   claim if fails { identical(self, old self) }
+  claim if succeeds { @token_count == old @token_count + token_count }
+  claim if succeeds {
+    every keys: List<Text> {
+      @times(keys) == (old self).times(keys) + times_listed(lexicon, counts, keys)
+    }
+  }
 
   if not 0 <= token_count <= (1 << 56) - @token_count { fail :bad_token_count }
-  for keys, count in fold_counts(lexicon, counts, token_count) {
-    var entry = root
-    for key in keys {
-      term = @vocabulary.add_key(key)
-      entry = @entry_after(entry, term)
+  totals = fold_counts(lexicon, counts, token_count)
+  for keys, count in totals {
+    invariant @follows(lexicon) and @token_count == old @token_count
+    invariant every other: List<Text> {
+      @times(other)
+        == (old self).times(other) + if _rest.has(other) { 0 } else { totals.get(other) else 0 }
     }
 
-    @add_to(entry, count)
+    @add_phrase(keys, count)
   }
 
   @token_count += token_count
+}
+
+fn Background.add_phrase(edit self, keys: [Text], count: Int) {
+  proved require not keys.is_empty()
+
+  claim @token_count == old @token_count
+  claim every lexicon: Lexicon {
+    if (old self).follows(lexicon) { @follows(lexicon) }
+  }
+
+  claim every other: List<Text> {
+    @times(other) == (old self).times(other) + if other == keys { count } else { 0 }
+  }
+
+  var entry = root
+  for at, key in keys {
+    invariant @token_count == old @token_count
+    invariant every lexicon: Lexicon {
+      if (old self).follows(lexicon) { @follows(lexicon) }
+    }
+
+    invariant root <= entry < @phrases.size and phrase_at(@phrases, entry) == keys[..at]
+    invariant every other: List<Text> { @times(other) == (old self).times(other) }
+
+    term = @vocabulary.add_key(key)
+    entry = @entry_after(entry, term)
+  }
+
+  @add_to(entry, count)
 }
 
 // Checks the counts, and adds up those of each phrase's variants. It leaves out lines that no
 // phrase could match, since they have no words or have a boundary.
 fn fold_counts(lexicon: Lexicon, counts: [Count], token_count: Int) -> Map<List<Text>, Int>
     fails CountError {
+  proved require token_count >= 0
+
+  claim fails == not is_possible(lexicon, counts, token_count)
+  claim if succeeds {
+    (every keys, _ in result { not keys.is_empty() }) and every keys: List<Text> {
+      (result.get(keys) else 0) == times_listed(lexicon, counts, keys)
+    }
+  }
+
   var totals = Map<List<Text>, Int>()
   for index, line in counts {
-    if line.count < 0 { fail :negative_count(index) }
-    keys = line.words.filter_map(word => lexicon.key(word))
-    if keys.is_empty() or keys.size < line.words.size { continue }
+    invariant every done in counts[..index] { done.count >= 0 }
+    invariant every keys, total in totals { not keys.is_empty() and 0 <= total <= token_count }
+    invariant every keys: List<Text> {
+      (totals.get(keys) else 0) == times_listed(lexicon, counts[..index], keys)
+    }
 
+    if line.count < 0 { fail :negative_count(index) }
+    keys = lexicon.phrase_keys(line.words) else continue
+
+    proof later_lines_only_add(lexicon, counts, keys, index)
     edit total = totals.get_or_insert(keys, 0)
     if line.count > token_count - total { fail :more_than_the_tokens(index) }
     total += line.count
@@ -224,3 +276,20 @@ pub spec fn Background.times(self, keys: [Text]) -> Int {
 }
 
 pub spec fn Background.follows(self, lexicon: Lexicon) -> Bool { @vocabulary.follows(lexicon) }
+
+// What a table's lines for the phrase with these keys add up to.
+pub spec fn times_listed(lexicon: Lexicon, counts: [Count], keys: [Text]) -> Int {
+  counts.sum(line => if lexicon.is_phrase(line.words, keys) { line.count } else { 0 })
+}
+
+pub spec fn Background.can_add(self, lexicon: Lexicon, counts: [Count], token_count: Int) -> Bool {
+  0 <= token_count
+    and @token_count + token_count <= 1 << 56
+    and is_possible(lexicon, counts, token_count)
+}
+
+// No count is negative, and no phrase occurs more often than there are tokens.
+pub spec fn is_possible(lexicon: Lexicon, counts: [Count], token_count: Int) -> Bool {
+  (every line in counts { line.count >= 0 })
+    and every keys: List<Text> { times_listed(lexicon, counts, keys) <= token_count }
+}

@@ -15,6 +15,22 @@ pub fn Lexicon.key(self, token: Str) -> Text? {
   if key.is_empty() or @boundaries.has(key) { none } else { key }
 }
 
+// Returns the key of each word, or none if there are no words or one of them is a boundary.
+pub fn Lexicon.phrase_keys(self, words: [Text]) -> List<Text>? {
+  claim every keys: List<Text> { @is_phrase(words, keys) == (result == keys) }
+  claim if result is some(keys) { @is_phrase(words, keys) }
+
+  if words.is_empty() { return none }
+  var keys = List<Text>()
+  for at, word in words {
+    invariant keys.size == at and every k in 0..at { @key(words[k]) == keys[k] }
+
+    keys.push(try @key(word))
+  }
+
+  keys
+}
+
 // The number that stands for a word and all of its variants.
 pub type Term = Size
 
@@ -116,6 +132,10 @@ pub spec fn Lexicon.begins_at(self, tokens: [Text], keys: [Text], start: Int) ->
   0 <= start < tokens.size
     and start + keys.size <= tokens.size
     and every k in 0..keys.size { @key(tokens[start + k]) == keys[k] }
+}
+
+pub spec fn Lexicon.is_phrase(self, words: [Text], keys: [Text]) -> Bool {
+  words.size == keys.size and @begins_at(words, keys, 0)
 }
 
 // Each spelling that's remembered has the term that this lexicon would give it.

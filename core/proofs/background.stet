@@ -72,3 +72,14 @@ proof fn beginning_has_an_entry(counted: Background, keys: [Text], size: Int) {
     }
   }
 }
+
+proof fn later_lines_only_add(rules: Lexicon, counts: [Count], keys: [Text], index: Int) {
+  require 0 <= index < counts.size, rules.is_phrase(counts[index].words, keys)
+
+  claim if every line in counts { line.count >= 0 } {
+    times_listed(rules, counts, keys)
+      >= times_listed(rules, counts[..index], keys) + counts[index].count
+  }
+
+  prove counts == counts[..index] + [counts[index]] + counts[index + 1..]
+}
