@@ -7,6 +7,8 @@
 // Sharing a token counts the same as lying inside. That way a repeated passage of more than
 // max_words words is listed in pieces that lie end to end, and not once for each word.
 
+part proofs/fragments
+
 import ./lexicon { Term }
 import ./runs { Place, Run }
 
@@ -21,6 +23,7 @@ pub fn choose(text: [List<Term?>], take candidates: List<Run>) -> List<Choice> {
   proved require candidates.all_distinct(run => run.terms)
 
   claim every choice in result { (old candidates).has(choice.run) }
+  claim every run in old candidates { is_accounted_for(run, result) }
   claim result.all_distinct(choice => choice.run.terms)
   claim result.sorted((a, b) => goes_first(a.run, b.run))
   claim every choice in result {
@@ -48,6 +51,8 @@ pub fn choose(text: [List<Term?>], take candidates: List<Run>) -> List<Choice> {
       }
     }
 
+    invariant every done in sorted[..at] { is_accounted_for(done, chosen) }
+    invariant has_only_true_marks(cover, chosen)
     invariant chosen.all_distinct(choice => choice.run.terms)
     invariant chosen.sorted((a, b) => goes_first(a.run, b.run))
 
@@ -64,7 +69,10 @@ pub fn choose(text: [List<Term?>], take candidates: List<Run>) -> List<Choice> {
     }
 
     standalone = Size(run.places.size - largest_overlap(cover, run))
-    if standalone == 0 { continue }
+    if standalone == 0 {
+      proof marks_account_for_run(cover, chosen, run)
+      continue
+    }
 
     // A fragment would have had every occurrence discounted, so it can't have got this far.
     prove every index, other in chosen {
@@ -75,6 +83,7 @@ pub fn choose(text: [List<Term?>], take candidates: List<Run>) -> List<Choice> {
 
     // Only single words come after a single word, and those can't overlap it.
     if run.terms.size > 1 { mark(edit cover, run, chosen.size) }
+    prove overlaps_all(run.places, run.terms.size, run.places, run.terms.size)
     chosen.push(Choice { run, standalone })
   }
 
@@ -91,48 +100,96 @@ fn largest_overlap(cover: Cover, run: Run) -> Int {
     }
   }
 
+  claim 0 <= result <= run.places.size
+  claim if result == run.places.size > 0 {
+    any choice: Int {
+      every place in run.places { touches(cover, place, run.terms.size, choice) }
+    }
+  }
+
   var overlaps = Map<Int, Int>(), touched = List<Int>()
   for at, place in run.places {
     invariant every choice: Int {
-      if every done in run.places[..at] { is_covered(cover, done.document, done.start, choice) } {
-        (overlaps.get(choice) else 0) >= at
-      }
+      0 <= (overlaps.get(choice) else 0) <= at
+        and ((overlaps.get(choice) else 0) == at)
+          == every done in run.places[..at] { touches(cover, done, run.terms.size, choice) }
     }
 
-    touched.clear()
-    for k, choices in cover[place.document][place.start..place.start + run.terms.size] {
-      invariant if k > 0 {
-        every choice in cover[place.document][place.start] { touched.has(choice) }
-      }
-
-      for n, choice in choices {
-        invariant every other in choices[..n] { touched.has(other) }
-
-        touched.push_unique(choice)
-      }
-    }
-
+    list_touched(edit touched, cover, place, run.terms.size)
     spec before = overlaps
     for n, choice in touched {
-      invariant every other: Int { (overlaps.get(other) else 0) >= (before.get(other) else 0) }
-      invariant every other in touched[..n] {
-        (overlaps.get(other) else 0) >= min((before.get(other) else 0) + 1, Int.max_value())
+      invariant every other: Int {
+        (overlaps.get(other) else 0) == (before.get(other) else 0) + Int(touched[..n].has(other))
       }
 
       overlaps.increment(choice)
     }
   }
 
+  prove every choice, count in overlaps { (overlaps.get(choice) else 0) == count }
   overlaps.values().max() else 0
+}
+
+// Lists the choices that overlap one occurrence. It reuses the list, to save allocating one.
+fn list_touched(edit touched: List<Int>, cover: Cover, place: Place, words: Size) {
+  claim touched.all_distinct(choice => choice)
+  claim every choice: Int { touched.has(choice) == touches(cover, place, words, choice) }
+
+  touched.clear()
+  for k, choices in cover[place.document][place.start..place.start + words] {
+    invariant touched.all_distinct(choice => choice)
+    invariant every choice: Int { touched.has(choice) == touches(cover, place, k, choice) }
+
+    spec before = touched
+    for n, choice in choices {
+      invariant touched.all_distinct(other => other)
+      invariant every other: Int {
+        touched.has(other) == (before.has(other) or choices[..n].has(other))
+      }
+
+      touched.push_unique(choice)
+    }
+
+    prove every choice: Int {
+      choices.has(choice) == is_covered(cover, place.document, place.start + k, choice)
+    }
+  }
 }
 
 fn mark(edit cover: Cover, run: Run, choice: Int) {
   claim is_marked(cover, run, choice) and keeps_marks(old cover, cover)
+  claim adds_only(old cover, cover, run, choice)
 
   for place in run.places {
+    invariant adds_only(old cover, cover, run, choice)
+
     for at in place.start..place.start + run.terms.size {
+      invariant adds_only(old cover, cover, run, choice)
+
+      prove lies_over(run, place.document, at)
       cover[place.document][at].push_unique(choice)
     }
+  }
+}
+
+// The run was chosen, or else each of its occurrences overlaps one choice that went before it.
+pub spec fn is_accounted_for(run: Run, chosen: [Choice]) -> Bool {
+  any choice in chosen {
+    not goes_first(run, choice.run)
+      and overlaps_all(choice.run.places, choice.run.terms.size, run.places, run.terms.size)
+  }
+}
+
+// Each occurrence of another phrase shares a token with an occurrence of this one.
+pub spec fn overlaps_all(places: [Place], words: Int, other: [Place], other_words: Int) -> Bool {
+  every place in other { overlaps_one(places, words, place, other_words) }
+}
+
+pub spec fn overlaps_one(places: [Place], words: Int, other: Place, other_words: Int) -> Bool {
+  any place in places {
+    place.document == other.document
+      and place.start < other.start + other_words
+      and other.start < place.start + words
   }
 }
 
@@ -154,26 +211,6 @@ pub spec fn is_fragment(places: [Place], words: Int, longer: [Place], longer_wor
       outer.document == place.document
         and outer.start <= place.start
         and place.start + words <= outer.start + longer_words
-    }
-  }
-}
-
-spec fn is_covered(cover: Cover, document: Int, at: Int, choice: Int) -> Bool {
-  0 <= document < cover.size and 0 <= at < cover[document].size and cover[document][at].has(choice)
-}
-
-spec fn is_marked(cover: Cover, run: Run, choice: Int) -> Bool {
-  every place in run.places {
-    every at in place.start..place.start + run.terms.size {
-      is_covered(cover, place.document, at, choice)
-    }
-  }
-}
-
-spec fn keeps_marks(before: Cover, after: Cover) -> Bool {
-  every document in 0..before.size {
-    every at in 0..before[document].size {
-      every choice in before[document][at] { is_covered(after, document, at, choice) }
     }
   }
 }
