@@ -70,16 +70,65 @@ pub spec fn Extractor.times_in_background(self, words: [Text]) -> Int {
 
 pub spec fn Extractor.background_size(self) -> Int { @background.token_count }
 
-// The background either lacks the phrase, or has less of it for each token than the documents do.
-pub spec fn Extractor.is_rarer_in_background(
+// The words are a phrase of the documents, unless another phrase hides them.
+pub spec fn Extractor.qualifies(
   self,
   documents: [List<Text>],
   words: [Text],
-  count: Int,
+  min_count: Int,
 ) -> Bool {
-  there = @times_in_background(words)
-  there == 0 or there * documents.sum(tokens => tokens.size) < count * @background_size()
+  opaque
+
+  1 <= words.size <= @max_words
+    and @times_in_all(documents, words) >= min_count
+    and @is_rarer_in_background(documents, words)
+    and @holds_together(documents, words)
 }
+
+// The background either lacks the phrase, or has less of it for each token than the documents do.
+pub spec fn Extractor.is_rarer_in_background(self, documents: [List<Text>], words: [Text]) -> Bool {
+  there = @times_in_background(words)
+  there == 0 or there * size_of(documents) < @times_in_all(documents, words) * @background_size()
+}
+
+// Wherever the words are cut in two, the halves meet more often than chance suggests.
+pub spec fn Extractor.holds_together(self, documents: [List<Text>], words: [Text]) -> Bool {
+  every cut in 1..words.size {
+    cohesion.beats_chance(
+      @times_in_all(documents, words),
+      @times_in_all(documents, words[..cut]),
+      @times_in_all(documents, words[cut..]),
+      size_of(documents),
+    )
+  }
+}
+
+// The phrase overlaps every occurrence of the words, and is longer, or as long and no rarer. So a
+// phrase accounts for its own words.
+pub spec fn Extractor.accounts_for(
+  self,
+  documents: [List<Text>],
+  phrase: Phrase,
+  words: [Text],
+) -> Bool {
+  opaque
+
+  (phrase.words.size > words.size
+      or phrase.words.size == words.size and phrase.count() >= @times_in_all(documents, words))
+    and every place: Place {
+      if @occurs_at(documents, words, place) {
+        fragments.overlaps_one(phrase.occurrences, phrase.words.size, place, words.size)
+      }
+    }
+}
+
+pub spec fn Extractor.times_in_all(self, documents: [List<Text>], words: [Text]) -> Int {
+  opaque
+
+  documents.sum(tokens => @times_in(tokens, words))
+}
+
+pub spec fn size_of(documents: [List<Text>]) -> Int { documents.sum(tokens => tokens.size) }
 
 // One phrase has the higher score, or else it's longer, or else commoner, or else earlier.
 pub spec fn is_better(a: Phrase, b: Phrase) -> Bool {
@@ -93,41 +142,4 @@ pub spec fn Extractor.keys_of(self, words: [Text]) -> List<Text> {
 
 pub spec fn fits(documents: [List<Text>], place: Place, size: Int) -> Bool {
   place.document < documents.size and place.start + size <= documents[place.document].size
-}
-
-// The rest carries what's known of a run's terms over to the words that are shown for it.
-
-spec fn shows(documents: [List<Text>], phrase: Phrase, run: Run) -> Bool {
-  phrase.occurrences == run.places
-    and phrase.words.size == run.terms.size
-    and is_verbatim(documents, phrase.words, run.places)
-    and is_commonest(documents, phrase.words, run.places)
-}
-
-spec fn Extractor.stands_for(
-  self,
-  documents: [List<Text>],
-  keys: [Text],
-  words: [Text],
-  run: Run,
-) -> Bool {
-  @has_exact_places(documents, words, run.places)
-    and (every word in words { not @is_boundary(word) })
-    and lexicon.are_known(keys, run.terms)
-    and @keys_of(words) == lexicon.spell(keys, run.terms)
-}
-
-proof fn form_stands_for_its_run(
-  extractor: Extractor,
-  documents: [List<Text>],
-  keys: [Text],
-  text: [List<Term?>],
-  run: Run,
-  words: [Text],
-) {
-  require lexicon.encodes_all(extractor.lexicon, keys, documents, text), lexicon.is_distinct(keys)
-  require runs.is_exact(text, run), is_verbatim(documents, words, run.places)
-  require words.size == run.terms.size, words.size >= 1
-
-  claim extractor.stands_for(documents, keys, words, run)
 }

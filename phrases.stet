@@ -2,7 +2,7 @@
 
 pub module
 
-part guarantees
+part guarantees, core/proofs/phrases
 
 import ./core/background { Background }
 import ./core/cohesion { Frequencies }
@@ -136,7 +136,19 @@ pub fn Extractor.extract(
   }
 
   claim every phrase in result {
-    @is_rarer_in_background(documents, phrase.words, phrase.count())
+    phrase.count() == @times_in_all(documents, phrase.words)
+      and @qualifies(documents, phrase.words, options.min_count)
+  }
+
+  claim every phrase in result { @is_rarer_in_background(documents, phrase.words) }
+
+  // Nothing that qualifies is missed, unless the list is full.
+  claim if result.size < options.limit {
+    every words: List<Text> {
+      if @qualifies(documents, words, options.min_count) {
+        any phrase in result { @accounts_for(documents, phrase, words) }
+      }
+    }
   }
 
   claim result.all_distinct(phrase => @keys_of(phrase.words))
@@ -144,7 +156,10 @@ pub fn Extractor.extract(
 
   (vocabulary, text) = @lexicon.encode(documents)
   token_count = documents.sum(tokens => tokens.size)
-  chosen = fragments.choose(text, @propose(vocabulary, text, token_count, options.min_count))
+  candidates = @propose(vocabulary, text, token_count, options.min_count)
+  spec proposed = candidates
+
+  chosen = fragments.choose(text, candidates)
   scores = scoring.level_ties(chosen.map(choice => {
     @score(documents, token_count, choice, vocabulary.keys_of(choice.run.terms))
   }))
@@ -154,14 +169,31 @@ pub fn Extractor.extract(
   phrases = show(documents, chosen, scores, best)
   prove every at, phrase in phrases {
     @stands_for(documents, vocabulary.keys, phrase.words, chosen[best[at]].run)
+      and phrase.count() == @times_in_all(documents, phrase.words)
+      and @qualifies(documents, phrase.words, options.min_count)
   } by {
-    form_stands_for_its_run(
-      self,
-      documents,
-      vocabulary.keys,
-      text,
-      chosen[best[at]].run,
-      phrase.words,
+    run = chosen[best[at]].run
+    form_stands_for_its_run(self, documents, vocabulary.keys, text, run, phrase.words)
+    candidate_qualifies(
+      self, documents, vocabulary.keys, text, run.terms, phrase.words, options.min_count,
+    )
+  }
+
+  prove if phrases.size < options.limit {
+    every choice in chosen {
+      any phrase in phrases { shows(documents, phrase, choice.run) }
+    }
+  } by {
+    all_are_shown(documents, chosen, best, phrases)
+  }
+
+  prove every words: List<Text> {
+    if phrases.size < options.limit and @qualifies(documents, words, options.min_count) {
+      any phrase in phrases { @accounts_for(documents, phrase, words) }
+    }
+  } by {
+    none_is_missed(
+      self, documents, vocabulary.keys, text, proposed, chosen, phrases, words, options.min_count,
     )
   }
 
@@ -188,19 +220,48 @@ fn Extractor.propose(
 ) -> List<Run> {
   claim result.all_distinct(run => run.terms)
   claim every run in result {
-    runs.is_exact(text, run) and 1 <= run.terms.size <= @max_words and run.places.size >= min_count
+    runs.is_exact(text, run)
+      and run.places.size == runs.times(text, run.terms)
+      and run.places.size >= min_count
+      and @is_candidate(vocabulary.keys, text, token_count, run.terms, min_count)
   }
 
-  claim every run in result {
-    @background.has_less(lexicon.spell(vocabulary.keys, run.terms), run.places.size, token_count)
+  claim every terms: List<Term> {
+    if @is_candidate(vocabulary.keys, text, token_count, terms, min_count) {
+      runs.lists(result, terms)
+    }
   }
 
   var found = runs.find_runs(text, @max_words, min_count)
   frequencies = Frequencies.new(found, token_count)
+  prove every run in found { run.places.size == runs.times(text, run.terms) } by {
+    runs.places_are_counted(text, run.terms, run.places)
+  }
+
+  prove every run in found {
+    frequencies.has_parts(run.terms)
+      and is_cohesive(text, token_count, run.terms)
+        == every cut in 1..run.terms.size { frequencies.halves_attract(run.terms, cut) }
+  } by {
+    parts_are_counted(text, found, frequencies, run.terms, min_count, @max_words)
+  }
+
+  spec repeated = found
+
   found.retain(run => {
     frequencies.holds_together(run.terms)
       and @background.is_rarer(vocabulary.keys_of(run.terms), run.places.size, token_count)
   })
+
+  prove every run in repeated {
+    if @is_candidate(vocabulary.keys, text, token_count, run.terms, min_count) { found.has(run) }
+  }
+
+  prove every terms: List<Term> {
+    if @is_candidate(vocabulary.keys, text, token_count, terms, min_count) {
+      runs.lists(repeated, terms)
+    }
+  }
 
   found
 }

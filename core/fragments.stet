@@ -174,10 +174,12 @@ fn mark(edit cover: Cover, run: Run, choice: Int) {
 
 // The run was chosen, or else each of its occurrences overlaps one choice that went before it.
 pub spec fn is_accounted_for(run: Run, chosen: [Choice]) -> Bool {
-  any choice in chosen {
-    not goes_first(run, choice.run)
-      and overlaps_all(choice.run.places, choice.run.terms.size, run.places, run.terms.size)
-  }
+  any choice in chosen { hides(choice.run, run) }
+}
+
+pub spec fn hides(run: Run, other: Run) -> Bool {
+  not goes_first(other, run)
+    and overlaps_all(run.places, run.terms.size, other.places, other.terms.size)
 }
 
 // Each occurrence of another phrase shares a token with an occurrence of this one.

@@ -1,0 +1,307 @@
+// Carries what's known of a run's terms over to the words that are shown for it, and back.
+
+part of phrases
+
+spec fn shows(documents: [List<Text>], phrase: Phrase, run: Run) -> Bool {
+  phrase.occurrences == run.places
+    and phrase.words.size == run.terms.size
+    and is_verbatim(documents, phrase.words, run.places)
+    and is_commonest(documents, phrase.words, run.places)
+}
+
+spec fn Extractor.stands_for(
+  self,
+  documents: [List<Text>],
+  keys: [Text],
+  words: [Text],
+  run: Run,
+) -> Bool {
+  @has_exact_places(documents, words, run.places)
+    and (every word in words { not @is_boundary(word) })
+    and @spells(keys, run.terms, words)
+    and lexicon.are_known(keys, run.terms)
+    and @keys_of(words) == lexicon.spell(keys, run.terms)
+}
+
+proof fn form_stands_for_its_run(
+  extractor: Extractor,
+  documents: [List<Text>],
+  keys: [Text],
+  text: [List<Term?>],
+  run: Run,
+  words: [Text],
+) {
+  require lexicon.encodes_all(extractor.lexicon, keys, documents, text), lexicon.is_distinct(keys)
+  require runs.is_exact(text, run), is_verbatim(documents, words, run.places)
+  require words.size == run.terms.size, words.size >= 1
+
+  claim extractor.stands_for(documents, keys, words, run)
+}
+
+// This is `qualifies`, for terms.
+spec fn Extractor.is_candidate(
+  self,
+  keys: [Text],
+  text: [List<Term?>],
+  token_count: Int,
+  terms: [Term],
+  min_count: Int,
+) -> Bool {
+  1 <= terms.size <= @max_words
+    and runs.times(text, terms) >= min_count
+    and @background.has_less(lexicon.spell(keys, terms), runs.times(text, terms), token_count)
+    and is_cohesive(text, token_count, terms)
+}
+
+spec fn is_cohesive(text: [List<Term?>], token_count: Int, terms: [Term]) -> Bool {
+  opaque
+
+  every cut in 1..terms.size {
+    cohesion.beats_chance(
+      runs.times(text, terms),
+      runs.times(text, terms[..cut]),
+      runs.times(text, terms[cut..]),
+      token_count,
+    )
+  }
+}
+
+// The halves of a run that's common enough are common enough too, so their counts are known.
+proof fn parts_are_counted(
+  text: [List<Term?>],
+  found: [Run],
+  frequencies: Frequencies,
+  terms: [Term],
+  min_count: Int,
+  max_words: Int,
+) {
+  require runs.has_each(text, found, 1, max_words, min_count)
+  require every run in found { frequencies.count(run.terms) == runs.times(text, run.terms) }
+  require 1 <= terms.size <= max_words, runs.times(text, terms) >= min_count
+
+  claim frequencies.has_parts(terms)
+  claim is_cohesive(text, frequencies.token_count, terms)
+    == every cut in 1..terms.size { frequencies.halves_attract(terms, cut) }
+
+  prove runs.lists(found, terms)
+  prove frequencies.count(terms) == runs.times(text, terms)
+  prove every cut in 1..terms.size {
+    frequencies.count(terms[..cut]) == runs.times(text, terms[..cut])
+      and frequencies.count(terms[cut..]) == runs.times(text, terms[cut..])
+  } by {
+    runs.part_is_no_rarer(text, terms, 0, cut)
+    runs.part_is_no_rarer(text, terms, cut, terms.size)
+    prove runs.lists(found, terms[..cut]) and runs.lists(found, terms[cut..])
+  }
+}
+
+// The text is the documents' encoding, and `keys` has the key of each of its terms.
+spec fn Extractor.encodes(
+  self,
+  documents: [List<Text>],
+  keys: [Text],
+  text: [List<Term?>],
+) -> Bool {
+  lexicon.encodes_all(@lexicon, keys, documents, text) and lexicon.is_distinct(keys)
+}
+
+spec fn Extractor.spells(self, keys: [Text], terms: [Term], words: [Text]) -> Bool {
+  terms.size == words.size and every k in 0..terms.size {
+    terms[k] < keys.size and @lexicon.key(words[k]) == keys[terms[k]]
+  }
+}
+
+proof fn counts_agree(
+  extractor: Extractor,
+  documents: [List<Text>],
+  keys: [Text],
+  text: [List<Term?>],
+  terms: [Term],
+  words: [Text],
+) {
+  require extractor.encodes(documents, keys, text), extractor.spells(keys, terms, words)
+
+  claim extractor.times_in_all(documents, words) == runs.times(text, terms)
+
+  prove every at in 0..text.size {
+    extractor.times_in(documents[at], words) == runs.times_in(text[at], terms)
+  } by {
+    prove every start in 0..text[at].size {
+      extractor.lexicon.begins_at(documents[at], extractor.keys_of(words), start)
+        == runs.begins_at(text[at], terms, start)
+    }
+  }
+
+  prove documents.map(tokens => extractor.times_in(tokens, words))
+    == text.map(document => runs.times_in(document, terms))
+}
+
+proof fn candidate_qualifies(
+  extractor: Extractor,
+  documents: [List<Text>],
+  keys: [Text],
+  text: [List<Term?>],
+  terms: [Term],
+  words: [Text],
+  min_count: Int,
+) {
+  require extractor.encodes(documents, keys, text), extractor.spells(keys, terms, words)
+
+  claim extractor.times_in_all(documents, words) == runs.times(text, terms)
+  claim extractor.qualifies(documents, words, min_count)
+    == extractor.is_candidate(keys, text, size_of(documents), terms, min_count)
+
+  counts_agree(extractor, documents, keys, text, terms, words)
+  prove extractor.keys_of(words) == lexicon.spell(keys, terms)
+  prove every cut in 1..terms.size {
+    extractor.times_in_all(documents, words[..cut]) == runs.times(text, terms[..cut])
+      and extractor.times_in_all(documents, words[cut..]) == runs.times(text, terms[cut..])
+  } by {
+    counts_agree(extractor, documents, keys, text, terms[..cut], words[..cut])
+    counts_agree(extractor, documents, keys, text, terms[cut..], words[cut..])
+  }
+
+  prove extractor.holds_together(documents, words) == is_cohesive(text, size_of(documents), terms)
+}
+
+proof fn all_are_shown(documents: [List<Text>], chosen: [Choice], best: [Int], phrases: [Phrase]) {
+  require best.size == chosen.size, phrases.size == best.size, best.all_distinct(index => index)
+  require every at, index in best {
+    0 <= index < chosen.size and shows(documents, phrases[at], chosen[index].run)
+  }
+
+  claim every choice in chosen {
+    any phrase in phrases { shows(documents, phrase, choice.run) }
+  }
+
+  pigeonhole_in_range(best, index => index, 0, chosen.size)
+}
+
+// Words that occur in the documents have terms.
+proof fn words_have_terms(
+  extractor: Extractor,
+  documents: [List<Text>],
+  keys: [Text],
+  text: [List<Term?>],
+  words: [Text],
+) {
+  require extractor.encodes(documents, keys, text), extractor.times_in_all(documents, words) >= 1
+  require keys.size <= Size.max_items()
+
+  claim extractor.spells(keys, extractor.terms_of(keys, words), words)
+
+  prove any tokens in documents { extractor.times_in(tokens, words) >= 1 }
+  prove every tokens in documents {
+    every start in 0..tokens.size {
+      if extractor.lexicon.begins_at(tokens, extractor.keys_of(words), start) {
+        every key in extractor.keys_of(words) { key != "" and keys.has(key) }
+      }
+    }
+  }
+
+  prove every key in extractor.keys_of(words) { key != "" and keys.has(key) }
+}
+
+spec fn Extractor.terms_of(self, keys: [Text], words: [Text]) -> [Term] {
+  @keys_of(words).map(key => Term(min(keys.find(key) else 0, 1 << 56)))
+}
+
+proof fn none_is_missed(
+  extractor: Extractor,
+  documents: [List<Text>],
+  keys: [Text],
+  text: [List<Term?>],
+  proposed: [Run],
+  chosen: [Choice],
+  phrases: [Phrase],
+  words: [Text],
+  min_count: Int,
+) {
+  require extractor.encodes(documents, keys, text)
+  require words.size <= Size.max_items(), keys.size <= Size.max_items()
+  require min_count >= 1, extractor.qualifies(documents, words, min_count)
+  require every terms: List<Term> {
+    if extractor.is_candidate(keys, text, size_of(documents), terms, min_count) {
+      runs.lists(proposed, terms)
+    }
+  }
+
+  require every run in proposed {
+    runs.is_exact(text, run)
+      and run.places.size == runs.times(text, run.terms)
+      and fragments.is_accounted_for(run, chosen)
+  }
+
+  require every choice in chosen {
+    any phrase in phrases { shows(documents, phrase, choice.run) }
+  }
+
+  claim any phrase in phrases { extractor.accounts_for(documents, phrase, words) }
+
+  terms = extractor.terms_of(keys, words)
+  words_have_terms(extractor, documents, keys, text, words)
+  candidate_qualifies(extractor, documents, keys, text, terms, words, min_count)
+  prove runs.lists(proposed, terms)
+  prove every run in proposed {
+    if run.terms == terms {
+      any phrase in phrases { extractor.accounts_for(documents, phrase, words) }
+    }
+  } by {
+    words_are_accounted_for(extractor, documents, keys, text, run, chosen, phrases, words)
+  }
+}
+
+proof fn words_are_accounted_for(
+  extractor: Extractor,
+  documents: [List<Text>],
+  keys: [Text],
+  text: [List<Term?>],
+  run: Run,
+  chosen: [Choice],
+  phrases: [Phrase],
+  words: [Text],
+) {
+  require extractor.encodes(documents, keys, text), extractor.spells(keys, run.terms, words)
+  require words.size >= 1, runs.is_exact(text, run), fragments.is_accounted_for(run, chosen)
+  require run.places.size == extractor.times_in_all(documents, words)
+  require every choice in chosen {
+    any phrase in phrases { shows(documents, phrase, choice.run) }
+  }
+
+  claim any phrase in phrases { extractor.accounts_for(documents, phrase, words) }
+
+  prove every place: Place {
+    if extractor.occurs_at(documents, words, place) { run.places.has(place) }
+  } by {
+    terms_occur_there(extractor, documents, keys, text, run.terms, words, place)
+  }
+
+  prove every choice in chosen {
+    every phrase in phrases {
+      if shows(documents, phrase, choice.run) and fragments.hides(choice.run, run) {
+        extractor.accounts_for(documents, phrase, words)
+      }
+    }
+  }
+
+  if chosen.first_where(choice => fragments.hides(choice.run, run)) is some(choice) {
+    if phrases.first_where(phrase => shows(documents, phrase, choice.run)) is some(phrase) {
+      prove extractor.accounts_for(documents, phrase, words)
+    }
+  }
+}
+
+proof fn terms_occur_there(
+  extractor: Extractor,
+  documents: [List<Text>],
+  keys: [Text],
+  text: [List<Term?>],
+  terms: [Term],
+  words: [Text],
+  place: Place,
+) {
+  require extractor.encodes(documents, keys, text), extractor.spells(keys, terms, words)
+  require words.size >= 1, extractor.occurs_at(documents, words, place)
+
+  claim runs.occurs_at(text, terms, place)
+}
