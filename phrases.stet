@@ -2,6 +2,10 @@
 
 pub module
 
+// A panic or an endless loop here would stop the program that imports this package.
+must only panic explicitly
+must terminate
+
 part guarantees, core/proofs/phrases
 
 import ./core/background { Background }
@@ -155,8 +159,13 @@ pub fn Extractor.extract(
   claim result.sorted((a, b) => is_better(a, b))
 
   (vocabulary, text) = @lexicon.encode(documents)
-  token_count = documents.sum(tokens => tokens.size)
-  candidates = @propose(vocabulary, text, token_count, options.min_count)
+
+  // The empty run has a place for each token, so unlike a sum, this count plainly can't overflow.
+  empty = runs.empty_run(text)
+  token_count = empty.places.size
+  proof sizes_agree(self, documents, vocabulary.keys, text)
+
+  candidates = @propose(vocabulary, text, empty, options.min_count)
   spec proposed = candidates
 
   chosen = fragments.choose(text, candidates)
@@ -215,24 +224,30 @@ fn Extractor.propose(
   self,
   vocabulary: Vocabulary,
   text: [List<Term?>],
-  token_count: Size,
+  take empty: Run,
   min_count: Positive,
 ) -> List<Run> {
+  proved require uses_only(vocabulary.keys, text),
+    runs.is_exact(text, empty),
+    empty.terms.is_empty()
+
+  spec size = (old empty).places.size
+
   claim result.all_distinct(run => run.terms)
   claim every run in result {
     runs.is_exact(text, run)
+      and lexicon.are_known(vocabulary.keys, run.terms)
       and run.places.size == runs.times(text, run.terms)
       and run.places.size >= min_count
-      and @is_candidate(vocabulary.keys, text, token_count, run.terms, min_count)
+      and @is_candidate(vocabulary.keys, text, size, run.terms, min_count)
   }
 
   claim every terms: List<Term> {
-    if @is_candidate(vocabulary.keys, text, token_count, terms, min_count) {
-      runs.lists(result, terms)
-    }
+    if @is_candidate(vocabulary.keys, text, size, terms, min_count) { runs.lists(result, terms) }
   }
 
-  var found = runs.find_runs(text, @max_words, min_count)
+  token_count = empty.places.size
+  var found = runs.find_runs(text, empty, @max_words, min_count)
   frequencies = Frequencies.new(found, token_count)
   prove every run in found { run.places.size == runs.times(text, run.terms) } by {
     runs.places_are_counted(text, run.terms, run.places)
@@ -244,6 +259,10 @@ fn Extractor.propose(
         == every cut in 1..run.terms.size { frequencies.halves_attract(run.terms, cut) }
   } by {
     parts_are_counted(text, found, frequencies, run.terms, min_count, @max_words)
+  }
+
+  prove every run in found { lexicon.are_known(vocabulary.keys, run.terms) } by {
+    terms_are_known(vocabulary.keys, text, run)
   }
 
   spec repeated = found
@@ -273,7 +292,7 @@ fn Extractor.score(
   choice: Choice,
   keys: [Text],
 ) -> F64 {
-  proved require not keys.is_empty()
+  proved require not keys.is_empty(), runs.fits(documents, choice.run)
 
   count = choice.run.places.size
   scoring.unusualness(@background, keys, count, token_count)
@@ -282,6 +301,11 @@ fn Extractor.score(
 
 // Makes a phrase of the choice at each index.
 fn show(documents: [List<Text>], chosen: [Choice], scores: [F64], indexes: [Int]) -> List<Phrase> {
+  proved require scores.size == chosen.size, every index in indexes { 0 <= index < chosen.size }
+  proved require every choice in chosen {
+    choice.run.places.size >= 1 and runs.fits(documents, choice.run)
+  }
+
   claim result.size == indexes.size
   claim every at, index in indexes {
     shows(documents, result[at], chosen[index].run) and identical(result[at].score, scores[index])
@@ -294,6 +318,8 @@ fn show(documents: [List<Text>], chosen: [Choice], scores: [F64], indexes: [Int]
 }
 
 fn commonest_form(documents: [List<Text>], run: Run) -> List<Text> {
+  proved require run.places.size >= 1, runs.fits(documents, run)
+
   claim result.size == run.terms.size and is_verbatim(documents, result, run.places)
   claim is_commonest(documents, result, run.places)
 
@@ -313,5 +339,5 @@ fn commonest_form(documents: [List<Text>], run: Run) -> List<Text> {
   }
 
   forms = counts.keys()
-  forms.max_by(form => counts[form]) else panic("a run occurs at least once")
+  forms.max_by(form => counts[form]) else never
 }

@@ -14,6 +14,7 @@ pub type Background {
   phrases: ProofOnly<List<List<Text>>> = proof_only([]),
 }
   claim is_trie(@counts, @vocabulary.keys, @phrases)
+  claim @token_count >= 0 and every _, count in @counts { 0 <= count <= @token_count }
 
 // A line of a frequency table: a word or a phrase, as tokens, and how often it occurs.
 pub data Count { words: List<Text>, count: Int }
@@ -56,14 +57,15 @@ pub fn Background.add_document(edit self, lexicon: Lexicon, tokens: [Text], max_
   spec known = @vocabulary.keys
 
   for start in 0..terms.size {
-    invariant @follows(lexicon) and @vocabulary.keys == known and @token_count == old @token_count
+    invariant @follows(lexicon) and @vocabulary.keys == known
+    invariant @token_count == old @token_count + start
     invariant every keys: List<Text> {
       @times(keys)
         == (old self).times(keys)
           + if 1 <= keys.size <= max_words { lexicon.times_before(tokens, keys, start) } else { 0 }
     }
 
-    @add_beginnings(terms[start..].first_items(max_words))
+    @add_token(terms[start..].first_items(max_words))
     prove every keys: List<Text> {
       if 1 <= keys.size <= max_words {
         lexicon.times_before(tokens, keys, start + 1)
@@ -74,24 +76,23 @@ pub fn Background.add_document(edit self, lexicon: Lexicon, tokens: [Text], max_
       window_matches_tokens(lexicon, known, tokens, terms, start, max_words, keys)
     }
   }
-
-  @token_count += tokens.size
 }
 
-// Counts the first word, the first two words and so on, up to a boundary.
-fn Background.add_beginnings(edit self, slots: [Term?]) {
+// Counts the first slot's token, and each phrase that begins there.
+fn Background.add_token(edit self, slots: [Term?]) {
   proved require every slot in slots {
     if slot is some(term) { term < @vocabulary.keys.size }
   }
 
-  claim identical(@vocabulary, old @vocabulary) and @token_count == old @token_count
+  claim identical(@vocabulary, old @vocabulary) and @token_count == old @token_count + 1
   claim every keys: List<Text> {
     @times(keys) == (old self).times(keys) + Int(begins_with(@vocabulary.keys, slots, keys))
   }
 
+  @token_count += 1
   var entry = root
   for at, slot in slots {
-    invariant identical(@vocabulary, old @vocabulary) and @token_count == old @token_count
+    invariant identical(@vocabulary, old @vocabulary) and @token_count == old @token_count + 1
     invariant root <= entry < @phrases.size and phrase_at(@phrases, entry).size == at
     invariant at == 0 or begins_with(@vocabulary.keys, slots, phrase_at(@phrases, entry))
     invariant every keys: List<Text> {
@@ -130,7 +131,7 @@ fn Background.entry_after(edit self, entry: Int, term: Term) -> Int {
 }
 
 fn Background.add_to(edit self, entry: Int, count: Int) {
-  proved require 0 <= entry < @phrases.size
+  proved require 0 <= entry < @phrases.size, 0 <= count <= @token_count - @times(@phrases[entry])
 
   claim identical(self, Background { ..old self, counts: @counts })
   claim every keys: List<Text> {
@@ -157,8 +158,9 @@ pub fn Background.add_counts(edit self, lexicon: Lexicon, counts: [Count], token
 
   if not 0 <= token_count <= (1 << 56) - @token_count { fail :bad_token_count }
   totals = fold_counts(lexicon, counts, token_count)
+  @token_count += token_count
   for keys, count in totals {
-    invariant @follows(lexicon) and @token_count == old @token_count
+    invariant @follows(lexicon) and @token_count == old @token_count + token_count
     invariant every other: List<Text> {
       @times(other)
         == (old self).times(other) + if _rest.has(other) { 0 } else { totals.get(other) else 0 }
@@ -166,12 +168,10 @@ pub fn Background.add_counts(edit self, lexicon: Lexicon, counts: [Count], token
 
     @add_phrase(keys, count)
   }
-
-  @token_count += token_count
 }
 
 fn Background.add_phrase(edit self, keys: [Text], count: Int) {
-  proved require not keys.is_empty()
+  proved require not keys.is_empty(), 0 <= count <= @token_count - @times(keys)
 
   claim @token_count == old @token_count
   claim every lexicon: Lexicon {
@@ -207,9 +207,10 @@ fn fold_counts(lexicon: Lexicon, counts: [Count], token_count: Int) -> Map<List<
 
   claim fails == not is_possible(lexicon, counts, token_count)
   claim if succeeds {
-    (every keys, _ in result { not keys.is_empty() }) and every keys: List<Text> {
-      (result.get(keys) else 0) == times_listed(lexicon, counts, keys)
-    }
+    (every keys, total in result { not keys.is_empty() and 0 <= total <= token_count })
+      and every keys: List<Text> {
+        (result.get(keys) else 0) == times_listed(lexicon, counts, keys)
+      }
   }
 
   var totals = Map<List<Text>, Int>()

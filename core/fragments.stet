@@ -20,6 +20,7 @@ type Cover = List<List<List<Int>>>
 
 pub fn choose(text: [List<Term?>], take candidates: List<Run>) -> List<Choice> {
   proved require every run in candidates { run.terms.size >= 1 and run.places.size >= 1 }
+  proved require every run in candidates { runs.fits(text, run) }
   proved require candidates.all_distinct(run => run.terms)
 
   claim every choice in result { (old candidates).has(choice.run) }
@@ -52,7 +53,7 @@ pub fn choose(text: [List<Term?>], take candidates: List<Run>) -> List<Choice> {
     }
 
     invariant every done in sorted[..at] { is_accounted_for(done, chosen) }
-    invariant has_only_true_marks(cover, chosen)
+    invariant has_only_true_marks(cover, chosen) and has_same_shape(text, cover)
     invariant chosen.all_distinct(choice => choice.run.terms)
     invariant chosen.sorted((a, b) => goes_first(a.run, b.run))
 
@@ -92,7 +93,7 @@ pub fn choose(text: [List<Term?>], take candidates: List<Run>) -> List<Choice> {
 
 // Returns the most occurrences of a run that overlap any one choice.
 fn largest_overlap(cover: Cover, run: Run) -> Int {
-  proved require run.terms.size >= 1
+  proved require run.terms.size >= 1, runs.fits(cover, run)
 
   claim every choice: Int {
     if every place in run.places { is_covered(cover, place.document, place.start, choice) } {
@@ -132,6 +133,8 @@ fn largest_overlap(cover: Cover, run: Run) -> Int {
 
 // Lists the choices that overlap one occurrence. It reuses the list, to save allocating one.
 fn list_touched(edit touched: List<Int>, cover: Cover, place: Place, words: Size) {
+  proved require place.document < cover.size, place.start + words <= cover[place.document].size
+
   claim touched.all_distinct(choice => choice)
   claim every choice: Int { touched.has(choice) == touches(cover, place, words, choice) }
 
@@ -157,14 +160,17 @@ fn list_touched(edit touched: List<Int>, cover: Cover, place: Place, words: Size
 }
 
 fn mark(edit cover: Cover, run: Run, choice: Int) {
+  proved require runs.fits(cover, run)
+
+  claim has_same_shape(old cover, cover)
   claim is_marked(cover, run, choice) and keeps_marks(old cover, cover)
   claim adds_only(old cover, cover, run, choice)
 
   for place in run.places {
-    invariant adds_only(old cover, cover, run, choice)
+    invariant adds_only(old cover, cover, run, choice) and has_same_shape(old cover, cover)
 
     for at in place.start..place.start + run.terms.size {
-      invariant adds_only(old cover, cover, run, choice)
+      invariant adds_only(old cover, cover, run, choice) and has_same_shape(old cover, cover)
 
       prove lies_over(run, place.document, at)
       cover[place.document][at].push_unique(choice)

@@ -61,6 +61,8 @@ pub fn Vocabulary.find(self, key: Str) -> Term? {
 }
 
 pub fn Vocabulary.keys_of(self, terms: [Term]) -> List<Text> {
+  proved require are_known(@keys, terms)
+
   claim result == spell(@keys, terms)
 
   terms.map(term => @keys[term])

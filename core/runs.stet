@@ -16,13 +16,19 @@ pub Place is Ordered
 pub data Run { terms: List<Term>, places: List<Place> }
 
 // Returns every run of up to max_words words that occurs at least min_count times, shortest first.
-pub fn find_runs(text: [List<Term?>], max_words: Int, min_count: Int) -> List<Run> {
-  proved require max_words >= 1, min_count >= 1
+// It starts from the text's empty run.
+pub fn find_runs(
+  text: [List<Term?>],
+  take empty: Run,
+  max_words: Int,
+  min_count: Int,
+) -> List<Run> {
+  proved require is_exact(text, empty), empty.terms.is_empty(), max_words >= 1, min_count >= 1
 
   claim terminates
   claim are_runs(text, result, 1, max_words, min_count)
 
-  var runs = List<Run>(), longest = extend_all(text, [empty_run(text)], 0, min_count)
+  var runs = List<Run>(), longest = extend_all(text, [empty], 0, min_count)
   for size in 1..max_words {
     invariant are_runs(text, runs, 1, size - 1, min_count)
     invariant are_runs(text, longest, size, size, min_count)
@@ -73,12 +79,16 @@ fn extend_all(text: [List<Term?>], runs: [Run], size: Int, min_count: Int) -> Li
 }
 
 // The run of no words, which occurs at every token.
-fn empty_run(text: [List<Term?>]) -> Run {
+pub fn empty_run(text: [List<Term?>]) -> Run {
   claim is_exact(text, result) and result.terms.is_empty()
+  claim result.places.size == text.sum(terms => terms.size)
 
   var places = List<Place>()
   for document, terms in text {
+    invariant places.size == text[..document].sum(done => done.size)
+
     for start in 0..terms.size {
+      invariant places.size == text[..document].sum(done => done.size) + start
       invariant every place: Place {
         places.has(place)
           == (place.document < document and place.start < text[place.document].size
@@ -148,6 +158,8 @@ fn extensions(text: [List<Term?>], run: Run, min_count: Int) -> List<Run> {
 
 // Returns none at a boundary, and at the end of the document.
 fn term_after(text: [List<Term?>], place: Place, words: Size) -> Term? {
+  proved require place.document < text.size
+
   try text[place.document].get(place.start + words)
 }
 
@@ -207,6 +219,14 @@ pub spec fn is_exact(text: [List<Term?>], run: Run) -> Bool {
 pub spec fn are_places(text: [List<Term?>], terms: [Term], places: [Place]) -> Bool {
   in_reading_order(places)
     and every place: Place { places.has(place) == occurs_at(text, terms, place) }
+}
+
+// Each of the run's occurrences lies within a document.
+pub spec fn fits<T: Exact>(documents: [List<T>], run: Run) -> Bool {
+  every place in run.places {
+    place.document < documents.size
+      and place.start + run.terms.size <= documents[place.document].size
+  }
 }
 
 pub spec fn in_reading_order(places: [Place]) -> Bool {

@@ -1,7 +1,8 @@
 import ../helpers { digit_text }
 
 fn summary(documents: [Text], max_words: Int, min_count: Int) -> List<Text> {
-  find_runs(digit_text(documents), max_words, min_count).map(run => {
+  text = digit_text(documents)
+  find_runs(text, empty_run(text), max_words, min_count).map(run => {
     terms = run.terms.map(term => "{term}").join("")
     "{terms} at {run.places.map(place => "{place.document}:{place.start}").join(" ")}"
   })

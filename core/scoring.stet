@@ -40,6 +40,8 @@ fn chance_count(background: Background, keys: [Text]) -> F64 {
 // Each document that has the phrase adds at least 1. It adds the square root of its occurrences if
 // they're evenly spaced, and little more than 1 if they're bunched together.
 pub fn spread(documents: [List<Text>], places: [Place]) -> F64 {
+  proved require every place in places { place.document < documents.size }
+
   var total = 0.0
   for group in places.chunks_by(place => place.document) {
     total += reduced_frequency(group, documents[group[0].document].size).sqrt()
@@ -52,6 +54,8 @@ pub fn spread(documents: [List<Text>], places: [Place]) -> F64 {
 // the average gap from the one before, and in proportion if it's nearer. The document is taken as a
 // ring, so that the first occurrence has a gap too.
 fn reduced_frequency(places: [Place], token_count: Size) -> F64 {
+  proved require not places.is_empty()
+
   var previous = places[places.size - 1].start - token_count, total = 0.0
   for place in places {
     total += min(F64(place.start - previous) * F64(places.size) / F64(token_count), 1.0)

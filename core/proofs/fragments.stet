@@ -76,3 +76,8 @@ proof fn marks_account_for_run(cover: Cover, chosen: [Choice], run: Run) {
     prove touches(cover, run.places[0], run.terms.size, index)
   }
 }
+
+spec fn has_same_shape<T: Exact>(text: [List<T>], cover: Cover) -> Bool {
+  cover.size == text.size
+    and every document in 0..text.size { cover[document].size == text[document].size }
+}

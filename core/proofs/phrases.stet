@@ -305,3 +305,32 @@ proof fn terms_occur_there(
 
   claim runs.occurs_at(text, terms, place)
 }
+
+spec fn uses_only(keys: [Text], text: [List<Term?>]) -> Bool {
+  every document in text {
+    every slot in document {
+      if slot is some(term) { term < keys.size }
+    }
+  }
+}
+
+proof fn terms_are_known(keys: [Text], text: [List<Term?>], run: Run) {
+  require uses_only(keys, text), runs.is_exact(text, run), run.places.size >= 1
+
+  claim lexicon.are_known(keys, run.terms)
+
+  prove runs.occurs_at(text, run.terms, run.places[0])
+}
+
+proof fn sizes_agree(
+  extractor: Extractor,
+  documents: [List<Text>],
+  keys: [Text],
+  text: [List<Term?>],
+) {
+  require extractor.encodes(documents, keys, text)
+
+  claim size_of(documents) == text.sum(terms => terms.size)
+
+  prove documents.map(tokens => tokens.size) == text.map(terms => terms.size)
+}
