@@ -77,6 +77,7 @@ proof fn parts_are_counted(
 ) {
   require runs.has_each(text, found, 1, max_words, min_count)
   require every run in found { frequencies.count(run.terms) == runs.times(text, run.terms) }
+  require terms.size <= Size.max_items()
   require 1 <= terms.size <= max_words, runs.times(text, terms) >= min_count
 
   claim frequencies.has_parts(terms)
@@ -190,16 +191,41 @@ proof fn words_have_terms(
 
   claim extractor.spells(keys, extractor.terms_of(keys, words), words)
 
-  prove any tokens in documents { extractor.times_in(tokens, words) >= 1 }
-  prove every tokens in documents {
-    every start in 0..tokens.size {
-      if extractor.lexicon.begins_at(tokens, extractor.keys_of(words), start) {
-        every key in extractor.keys_of(words) { key != "" and keys.has(key) }
-      }
-    }
+  wanted = extractor.keys_of(words)
+  prove any at in 0..documents.size { extractor.times_in(documents[at], words) >= 1 }
+  prove every at in 0..documents.size {
+    if extractor.times_in(documents[at], words) >= 1 { has_keys(keys, wanted) }
+  } by {
+    keys_are_known(extractor.lexicon, keys, documents[at], text[at], wanted, documents[at].size)
   }
 
-  prove every key in extractor.keys_of(words) { key != "" and keys.has(key) }
+  prove has_keys(keys, wanted)
+}
+
+spec fn has_keys(keys: [Text], wanted: [Text]) -> Bool {
+  every key in wanted { key != "" and keys.has(key) }
+}
+
+proof fn keys_are_known(
+  rules: Lexicon,
+  keys: [Text],
+  tokens: [Text],
+  slots: [Term?],
+  wanted: [Text],
+  end: Int,
+) {
+  require lexicon.encodes(rules, keys, tokens, slots), rules.times_before(tokens, wanted, end) >= 1
+  decreases end
+
+  claim has_keys(keys, wanted)
+
+  if rules.begins_at(tokens, wanted, end - 1) {
+    prove every k in 0..wanted.size {
+      slots[end - 1 + k] is some(term) and keys[term] == wanted[k] and wanted[k] != ""
+    }
+  } else {
+    keys_are_known(rules, keys, tokens, slots, wanted, end - 1)
+  }
 }
 
 spec fn Extractor.terms_of(self, keys: [Text], words: [Text]) -> [Term] {

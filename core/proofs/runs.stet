@@ -87,9 +87,14 @@ proof fn part_begins_as_often(document: [Term?], terms: [Term], from: Int, to: I
   }
 }
 
+// A proof's lists can be any size, but a Place can only point into one that code could hold.
+pub spec fn has_real_size(text: [List<Term?>]) -> Bool {
+  text.size <= 1 << 56 and every document in text { document.size <= 1 << 56 }
+}
+
 // A list of just the places where the terms occur is as long as their count.
 pub proof fn places_are_counted(text: [List<Term?>], terms: [Term], places: [Place]) {
-  require are_places(text, terms, places)
+  require has_real_size(text), are_places(text, terms, places)
 
   claim places.size == times(text, terms)
 
@@ -103,7 +108,7 @@ proof fn earlier_documents_are_counted(
   places: [Place],
   end: Int,
 ) {
-  require are_places(text, terms, places), 0 <= end <= text.size
+  require has_real_size(text), are_places(text, terms, places), 0 <= end <= text.size
   decreases end
 
   claim count_before(places, end, 0) == text[..end].sum(document => times_in(document, terms))
@@ -123,7 +128,7 @@ proof fn earlier_starts_are_counted(
   document: Int,
   end: Int,
 ) {
-  require are_places(text, terms, places), 0 <= document < text.size
+  require has_real_size(text), are_places(text, terms, places), 0 <= document < text.size
   require 0 <= end <= text[document].size
   decreases end
 
