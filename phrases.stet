@@ -68,6 +68,16 @@ pub fn Extractor.new(
   max_words: Positive = 4,
 ) -> Extractor {
   claim every word in boundaries { result.is_boundary(word) }
+  claim every token: Text {
+    result.is_boundary(token)
+      == ((old fold)(token) == ""
+        or any word in boundaries { (old fold)(word) == (old fold)(token) })
+  }
+
+  claim every token: Text {
+    result.is_boundary(token) or result.keys_of([token]) == [(old fold)(token)]
+  }
+
   claim result.max_words == max_words
   claim result.background_size() == 0
   claim every words: List<Text> { result.times_in_background(words) == 0 }

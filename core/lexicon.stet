@@ -4,6 +4,13 @@ pub type Lexicon { fold: fn(Str) -> Text, boundaries: Set<Text> }
 
 pub fn Lexicon.new(boundaries: [Text], take fold: fn(Str) -> Text) -> Lexicon {
   claim every word in boundaries { result.key(word) is none }
+  claim every token: Text {
+    if (old fold)(token) == "" or any word in boundaries { (old fold)(word) == (old fold)(token) } {
+      result.key(token) is none
+    } else {
+      result.key(token) == (old fold)(token)
+    }
+  }
 
   keys = Set.of(boundaries.map(word => fold(word)))
   Lexicon { fold, boundaries: keys }
