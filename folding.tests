@@ -20,12 +20,18 @@ test "plurals and possessives fold with their singulars" {
     ("user", "user's"),
     ("user", "user’s"),
     ("user", "users'"),
+    ("user", "users’"),
   )
   expect english_plurals(singular) == english_plurals(variant)
 }
 
 test "words that only look like plurals are kept apart" {
   (word, other) = each(("its", "it"), ("loss", "los"), ("plus", "plu"), ("she", "sh"))
+  expect english_plurals(word) != english_plurals(other)
+}
+
+test "a final e or a hyphen can make a different word" {
+  (word, other) = each(("plane", "plan"), ("notes", "not"), ("re-sign", "resign"))
   expect english_plurals(word) != english_plurals(other)
 }
 

@@ -143,3 +143,27 @@ test "a phrase that's only just rarer in a huge background still has a score abo
   found = extractor.extract(documents(["sun . sun ."]))
   expect found.size == 1 and found[0].score > 0.0
 }
+
+test "by default, a list has ten phrases of up to four words, and only case is folded" {
+  extractor = Extractor.new(["."])
+  eleven = "a . b . c . d . e . f . g . h . i . j . k"
+  expect listed(extractor, [eleven, eleven]) == tokens("a b c d e f g h i j")
+  expect listed(extractor, ["a b c d e", "a b c d e"]) == ["a b c d", "e"]
+  expect listed(extractor, ["Pump . pump . pumps . pumps"]) == ["Pump", "pumps"]
+}
+
+test "the largest settings work" {
+  var extractor = Extractor.new(["."], max_words: Int.max_value())
+  extractor.add_background(tokens("a b . x y z"))
+  texts: List<Text> = ["a b c d e f", "a b c d e f"]
+  expect listed(extractor, texts, Options { limit: 1 << 56 }) == ["a b c d e f"]
+  expect listed(extractor, texts, Options { min_count: Int.max_value() }).is_empty()
+}
+
+test "documents can still be added to a background that's too full for a table" {
+  var extractor = Extractor.new(["."])
+  extractor.add_background_counts([Count { words: ["sun"], count: 1 << 56 }], 1 << 56)
+  extractor.add_background(tokens("sun wind"))
+  expect listed(extractor, ["sun . wind", "sun . wind"]) == ["wind"]
+  expect extractor.add_background_counts([], 1) fails :bad_token_count
+}

@@ -52,6 +52,19 @@ test "an impossible table is refused, and none of it is added" {
   expect background.token_count == 0 and background.count(["sea"]) == 0
 }
 
+fn refusal(counts: [Count], token_count: Int) -> Text {
+  var background = Background.new()
+  background.add_counts(rules, counts, token_count) catch e { return "{e}" }
+  "accepted"
+}
+
+test "a refusal names the line that's at fault" {
+  expect refusal([line("sea", 1), line("", 1), line(".", -1)], 9) == "count 2 is negative"
+  expect refusal([line("sea", 10)], 9) == "count 0, with its variants, exceeds the token count"
+  expect refusal([], -1) == "the token count is negative, or takes the background past 2^56 tokens"
+  expect refusal([line("sea", 9), line(".", 10)], 9) == "accepted"
+}
+
 test "rates are compared exactly, at the largest size" {
   var background = Background.new()
   background.add_counts(rules, [line("less", (1 << 55) - 1), line("half", 1 << 55)], 1 << 56)

@@ -39,6 +39,7 @@ fn main() {
   everything = Options { limit: 1 << 40, min_count: 1 }
   unique = timed("noise, listing every phrase", () => extractor.extract(documents, everything))
   check("the whole list", unique.any(phrase => phrase.text() == "old fig tree"))
+  check("the scores", unique.all(phrase => phrase.score > 0.0 and phrase.score.is_finite()))
 
   copies = List.filled(2_000, documents[0])
   copied = timed("copies of one document", () => extractor.extract(copies))
