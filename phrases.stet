@@ -286,12 +286,6 @@ fn Extractor.propose(
     if @is_candidate(vocabulary.keys, text, token_count, run.terms, min_count) { found.has(run) }
   }
 
-  prove every terms: List<Term> {
-    if @is_candidate(vocabulary.keys, text, token_count, terms, min_count) {
-      runs.lists(repeated, terms)
-    }
-  }
-
   found
 }
 

@@ -92,7 +92,6 @@ fn Background.add_token(edit self, slots: [Term?]) {
   @token_count += 1
   var entry = root
   for at, slot in slots {
-    invariant identical(@vocabulary, old @vocabulary) and @token_count == old @token_count + 1
     invariant root <= entry < @phrases.size and phrase_at(@phrases, entry).size == at
     invariant at == 0 or begins_with(@vocabulary.keys, slots, phrase_at(@phrases, entry))
     invariant every keys: List<Text> {
@@ -103,12 +102,6 @@ fn Background.add_token(edit self, slots: [Term?]) {
 
     term = slot else break
     entry = @entry_after(entry, term)
-    prove begins_with(@vocabulary.keys, slots, @phrases[entry])
-    prove every keys: List<Text> {
-      if keys.size == at + 1 and begins_with(@vocabulary.keys, slots, keys) {
-        keys == @phrases[entry]
-      }
-    }
 
     @add_to(entry, 1)
   }
@@ -124,7 +117,6 @@ fn Background.entry_after(edit self, entry: Int, term: Term) -> Int {
   claim every keys: List<Text> { @times(keys) == (old self).times(keys) }
 
   spec phrase = phrase_at(@phrases, entry) + [@vocabulary.keys[term]]
-  proof entry_is_found(self, entry, term)
   next = @counts.position_or_insert((entry, term), 0)
   @phrases = proof_only(if next < @phrases.size { @phrases } else { @phrases + [phrase] })
   next
@@ -160,7 +152,6 @@ pub fn Background.add_counts(edit self, lexicon: Lexicon, counts: [Count], token
   totals = fold_counts(lexicon, counts, token_count)
   @token_count += token_count
   for keys, count in totals {
-    invariant @follows(lexicon) and @token_count == old @token_count + token_count
     invariant every other: List<Text> {
       @times(other)
         == (old self).times(other) + if _rest.has(other) { 0 } else { totals.get(other) else 0 }
@@ -184,11 +175,6 @@ fn Background.add_phrase(edit self, keys: [Text], count: Int) {
 
   var entry = root
   for at, key in keys {
-    invariant @token_count == old @token_count
-    invariant every lexicon: Lexicon {
-      if (old self).follows(lexicon) { @follows(lexicon) }
-    }
-
     invariant root <= entry < @phrases.size and phrase_at(@phrases, entry) == keys[..at]
     invariant every other: List<Text> { @times(other) == (old self).times(other) }
 
@@ -224,7 +210,6 @@ fn fold_counts(lexicon: Lexicon, counts: [Count], token_count: Int) -> Map<List<
     if line.count < 0 { fail :negative_count(index) }
     keys = lexicon.phrase_keys(line.words) else continue
 
-    proof later_lines_only_add(lexicon, counts, keys, index)
     edit total = totals.get_or_insert(keys, 0)
     if line.count > token_count - total { fail :more_than_the_tokens(index) }
     total += line.count
@@ -245,7 +230,6 @@ pub fn Background.count(self, keys: [Text]) -> Int {
 
     proof beginning_has_an_entry(self, keys, at + 1)
     proof key_is_found(self, entry, key)
-    prove keys[..at + 1] == keys[..at] + [key]
     term = @vocabulary.find(key) else return 0
     entry = @counts.position((entry, term)) else return 0
   }

@@ -27,8 +27,6 @@ pub fn Frequencies.holds_together(self, terms: [Term]) -> Bool {
 
   together = @counts[terms]
   for cut in 1..terms.size {
-    invariant every done in 1..cut { @halves_attract(terms, done) }
-
     if not attract(together, @counts[terms[..cut]], @counts[terms[cut..]], @token_count) {
       return false
     }

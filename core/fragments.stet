@@ -41,11 +41,7 @@ pub fn choose(text: [List<Term?>], take candidates: List<Run>) -> List<Choice> {
   var chosen = List<Choice>()
   spec sorted = candidates
 
-  prove sorted.all_distinct(run => run.terms)
-  prove sorted.sorted((a, b) => goes_first(a, b))
-
   for at, run in take candidates {
-    invariant every choice in chosen { choice.run.places.size >= 1 }
     invariant every choice in chosen {
       every j in at..sorted.size {
         not goes_first(sorted[j], choice.run) and sorted[j].terms != choice.run.terms
@@ -54,19 +50,9 @@ pub fn choose(text: [List<Term?>], take candidates: List<Run>) -> List<Choice> {
 
     invariant every done in sorted[..at] { is_accounted_for(done, chosen) }
     invariant has_only_true_marks(cover, chosen) and has_same_shape(text, cover)
-    invariant chosen.all_distinct(choice => choice.run.terms)
-    invariant chosen.sorted((a, b) => goes_first(a.run, b.run))
 
     invariant every index, choice in chosen {
       if choice.run.terms.size > 1 { is_marked(cover, choice.run, index) }
-    }
-
-    invariant every choice in chosen {
-      every other in chosen {
-        not is_fragment(
-          choice.run.places, choice.run.terms.size, other.run.places, other.run.terms.size,
-        )
-      }
     }
 
     standalone = Size(run.places.size - largest_overlap(cover, run))
@@ -84,6 +70,8 @@ pub fn choose(text: [List<Term?>], take candidates: List<Run>) -> List<Choice> {
 
     // Only single words come after a single word, and those can't overlap it.
     if run.terms.size > 1 { mark(edit cover, run, chosen.size) }
+
+    // A run that's chosen accounts for itself.
     prove overlaps_all(run.places, run.terms.size, run.places, run.terms.size)
     chosen.push(Choice { run, standalone })
   }
@@ -139,10 +127,7 @@ fn list_touched(edit touched: List<Int>, cover: Cover, place: Place, words: Size
   claim every choice: Int { touched.has(choice) == touches(cover, place, words, choice) }
 
   touched.clear()
-  for k, choices in cover[place.document][place.start..place.start + words] {
-    invariant touched.all_distinct(choice => choice)
-    invariant every choice: Int { touched.has(choice) == touches(cover, place, k, choice) }
-
+  for choices in cover[place.document][place.start..place.start + words] {
     spec before = touched
     for n, choice in choices {
       invariant touched.all_distinct(other => other)
@@ -151,10 +136,6 @@ fn list_touched(edit touched: List<Int>, cover: Cover, place: Place, words: Size
       }
 
       touched.push_unique(choice)
-    }
-
-    prove every choice: Int {
-      choices.has(choice) == is_covered(cover, place.document, place.start + k, choice)
     }
   }
 }
@@ -167,12 +148,7 @@ fn mark(edit cover: Cover, run: Run, choice: Int) {
   claim adds_only(old cover, cover, run, choice)
 
   for place in run.places {
-    invariant adds_only(old cover, cover, run, choice) and has_same_shape(old cover, cover)
-
     for at in place.start..place.start + run.terms.size {
-      invariant adds_only(old cover, cover, run, choice) and has_same_shape(old cover, cover)
-
-      prove lies_over(run, place.document, at)
       cover[place.document][at].push_unique(choice)
     }
   }

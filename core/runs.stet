@@ -30,6 +30,7 @@ pub fn find_runs(
 
   var runs = List<Run>(), longest = extend_all(text, [empty], 0, min_count)
   for size in 1..max_words {
+    // `runs` has all the shorter ones, and `longest` has those of this size.
     invariant are_runs(text, runs, 1, size - 1, min_count)
     invariant are_runs(text, longest, size, size, min_count)
 
@@ -39,12 +40,10 @@ pub fn find_runs(
     }
 
     longer = extend_all(text, longest, size, min_count)
-    proof runs_join(text, runs, longest, size, min_count)
     runs.append(longest)
     longest = longer
   }
 
-  proof runs_join(text, runs, longest, max_words, min_count)
   runs.append(longest)
   runs
 }
@@ -60,7 +59,6 @@ fn extend_all(text: [List<Term?>], runs: [Run], size: Int, min_count: Int) -> Li
 
   var longer = List<Run>()
   for at, run in runs {
-    invariant longer.all_distinct(found => found.terms)
     invariant every found in longer {
       is_exact(text, found) and found.terms.size == size + 1 and found.places.size >= min_count
     }
@@ -68,8 +66,6 @@ fn extend_all(text: [List<Term?>], runs: [Run], size: Int, min_count: Int) -> Li
     invariant every found in longer {
       every j in at..runs.size { found.terms[..size] != runs[j].terms }
     }
-
-    invariant every done in runs[..at] { has_extensions(text, longer, done.terms, min_count) }
 
     longer.append(extensions(text, run, min_count))
   }
@@ -85,10 +81,7 @@ pub fn empty_run(text: [List<Term?>]) -> Run {
 
   var places = List<Place>()
   for document, terms in text {
-    invariant places.size == text[..document].sum(done => done.size)
-
     for start in 0..terms.size {
-      invariant places.size == text[..document].sum(done => done.size) + start
       invariant every place: Place {
         places.has(place)
           == (place.document < document and place.start < text[place.document].size

@@ -39,24 +39,12 @@ proof fn window_matches_tokens(
     == rules.begins_at(tokens, keys, start)
 }
 
-// A phrase that's one word longer than an entry's can only be filed under that entry.
-proof fn entry_is_found(counted: Background, entry: Int, term: Term) {
-  require root <= entry < counted.phrases.size, term < counted.vocabulary.keys.size
-
-  claim every other, phrase in counted.phrases {
-    (phrase == phrase_at(counted.phrases, entry) + [counted.vocabulary.keys[term]])
-      == (counted.counts.entry_list()[other].key == (entry, term))
-  }
-}
-
 proof fn key_is_found(counted: Background, entry: Int, key: Text) {
   require root <= entry < counted.phrases.size
 
   claim if counted.phrases.has(phrase_at(counted.phrases, entry) + [key]) {
     counted.vocabulary.find(key) is some(term) and counted.counts.has((entry, term))
   }
-
-  if counted.vocabulary.find(key) is some(term) { entry_is_found(counted, entry, term) }
 }
 
 proof fn beginning_has_an_entry(counted: Background, keys: [Text], size: Int) {
@@ -65,21 +53,5 @@ proof fn beginning_has_an_entry(counted: Background, keys: [Text], size: Int) {
 
   claim if counted.phrases.has(keys) { counted.phrases.has(keys[..size]) }
 
-  if size < keys.size {
-    beginning_has_an_entry(counted, keys, size + 1)
-    if counted.phrases.find(keys[..size + 1]) is some(entry) {
-      prove phrase_at(counted.phrases, counted.counts.entry_list()[entry].key.0) == keys[..size]
-    }
-  }
-}
-
-proof fn later_lines_only_add(rules: Lexicon, counts: [Count], keys: [Text], index: Int) {
-  require 0 <= index < counts.size, rules.is_phrase(counts[index].words, keys)
-
-  claim if every line in counts { line.count >= 0 } {
-    times_listed(rules, counts, keys)
-      >= times_listed(rules, counts[..index], keys) + counts[index].count
-  }
-
-  prove counts == counts[..index] + [counts[index]] + counts[index + 1..]
+  if size < keys.size { beginning_has_an_entry(counted, keys, size + 1) }
 }

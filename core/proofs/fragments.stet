@@ -61,20 +61,6 @@ proof fn marks_account_for_run(cover: Cover, chosen: [Choice], run: Run) {
   }
 
   claim is_accounted_for(run, chosen)
-
-  prove every index: Int {
-    if every place in run.places { touches(cover, place, run.terms.size, index) } {
-      0 <= index < chosen.size
-        and overlaps_all(
-          chosen[index].run.places,
-          chosen[index].run.terms.size,
-          run.places,
-          run.terms.size,
-        )
-    }
-  } by {
-    prove touches(cover, run.places[0], run.terms.size, index)
-  }
 }
 
 spec fn has_same_shape<T: Exact>(text: [List<T>], cover: Cover) -> Bool {

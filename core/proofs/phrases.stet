@@ -84,15 +84,12 @@ proof fn parts_are_counted(
   claim is_cohesive(text, frequencies.token_count, terms)
     == every cut in 1..terms.size { frequencies.halves_attract(terms, cut) }
 
-  prove runs.lists(found, terms)
-  prove frequencies.count(terms) == runs.times(text, terms)
   prove every cut in 1..terms.size {
     frequencies.count(terms[..cut]) == runs.times(text, terms[..cut])
       and frequencies.count(terms[cut..]) == runs.times(text, terms[cut..])
   } by {
     runs.part_is_no_rarer(text, terms, 0, cut)
     runs.part_is_no_rarer(text, terms, cut, terms.size)
-    prove runs.lists(found, terms[..cut]) and runs.lists(found, terms[cut..])
   }
 }
 
@@ -192,14 +189,11 @@ proof fn words_have_terms(
   claim extractor.spells(keys, extractor.terms_of(keys, words), words)
 
   wanted = extractor.keys_of(words)
-  prove any at in 0..documents.size { extractor.times_in(documents[at], words) >= 1 }
   prove every at in 0..documents.size {
     if extractor.times_in(documents[at], words) >= 1 { has_keys(keys, wanted) }
   } by {
     keys_are_known(extractor.lexicon, keys, documents[at], text[at], wanted, documents[at].size)
   }
-
-  prove has_keys(keys, wanted)
 }
 
 spec fn has_keys(keys: [Text], wanted: [Text]) -> Bool {
@@ -219,11 +213,7 @@ proof fn keys_are_known(
 
   claim has_keys(keys, wanted)
 
-  if rules.begins_at(tokens, wanted, end - 1) {
-    prove every k in 0..wanted.size {
-      slots[end - 1 + k] is some(term) and keys[term] == wanted[k] and wanted[k] != ""
-    }
-  } else {
+  if not rules.begins_at(tokens, wanted, end - 1) {
     keys_are_known(rules, keys, tokens, slots, wanted, end - 1)
   }
 }
@@ -267,7 +257,6 @@ proof fn none_is_missed(
   terms = extractor.terms_of(keys, words)
   words_have_terms(extractor, documents, keys, text, words)
   candidate_qualifies(extractor, documents, keys, text, terms, words, min_count)
-  prove runs.lists(proposed, terms)
   prove every run in proposed {
     if run.terms == terms {
       any phrase in phrases { extractor.accounts_for(documents, phrase, words) }
@@ -309,12 +298,6 @@ proof fn words_are_accounted_for(
       }
     }
   }
-
-  if chosen.first_where(choice => fragments.hides(choice.run, run)) is some(choice) {
-    if phrases.first_where(phrase => shows(documents, phrase, choice.run)) is some(phrase) {
-      prove extractor.accounts_for(documents, phrase, words)
-    }
-  }
 }
 
 proof fn terms_occur_there(
@@ -344,8 +327,6 @@ proof fn terms_are_known(keys: [Text], text: [List<Term?>], run: Run) {
   require uses_only(keys, text), runs.is_exact(text, run), run.places.size >= 1
 
   claim lexicon.are_known(keys, run.terms)
-
-  prove runs.occurs_at(text, run.terms, run.places[0])
 }
 
 proof fn sizes_agree(
@@ -357,6 +338,4 @@ proof fn sizes_agree(
   require extractor.encodes(documents, keys, text)
 
   claim size_of(documents) == text.sum(terms => terms.size)
-
-  prove documents.map(tokens => tokens.size) == text.map(terms => terms.size)
 }

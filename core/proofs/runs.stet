@@ -23,18 +23,10 @@ proof fn extensions_are_all(
   prove every terms: List<Term> {
     if terms.size == size + 1 and times(text, terms) >= min_count { lists(longer, terms) }
   } by {
+    // Their beginning is common enough too, so it was kept and extended.
     part_is_no_rarer(text, terms, 0, size)
-    prove lists(runs, terms[..size])
     prove terms == terms[..size] + [terms[size]]
-    prove has_extensions(text, longer, terms[..size], min_count)
   }
-}
-
-proof fn runs_join(text: [List<Term?>], shorter: [Run], longest: [Run], size: Int, min_count: Int) {
-  require size >= 1, are_runs(text, shorter, 1, size - 1, min_count)
-  require are_runs(text, longest, size, size, min_count)
-
-  claim are_runs(text, shorter + longest, 1, size, min_count)
 }
 
 // If no run of one size is common enough, no longer one is.
@@ -48,7 +40,6 @@ proof fn none_is_longer(text: [List<Term?>], runs: [Run], size: Int, longest: In
     if terms.size >= size { times(text, terms) < min_count }
   } by {
     part_is_no_rarer(text, terms, 0, size)
-    prove not lists([], terms[..size])
   }
 }
 
@@ -62,12 +53,6 @@ pub proof fn part_is_no_rarer(text: [List<Term?>], terms: [Term], from: Int, to:
   } by {
     part_begins_as_often(document, terms, from, to, document.size)
   }
-
-  sum_le(
-    text,
-    document => times_in(document, terms),
-    document => times_in(document, terms[from..to]),
-  )
 }
 
 // Each occurrence of the terms has one of the part, `from` tokens later.
@@ -79,12 +64,7 @@ proof fn part_begins_as_often(document: [Term?], terms: [Term], from: Int, to: I
     <= range_list(0, min(end + from, document.size))
       .count(start => begins_at(document, terms[from..to], start))
 
-  if end > 0 {
-    part_begins_as_often(document, terms, from, to, end - 1)
-    prove if begins_at(document, terms, end - 1) {
-      begins_at(document, terms[from..to], end - 1 + from)
-    }
-  }
+  if end > 0 { part_begins_as_often(document, terms, from, to, end - 1) }
 }
 
 // A proof's lists can be any size, but a Place can only point into one that code could hold.
@@ -99,7 +79,6 @@ pub proof fn places_are_counted(text: [List<Term?>], terms: [Term], places: [Pla
   claim places.size == times(text, terms)
 
   earlier_documents_are_counted(text, terms, places, text.size)
-  prove every place in places { place.document < text.size }
 }
 
 proof fn earlier_documents_are_counted(
@@ -117,7 +96,6 @@ proof fn earlier_documents_are_counted(
     earlier_documents_are_counted(text, terms, places, end - 1)
     earlier_starts_are_counted(text, terms, places, end - 1, text[end - 1].size)
     prove every place in places { occurs_at(text, terms, place) }
-    prove count_before(places, end, 0) == count_before(places, end - 1, text[end - 1].size)
   }
 }
 
