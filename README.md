@@ -47,7 +47,7 @@ Keep punctuation as tokens and declare it as boundaries, or phrases will run fro
 2. **Discounting.** Longer phrases are chosen first. Each phrase is discounted by the one chosen phrase that overlaps most of its occurrences, and dropped if that one overlaps them all.
 3. **Scoring.** The score is unusualness × spread × the share that wasn't discounted. Unusualness is the logarithm of the smoothed ratio of the two rates. For spread, each document that has the phrase adds from 1, if its occurrences are bunched, up to the square root of their number, if they're evenly spaced.
 
-On one core, a million tokens take about 0.3 s to extract from, and about as long to add to the background. With `min_count: 1` and no limit, extracting takes about ten times as long. A large `max_words` is slow on texts that repeat long passages with no boundaries.
+On one core, a million tokens take about 0.3 s to extract from, and about as long to add to the background. With `min_count: 1` and no limit, extracting takes about ten times as long. A large `max_words` is slow on texts that repeat long passages with no boundaries: at 500, two copies of a 500-word passage take about 17 s and 540 MB.
 
 ## The demo
 demo/main.stet compares English text files, and has a tokenizer and stop words that you can start from.
@@ -56,15 +56,31 @@ demo/main.stet compares English text files, and has a tokenizer and stop words t
     tmp/demo README.md --background NOTES.md --limit 5
 
 ## What's proved
-These hold for every list that `extract` returns:
-- Each phrase is in the text word for word, and no other form of it is written more often.
-- No phrase contains a declared boundary, or runs from one document into the next.
-- A phrase's occurrences are all the places where it or a variant occurs, once each and in reading order, and its count is their number. Which tokens are variants is only tested.
-- No phrase appears only inside one longer phrase on the list.
-- Each phrase is absent from the background's counts, or has a lower rate there than in the text. Making those counts and looking them up is only tested.
-- The list keeps to `limit`, `min_count` and `max_words`.
+The claims are in phrases.stet, and the terms that they use are in guarantees.stet.
 
-It's also proved that a frequency table that's refused changes nothing.
+**Of every list that `extract` returns:**
+- Each phrase is in the text word for word, and no other form of it is written more often.
+- No phrase contains a boundary, or runs from one document into the next.
+- A phrase's occurrences are all the places where it or a variant occurs, once each and in reading order, and its count is their number.
+- No phrase appears only inside one longer phrase on the list, and no two are variants of each other.
+- Each phrase *qualifies*: it keeps to `min_count` and `max_words`, passes the test against chance wherever it's cut, and is absent from the background or has a lower rate there than in the text. The test's formula is only tested.
+- If the list is shorter than `limit`, nothing is missed. A run that qualifies is either listed, or overlaps one listed phrase wherever it occurs. That phrase is longer, or as long and at least as common.
+- The list keeps to `limit`, and no phrase has a higher score than one before it. Equal scores are listed longest first, then commonest, then earliest. The scores themselves are only tested.
+
+**Of the extractor:**
+- Two words are variants just when `fold` gives them the same key. A token is a boundary just when its key is empty, or is that of a declared boundary.
+- The background starts empty. A document or a table adds exactly its own tokens, and its own occurrences of each phrase of up to `max_words` words. Those are the counts that `extract` compares with.
+- A table is refused just when a count is negative, a phrase's lines add up to more than its token count, or that token count is negative or takes the background past 2^56 tokens. Then nothing changes.
+
+**Of the package's code:** every loop ends, it has no call of `panic`, and no index or arithmetic can fail, with one exception. The background's count of tokens is checked at run time, and would overflow at 2^63, after centuries of adding documents. That's the one unproved guard that `stet add` reports. This doesn't cover running out of memory, Stet's own libraries, or a `fold` of yours that panics or never returns.
+
+The claims are proved here with the package's own folds. Your program's `stet prove` proves again those that rule out panics, with your fold, which takes about 20 s the first time.
 
 ## What's only tested
-An empty list would meet all of those claims. That the right phrases are found, once each, with the right scores and in order, is tested by examples and against a plain model on random texts. The folding functions are tested by examples. Indexes and arithmetic are checked at run time. test/large.stet runs a million tokens against a background of five million.
+These are tested by examples, and against a plain model on random texts:
+- The likelihood ratio, and the scores: their values, that they're positive and finite, and that rounding doesn't set equal ones apart.
+- That a list that's cut off by `limit` has the best phrases, and is the start of the longer list.
+- That a run is dropped when one chosen phrase overlaps all of its occurrences, but doesn't contain them.
+- Which form is shown, of several that are equally common.
+
+The folding functions, the defaults, the error that a refused table gives and the demo are tested by examples. test/large.stet runs a million tokens against a background of five million. slow/importer.sh adds the package to a new program, runs the example above, and proves that program.
