@@ -14,7 +14,7 @@
 6. Variants of a phrase are listed once, under the form that's written most often.
 7. The best phrases come first, and the same input always gives the same list.
 8. A phrase that qualifies is only left out if another phrase overlaps all of it, or the list is full.
-9. No text, table or setting makes the package panic or loop forever.
+9. As long as there is enough memory, no text, table or setting makes the package panic or loop forever.
 
 ## Other rules
 - A variant of a boundary word is a boundary too, so declaring "us" also stops at "US". So is a blank token, with either of the package's folds.
