@@ -17,6 +17,15 @@ test "plurals and possessives fold with their singulars" {
     ("batch", "batches"),
     ("cache", "caches"),
     ("dish", "dishes"),
+    ("virus", "viruses"),
+    ("bus", "buses"),
+    ("hero", "heroes"),
+    ("waltz", "waltzes"),
+    ("quiz", "quizzes"),
+    ("gas", "gases"),
+    ("bias", "biases"),
+    ("menu", "menus"),
+    ("GPU", "GPUs"),
     ("user", "user's"),
     ("user", "user’s"),
     ("user", "users'"),

@@ -66,6 +66,12 @@ test "a phrase that's commoner in the background isn't listed, however it's writ
   expect listed(extractor, ["people and the tide", "the tide . the people"]) == ["tide"]
 }
 
+test "a noun and its plural in -es are one phrase, in the text and in the background" {
+  var extractor = Extractor.new(stop_words, folding.english_plurals)
+  extractor.add_background(tokens("heroes and heroes"))
+  expect listed(extractor, ["a virus and a hero", "the viruses of the hero"]) == ["virus"]
+}
+
 test "nothing sets a text apart from itself" {
   texts: List<Text> = ["the fig tree . fig", "a fig tree"]
   var extractor = Extractor.new(stop_words)
