@@ -34,6 +34,36 @@ test "plurals and possessives fold with their singulars" {
   expect english_plurals(singular) == english_plurals(variant)
 }
 
+// Spells a noun's regular plurals. One that ends in o may have either, as "photo" and "hero" do.
+fn plurals_of(noun: Str) -> List<Text> {
+  if ["s", "x", "z", "ch", "sh"].any(ending => noun.ends_with(ending)) { return ["{noun}es"] }
+  if noun.ends_with("o") { return ["{noun}s", "{noun}es"] }
+  if noun.strip_suffix("y") is some(stem) and not "aeiou".contains(stem.last_bytes(1)) {
+    return ["{stem}ies"]
+  }
+
+  ["{noun}s"]
+}
+
+// Spelling can't tell "menus" from "virus", or "bias" from "ideas", so these go by a list of words.
+fn is_ambiguous(noun: Str) -> Bool {
+  noun.ends_with("u")
+    or (noun.ends_with("s") and not (noun.ends_with("ss") or noun.ends_with("us")))
+}
+
+test "however a noun ends, it folds with its regular plurals and its possessives" {
+  start = each("", "k", "kar")
+  letters = "abcdefghijklmnopqrstuvwxyz".char_list()
+  for noun in letters.flat_map(a => letters.map(b => "k{start}{a}{b}")) {
+    if is_ambiguous(noun) { continue }
+    for plural in plurals_of(noun) {
+      for variant in [plural, "{plural}'", "{noun}'s"] {
+        expect english_plurals(variant) == english_plurals(noun)
+      }
+    }
+  }
+}
+
 test "words that only look like plurals are kept apart" {
   (word, other) = each(("its", "it"), ("loss", "los"), ("plus", "plu"), ("she", "sh"))
   expect english_plurals(word) != english_plurals(other)
