@@ -26,6 +26,14 @@ test "plurals and possessives fold with their singulars" {
     ("bias", "biases"),
     ("menu", "menus"),
     ("GPU", "GPUs"),
+    ("CPU", "CPUs"),
+    ("alias", "aliases"),
+    ("atlas", "atlases"),
+    ("canvas", "canvases"),
+    ("lens", "lenses'"),
+    ("bureau", "bureaus"),
+    ("guru", "gurus"),
+    ("plateau", "plateaus"),
     ("user", "user's"),
     ("user", "user’s"),
     ("user", "users'"),
@@ -65,12 +73,27 @@ test "however a noun ends, it folds with its regular plurals and its possessives
 }
 
 test "words that only look like plurals are kept apart" {
-  (word, other) = each(("its", "it"), ("loss", "los"), ("plus", "plu"), ("she", "sh"))
+  (word, other) = each(
+    ("its", "it"),
+    ("loss", "los"),
+    ("plus", "plu"),
+    ("she", "sh"),
+    ("news", "new"),
+    ("lens", "Len"),
+  )
   expect english_plurals(word) != english_plurals(other)
 }
 
 test "a final e or a hyphen can make a different word" {
-  (word, other) = each(("plane", "plan"), ("notes", "not"), ("re-sign", "resign"))
+  (word, other) = each(
+    ("plane", "plan"),
+    ("notes", "not"),
+    ("re-sign", "resign"),
+    ("uses", "us"),
+    ("does", "do"),
+    ("abuse", "Abu"),
+    ("tense", "ten"),
+  )
   expect english_plurals(word) != english_plurals(other)
 }
 
