@@ -1,11 +1,10 @@
 import system { FakeDisk, FakeEnv, FakeLog, FakeStdout }
 
-test "it prints what sets two files apart from a third" {
+// Runs the demo on files with these names and texts, and returns what it prints.
+fn printed(arguments: [Text], files: [(Str, Str)]) -> Text {
   var disk = FakeDisk.new(), env = FakeEnv.new(), stdout = FakeStdout.new()
-  env.arguments = ["a", "b", "-b", "c"]
-  disk.files["a"] = copy "People like heat pumps. The heat pump hums, people say.".bytes
-  disk.files["b"] = copy "Heat pumps, people.".bytes
-  disk.files["c"] = copy "People talk to people, and people listen.".bytes
+  env.arguments = arguments
+  for (name, text) in files { disk.files[name] = copy text.bytes }
   code = with Console = edit stdout,
       Log = FakeLog.new(),
       Env = env,
@@ -14,7 +13,28 @@ test "it prints what sets two files apart from a third" {
   }
 
   expect code == 0
-  expect stdout.out.utf8_lossy() == "    3.15  heat pumps (3 times)\n"
+  stdout.out.utf8_lossy()
+}
+
+test "it prints what sets two files apart from a third" {
+  expect printed(
+    ["a", "b", "-b", "c"],
+    [
+      ("a", "People like heat pumps. The heat pump hums, people say."),
+      ("b", "Heat pumps, people."),
+      ("c", "People talk to people, and people listen."),
+    ],
+  ) == "    3.15  heat pumps (3 times)\n"
+}
+
+test "a byte-order mark isn't part of a file's first word" {
+  (text, background) = ("Heat pumps. People. Heat pumps. People.", "People.")
+  expect printed(["a", "-b", "b"], [("a", "\u{feff}{text}"), ("b", "\u{feff}{background}")])
+    == printed(["a", "-b", "b"], [("a", text), ("b", background)])
+}
+
+test "a file can't send commands to the terminal" {
+  expect not printed(["a"], [("a", "x\u{1b}[2Jy. x\u{1b}[2Jy.")]).contains("\u{1b}")
 }
 
 expect tokenize("(A well-kept\n user's) guide... —")
