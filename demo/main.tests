@@ -39,3 +39,13 @@ test "a file can't send commands to the terminal" {
 
 expect tokenize("(A well-kept\n user's) guide... —")
   == ["(", "A", "well-kept", "user's", ")", "guide", "...", "—"]
+
+// Unicode's control codes, marks of direction and byte-order mark are all in these ranges.
+test "tokens keep all of a text but its whitespace, control codes and byte-order marks" {
+  for code in List.filled_by(0x2100, n => n) + List.filled_by(0x200, n => 0xfe00 + n) {
+    c = Char.of(u32(code)) else panic("these ranges have no surrogates")
+    is_dropped = c.is_space() or c.is_unsafe_to_print() or code == 0xfeff
+    text = "{c}a{c}b{c}"
+    expect tokenize(text).join("") == if is_dropped { "ab" } else { text }
+  }
+}
