@@ -28,7 +28,7 @@ Arguments is cli.Cli {
 // can end a phrase.
 fn tokenize(text: Str) -> List<Text> {
   var tokens = List<Text>()
-  for piece in unicode.words(text) {
+  for piece in unicode.split_where(text, is_gap) {
     (opening, rest) = unicode.split_prefix_where(piece, unicode.is_punctuation_or_symbol)
     (word, closing) = unicode.split_suffix_where(rest, unicode.is_punctuation_or_symbol)
     for token in [opening, word, closing] {
@@ -38,6 +38,9 @@ fn tokenize(text: Str) -> List<Text> {
 
   tokens
 }
+
+// A control code or a byte-order mark counts as whitespace, since it's no part of a word.
+fn is_gap(c: Char) -> Bool { c.is_space() or c.is_unsafe_to_print() or c == '\u{feff}' }
 
 // An empty key makes a boundary of each token that has no letter, such as a comma or a number.
 fn fold(token: Str) -> Text {
