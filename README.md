@@ -66,6 +66,7 @@ The claims are in phrases.stet, and the terms that they use are in guarantees.st
 - Each phrase *qualifies*: it keeps to `min_count` and `max_words`, passes the test against chance wherever it's cut, and is absent from the background or has a lower rate there than in the text. The test's formula is only tested.
 - If the list is shorter than `limit`, nothing is missed. A run that qualifies is either listed, or overlaps one listed phrase wherever it occurs. That phrase is longer, or as long and at least as common.
 - The list keeps to `limit`, and no phrase has a higher score than one before it. Equal scores are listed longest first, then commonest, then earliest. The scores themselves are only tested.
+- A smaller `limit` gives the start of the same list, so a full list has the best phrases of all.
 
 **Of the extractor:**
 - Two words are variants just when `fold` gives them the same key. A token is a boundary just when its key is empty, or is that of a declared boundary.
@@ -79,7 +80,6 @@ The claims are proved here with the package's own folds. Your program's `stet pr
 ## What's only tested
 These are tested by examples, and against a plain model on random texts:
 - The likelihood ratio, and the scores: their values, that they're positive and finite, and that rounding doesn't set equal ones apart.
-- That a list that's cut off by `limit` has the best phrases, and is the start of the longer list.
 - That a run is dropped when one chosen phrase overlaps all of its occurrences, but doesn't contain them.
 - Which form is shown, of several that are equally common.
 

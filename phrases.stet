@@ -168,34 +168,33 @@ pub fn Extractor.extract(
   claim result.all_distinct(phrase => @keys_of(phrase.words))
   claim result.sorted((a, b) => is_better(a, b))
 
-  (vocabulary, text) = @lexicon.encode(documents)
+  // The limit has no part in choosing or ranking. limit_only_cuts_short follows from this.
+  spec all = @select(documents, options.min_count)
+  spec order = scoring.rank(all.scores)
+  claim result.size == min(options.limit, order.size)
+  claim every at, phrase in result {
+    phrase.words == commonest_form(documents, all.chosen[order[at]].run)
+      and phrase.occurrences == all.chosen[order[at]].run.places
+      and identical(phrase.score, all.scores[order[at]])
+  }
 
-  // The empty run has a place for each token, so unlike a sum, this count plainly can't overflow.
-  empty = runs.empty_run(text)
-  token_count = empty.places.size
-  proof sizes_agree(self, documents, vocabulary.keys, text)
-
-  candidates = @propose(vocabulary, text, empty, options.min_count)
-  spec proposed = candidates
-
-  chosen = fragments.choose(text, candidates)
-  scores = scoring.level_ties(chosen.map(choice => {
-    @score(documents, token_count, choice, vocabulary.keys_of(choice.run.terms))
-  }))
+  selection = @select(documents, options.min_count)
+  (chosen, scores) = (selection.chosen, selection.scores)
+  spec keys = selection.keys
+  spec text = selection.text
+  spec proposed = selection.proposed
 
   // Equal scores stay in the order they were chosen in: longest, then commonest, then earliest.
   best = scoring.rank(scores).first_items(options.limit)
   phrases = show(documents, chosen, scores, best)
   prove every at, phrase in phrases {
-    @stands_for(documents, vocabulary.keys, phrase.words, chosen[best[at]].run)
+    @stands_for(documents, keys, phrase.words, chosen[best[at]].run)
       and phrase.count() == @times_in_all(documents, phrase.words)
       and @qualifies(documents, phrase.words, options.min_count)
   } by {
     run = chosen[best[at]].run
-    form_stands_for_its_run(self, documents, vocabulary.keys, text, run, phrase.words)
-    candidate_qualifies(
-      self, documents, vocabulary.keys, text, run.terms, phrase.words, options.min_count,
-    )
+    form_stands_for_its_run(self, documents, keys, text, run, phrase.words)
+    candidate_qualifies(self, documents, keys, text, run.terms, phrase.words, options.min_count)
   }
 
   prove if phrases.size < options.limit {
@@ -211,22 +210,73 @@ pub fn Extractor.extract(
       any phrase in phrases { @accounts_for(documents, phrase, words) }
     }
   } by {
-    none_is_missed(
-      self, documents, vocabulary.keys, text, proposed, chosen, phrases, words, options.min_count,
-    )
+    none_is_missed(self, documents, keys, text, proposed, chosen, phrases, words, options.min_count)
   }
 
   prove every j in 0..phrases.size {
     every i in 0..j { @keys_of(phrases[i].words) != @keys_of(phrases[j].words) }
   } by {
-    lexicon.keys_tell_terms_apart(
-      vocabulary.keys,
-      chosen[best[i]].run.terms,
-      chosen[best[j]].run.terms,
-    )
+    lexicon.keys_tell_terms_apart(keys, chosen[best[i]].run.terms, chosen[best[j]].run.terms)
   }
 
   phrases
+}
+
+// A limit only cuts the list short, so a full list has the best phrases of all.
+pub proof fn limit_only_cuts_short(
+  extractor: Extractor,
+  documents: [List<Text>],
+  fewer: Options,
+  more: Options,
+) {
+  require fewer.limit <= more.limit, fewer.min_count == more.min_count
+
+  claim if extractor.extract(documents, fewer) returns short {
+    if extractor.extract(documents, more) returns long {
+      identical(short[..], long.first_items(fewer.limit))
+    }
+  }
+}
+
+// The runs that were chosen, and the score of each.
+data Selection {
+  chosen: List<Choice>,
+  scores: List<F64>,
+  // The documents' encoding, and the runs that were chosen from.
+  keys: ProofOnly<List<Text>>,
+  text: ProofOnly<List<List<Term?>>>,
+  proposed: ProofOnly<List<Run>>,
+}
+
+// Does all the work that doesn't depend on the limit.
+fn Extractor.select(self, documents: [List<Text>], min_count: Positive) -> Selection {
+  claim @encodes(documents, result.keys, result.text) and result.keys.size <= Size.max_items()
+  claim @are_candidates(result.keys, result.text, size_of(documents), result.proposed, min_count)
+  claim fragments.are_chosen_from(result.proposed, result.chosen)
+  claim result.scores.size == result.chosen.size
+
+  (vocabulary, text) = @lexicon.encode(documents)
+
+  // The empty run has a place for each token, so unlike a sum, this count plainly can't overflow.
+  empty = runs.empty_run(text)
+  token_count = empty.places.size
+  proof sizes_agree(self, documents, vocabulary.keys, text)
+
+  candidates = @propose(vocabulary, text, empty, min_count)
+  spec proposed = candidates
+
+  chosen = fragments.choose(text, candidates)
+  scores = scoring.level_ties(chosen.map(choice => {
+    @score(documents, token_count, choice, vocabulary.keys_of(choice.run.terms))
+  }))
+
+  Selection {
+    chosen,
+    scores,
+    keys: proof_only(vocabulary.keys),
+    text: proof_only(text),
+    proposed: proof_only(proposed),
+  }
 }
 
 // Returns the runs that are common enough, hold together, and are rarer in the background.
@@ -311,6 +361,10 @@ fn show(documents: [List<Text>], chosen: [Choice], scores: [F64], indexes: [Int]
   }
 
   claim result.size == indexes.size
+  claim every at, index in indexes {
+    result[at].words == commonest_form(documents, chosen[index].run)
+  }
+
   claim every at, index in indexes {
     shows(documents, result[at], chosen[index].run) and identical(result[at].score, scores[index])
   }

@@ -23,17 +23,7 @@ pub fn choose(text: [List<Term?>], take candidates: List<Run>) -> List<Choice> {
   proved require every run in candidates { runs.fits(text, run) }
   proved require candidates.all_distinct(run => run.terms)
 
-  claim every choice in result { (old candidates).has(choice.run) }
-  claim every run in old candidates { is_accounted_for(run, result) }
-  claim result.all_distinct(choice => choice.run.terms)
-  claim result.sorted((a, b) => goes_first(a.run, b.run))
-  claim every choice in result {
-    every other in result {
-      not is_fragment(
-        choice.run.places, choice.run.terms.size, other.run.places, other.run.terms.size,
-      )
-    }
-  }
+  claim are_chosen_from(old candidates, result)
 
   candidates.sort_by(run => (-run.terms.size, -run.places.size, run.places[0]))
 
@@ -152,6 +142,22 @@ fn mark(edit cover: Cover, run: Run, choice: Int) {
       cover[place.document][at].push_unique(choice)
     }
   }
+}
+
+// Each choice is a different candidate, and no fragment of another. They're in order of priority,
+// and account for every candidate.
+pub spec fn are_chosen_from(candidates: [Run], chosen: [Choice]) -> Bool {
+  (every choice in chosen { candidates.has(choice.run) })
+    and (every run in candidates { is_accounted_for(run, chosen) })
+    and chosen.all_distinct(choice => choice.run.terms)
+    and chosen.sorted((a, b) => goes_first(a.run, b.run))
+    and every choice in chosen {
+      every other in chosen {
+        not is_fragment(
+          choice.run.places, choice.run.terms.size, other.run.places, other.run.terms.size,
+        )
+      }
+    }
 }
 
 // The run was chosen, or else each of its occurrences overlaps one choice that went before it.

@@ -53,6 +53,28 @@ spec fn Extractor.is_candidate(
     and is_cohesive(text, token_count, terms)
 }
 
+// The runs are all the candidates, once each and with their exact places.
+spec fn Extractor.are_candidates(
+  self,
+  keys: [Text],
+  text: [List<Term?>],
+  token_count: Int,
+  found: [Run],
+  min_count: Int,
+) -> Bool {
+  found.all_distinct(run => run.terms)
+    and (every run in found {
+      runs.is_exact(text, run)
+        and lexicon.are_known(keys, run.terms)
+        and run.places.size == runs.times(text, run.terms)
+        and run.places.size >= min_count
+        and @is_candidate(keys, text, token_count, run.terms, min_count)
+    })
+    and every terms: List<Term> {
+      if @is_candidate(keys, text, token_count, terms, min_count) { runs.lists(found, terms) }
+    }
+}
+
 spec fn is_cohesive(text: [List<Term?>], token_count: Int, terms: [Term]) -> Bool {
   opaque
 
