@@ -63,7 +63,8 @@ The claims are in phrases.stet, and the terms that they use are in guarantees.st
 - No phrase contains a boundary, or runs from one document into the next.
 - A phrase's occurrences are all the places where it or a variant occurs, once each and in reading order, and its count is their number.
 - No phrase appears only inside one longer phrase on the list, and no two are variants of each other.
-- Each phrase *qualifies*: it keeps to `min_count` and `max_words`, passes the test against chance wherever it's cut, and is absent from the background or has a lower rate there than in the text. The test's formula is only tested.
+- Each phrase *qualifies*: it keeps to `min_count` and `max_words`, passes the test against chance wherever it's cut, and is absent from the background or has a lower rate there than in the text.
+- Wherever a phrase is cut in two, its halves meet more often than independent ones would on average. That the excess is significant at the 5% level is only tested.
 - If the list is shorter than `limit`, nothing is missed. A run that qualifies is either listed, or overlaps one listed phrase wherever it occurs. That phrase is longer, or as long and at least as common.
 - The list keeps to `limit`, and no phrase has a higher score than one before it. Equal scores are listed longest first, then commonest, then earliest. The scores themselves are only tested.
 - A smaller `limit` gives the start of the same list, so a full list has the best phrases of all.

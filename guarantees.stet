@@ -103,6 +103,17 @@ pub spec fn Extractor.holds_together(self, documents: [List<Text>], words: [Text
   }
 }
 
+// Wherever the words are cut in two, the halves meet more often than independent ones would on
+// average. Unlike `holds_together`, this doesn't depend on the package's own test.
+pub spec fn Extractor.exceeds_chance(self, documents: [List<Text>], words: [Text]) -> Bool {
+  opaque
+
+  every cut in 1..words.size {
+    @times_in_all(documents, words) * size_of(documents)
+      > @times_in_all(documents, words[..cut]) * @times_in_all(documents, words[cut..])
+  }
+}
+
 // The phrase overlaps every occurrence of the words, and is longer, or as long and no rarer. So a
 // phrase accounts for its own words.
 pub spec fn Extractor.accounts_for(

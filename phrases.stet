@@ -155,6 +155,9 @@ pub fn Extractor.extract(
   }
 
   claim every phrase in result { @is_rarer_in_background(documents, phrase.words) }
+  claim every phrase in result { @exceeds_chance(documents, phrase.words) } by {
+    qualifying_exceeds_chance(self, documents, phrase.words, options.min_count)
+  }
 
   // Nothing that qualifies is missed, unless the list is full.
   claim if result.size < options.limit {

@@ -38,6 +38,8 @@ pub fn Frequencies.holds_together(self, terms: [Term]) -> Bool {
 // Dunning's likelihood ratio test, which suits small counts better than mutual information does.
 // Of `total` tokens, `left` begin the left half and `right` begin the right half.
 fn attract(together: Size, left: Size, right: Size, total: Size) -> Bool {
+  claim if result { together * total > left * right }
+
   // The test is just as impressed by halves that avoid each other.
   if i128(together) * i128(total) <= i128(left) * i128(right) { return false }
 
@@ -75,9 +77,11 @@ pub spec fn Frequencies.halves_attract(self, terms: [Term], cut: Int) -> Bool {
     )
 }
 
-// This is `attract`, for a proof's numbers. What that works out is only tested.
+// This is `attract`, for a proof's numbers. The ratio that it works out is only tested.
 pub spec fn beats_chance(together: Int, left: Int, right: Int, total: Int) -> Bool {
   opaque
+
+  claim if result { together * total > left * right }
 
   0 <= min(min(together, total), min(left, right))
     and max(max(together, total), max(left, right)) <= 1 << 56

@@ -184,6 +184,17 @@ proof fn candidate_qualifies(
   prove extractor.holds_together(documents, words) == is_cohesive(text, size_of(documents), terms)
 }
 
+proof fn qualifying_exceeds_chance(
+  extractor: Extractor,
+  documents: [List<Text>],
+  words: [Text],
+  min_count: Int,
+) {
+  require extractor.qualifies(documents, words, min_count)
+
+  claim extractor.exceeds_chance(documents, words)
+}
+
 proof fn all_are_shown(documents: [List<Text>], chosen: [Choice], best: [Int], phrases: [Phrase]) {
   require best.size == chosen.size, phrases.size == best.size, best.all_distinct(index => index)
   require every at, index in best {
