@@ -37,17 +37,25 @@ gas boilers at 0:5 1:7
 |-|-|
 | `Extractor.new(boundaries, fold, max_words)` | Sets the words that no phrase may contain, how variants are folded (`folding.ignore_case` by default) and the longest phrase (4 words by default). |
 | `add_background(tokens)` | Counts one document into the background. |
-| `add_background_counts(counts, token_count)` | Adds a frequency table of `Count { words, count }` that was made from `token_count` tokens. A phrase that it doesn't list is taken not to occur there. It fails with a `CountError` if the numbers are impossible. |
+| `add_background_counts(counts, token_count)` | Adds a frequency table of `Count { words, count }` that was made from `token_count` tokens. It fails with a `CountError` if a count is negative or exceeds `token_count`, or if that's out of range. It doesn't check the lines against each other. |
 | `extract(documents, Options { limit: 10, min_count: 2 })` | Returns the best phrases first. Each has `words`, `text()`, `count()`, `occurrences` and `score`. An occurrence is the index of a document and of a token in it. |
 
 Keep punctuation as tokens and declare it as boundaries, or phrases will run from one sentence into the next. `fold` can be your own function from a token to a key, such as a stemmer. If it returns an empty key, the token is a boundary. The background is optional, but the list is much better with one.
+
+A table has to be complete in two ways, or a phrase that's commoner in the background can be listed:
+- **Give all of a collection's lines in one call.** Each call adds `token_count` more tokens, so adding its single words and its pairs separately halves every rate.
+- **List a phrase's parts along with it.** What a table doesn't list is taken not to occur. With a line for "last year" alone, "last" and "year" look very unusual.
+
+`folding.english_plurals` goes by spelling, apart from a few common words. It misses irregular plurals, those of two-letter words ("ads"), and most of those of nouns that end in -u or a single s ("emus", "irises"), though not in -us ("viruses").
 
 ## How phrases are picked
 1. **Proposing.** A single word or a run of words has to occur `min_count` times, and at a higher rate than in the background. Wherever a run is cut in two, its halves have to meet more often than chance suggests (Dunning's likelihood ratio, at the 5% level).
 2. **Discounting.** Longer phrases are chosen first. Each phrase is discounted by the one chosen phrase that overlaps most of its occurrences, and dropped if that one overlaps them all.
 3. **Scoring.** The score is unusualness × spread × the share that wasn't discounted. Unusualness is the logarithm of the smoothed ratio of the two rates. For spread, each document that has the phrase adds from 1, if its occurrences are bunched, up to the square root of their number, if they're evenly spaced.
 
-On one core, a million tokens take about 0.3 s to extract from, and about as long to add to the background. With `min_count: 1` and no limit, extracting takes about ten times as long. A large `max_words` is slow on texts that repeat long passages with no boundaries: at 500, two copies of a 500-word passage take about 17 s and 540 MB.
+On one core, a million tokens take about 0.3 s to extract from, and about as long to add to the background. With `min_count: 1` and no limit, extracting takes about ten times as long.
+
+Keep `max_words` small, and don't use a huge one to mean "no limit". On a repeated passage with no boundaries, time grows with the fourth power of the longest phrase, and memory with the third: two copies of 250 words take about 1 s and 75 MB, and of 500 words about 19 s and 530 MB. With `min_count: 1`, the passage needn't even be repeated.
 
 ## The demo
 demo/main.stet compares English text files, and has a tokenizer and stop words that you can start from.
@@ -74,7 +82,7 @@ The claims are in phrases.stet, and the terms that they use are in guarantees.st
 - The background starts empty. A document or a table adds exactly its own tokens, and its own occurrences of each phrase of up to `max_words` words. Those are the counts that `extract` compares with.
 - A table is refused just when a count is negative, a phrase's lines add up to more than its token count, or that token count is negative or takes the background past 2^56 tokens. Then nothing changes.
 
-**Of the package's code:** every loop ends, it has no call of `panic`, and no index or arithmetic can fail, with one exception. The background's count of tokens is checked at run time, and would overflow at 2^63, after centuries of adding documents. That's the one unproved guard that `stet add` reports. This doesn't cover running out of memory, Stet's own libraries, or a `fold` of yours that panics or never returns.
+**Of the package's code:** every loop ends, and no index or arithmetic can fail, with one exception. The background's count of tokens is checked at run time, and would overflow at 2^63, after centuries of adding documents. That's the one unproved guard that `stet add` reports. This doesn't cover running out of memory, Stet's own libraries, or a `fold` of yours that panics or never returns. The package has no call of `panic`, but no proof would stop one from being added.
 
 The claims are proved here with the package's own folds. Your program's `stet prove` proves again those that rule out panics, with your fold, which takes about 20 s the first time.
 
@@ -84,4 +92,4 @@ These are tested by examples, and against a plain model on random texts:
 - That a run is dropped when one chosen phrase overlaps all of its occurrences, but doesn't contain them.
 - Which form is shown, of several that are equally common.
 
-The folding functions, the defaults, the error that a refused table gives and the demo are tested by examples. test/large.stet runs a million tokens against a background of five million. slow/importer.sh adds the package to a new program, runs the example above, and proves that program.
+Plurals are tested with every pair of last letters. The rest of folding, the defaults, the error that a refused table gives and the demo are tested by examples. test/large.stet runs a million tokens against a background of five million. slow/importer.sh adds the package to a new program, runs the example above, and proves that program.

@@ -58,7 +58,8 @@ pub type Extractor { lexicon: Lexicon, max_words: Positive, background: Backgrou
   }
 
 // No phrase will have more than max_words words, or contain one of the boundaries, which are
-// usually stop words and punctuation.
+// usually stop words and punctuation. Keep max_words small, since the time that `extract` takes can
+// grow with its fourth power.
 //
 // Tokens are variants of one word if `fold` gives them the same key. A variant of a boundary is a
 // boundary too, and so is any token whose key is empty.
@@ -101,6 +102,9 @@ pub fn Extractor.add_background(edit self, tokens: [Text]) {
 // Adds a frequency table to the background. token_count is the size of the collection that it was
 // made from, boundaries included. Variants are added up, and a phrase that isn't in the table is
 // taken not to occur in that collection. If this fails, nothing is added.
+//
+// Each call adds another collection, so give all of one's lines at once, with those for the parts
+// of each phrase.
 pub fn Extractor.add_background_counts(edit self, counts: [Count], token_count: Int)
     fails CountError {
   claim fails == not (old self).can_add(counts, token_count)
