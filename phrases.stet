@@ -204,6 +204,7 @@ pub fn Extractor.extract(
     candidate_qualifies(self, documents, keys, text, run.terms, phrase.words, options.min_count)
   }
 
+  // A list that isn't full shows every choice, which is why nothing is missed.
   prove if phrases.size < options.limit {
     every choice in chosen {
       any phrase in phrases { shows(documents, phrase, choice.run) }

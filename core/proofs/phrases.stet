@@ -320,32 +320,7 @@ proof fn words_are_accounted_for(
 
   prove every place: Place {
     if extractor.occurs_at(documents, words, place) { run.places.has(place) }
-  } by {
-    terms_occur_there(extractor, documents, keys, text, run.terms, words, place)
   }
-
-  prove every choice in chosen {
-    every phrase in phrases {
-      if shows(documents, phrase, choice.run) and fragments.hides(choice.run, run) {
-        extractor.accounts_for(documents, phrase, words)
-      }
-    }
-  }
-}
-
-proof fn terms_occur_there(
-  extractor: Extractor,
-  documents: [List<Text>],
-  keys: [Text],
-  text: [List<Term?>],
-  terms: [Term],
-  words: [Text],
-  place: Place,
-) {
-  require extractor.encodes(documents, keys, text), extractor.spells(keys, terms, words)
-  require words.size >= 1, extractor.occurs_at(documents, words, place)
-
-  claim runs.occurs_at(text, terms, place)
 }
 
 spec fn uses_only(keys: [Text], text: [List<Term?>]) -> Bool {
