@@ -1,25 +1,30 @@
 # Notes
 
 ## Open questions about the spec
-- **Does "commoner in the background" compare counts or rates?** Rates: occurrences for each token, boundary words included. By raw counts, a large background would rule out nearly everything. An equal rate doesn't qualify either.
-- **Is a fragment listed if it only appears inside several different longer phrases?** It can be, as the spec says "one longer chosen phrase". If "solar" only appears in "solar panel" and "solar farm", it's what they have in common.
-- **Can a boundary word be inside a phrase, as in "bill of rights"?** No. A caller who wants that phrase doesn't declare "of".
-- **What does a table say about the parts of a phrase that it lists?** Nothing. If it has "last year" 400 times and no line for "year", then "year" is taken not to occur, and can be listed though it must be commoner in that collection. The alternatives are to refuse such a table, which rules out a table of pairs alone, or to credit each part with its longer phrase's count, which is only a lower bound.
-- **Can one collection's table be added in several calls?** No. Each call counts as another collection, so a second call with the same token count halves the rates. The alternative is a call that adds lines and no tokens.
-- **How long can a phrase usefully be?** `max_words` has no upper limit, but hundreds of words can take minutes and gigabytes (README.md has figures). The alternatives are to cap it, or to find runs with a suffix array.
+None.
 
 ## Rules that must always hold
+The *ordinary list* is what `extract` gives. A *link* is a related search.
+
 1. Every phrase that I'm given is in my text word for word, just as it's shown.
 2. No phrase has a boundary word in it, or runs from one document into the next.
 3. A phrase's count and positions are exact: none is missing, made up or given twice.
 4. A fragment that appears only inside one longer listed phrase isn't listed too.
 5. A phrase that's commoner in the background, by the counts that I gave, is never listed.
 6. Variants of a phrase are listed once, under the form that's written most often.
-7. The best phrases come first, and the same input always gives the same list.
-8. A phrase that qualifies is only left out if another phrase overlaps all of it, or the list is full.
-9. As long as there is enough memory, no text, table or setting makes the package panic or loop forever.
+7. The best phrases come first on the ordinary list, and the same input always gives the same list.
+8. A phrase that qualifies is only left off the ordinary list if another phrase overlaps all of it, or the list is full.
+9. As long as there is enough memory, no text, query, table or setting makes the package panic or loop forever.
+10. A link leads to exactly the results that have its phrase: never too few, never all of them, and never the same ones as another link.
+11. Every link adds a word to my query, and no two add the same words.
+12. Every link's phrase is on the ordinary list, unchanged.
 
 ## Other rules
+- "Commoner in the background" compares rates: occurrences for each token, boundary words included. An equal rate doesn't qualify either.
+- A fragment that only appears inside several different longer phrases may be listed, as "solar" may beside "solar panel" and "solar farm".
+- A table says nothing of the parts of a phrase that it lists, and each table is another collection.
+- `max_words` has no cap.
+- Plurals are folded by spelling, apart from a few common words. The owner doesn't want a dictionary of them.
 - A variant of a boundary word is a boundary too, so declaring "us" also stops at "US". So is a blank token, with either of the package's folds.
 - Occurrences may overlap: "ha ha" occurs twice in "ha ha ha".
 - Of written forms that are equally common, the first in the text is shown.
@@ -30,3 +35,12 @@
 - A table's lines for the same phrase or its variants are added up, and may not exceed the table's token count. A line with a boundary or with no words is ignored, unless its count is negative.
 - The demo takes control codes and byte-order marks for whitespace.
 - A table is refused if it would take the background past 2^56 tokens.
+
+### Related searches
+- Links come from the ordinary list for the same results and options, with no limit.
+- A phrase adds those of its words that aren't in the query in any variant. It's left out if it adds nothing, or occurs in every result or in fewer than `min_results`, which is 2 by default. An empty result counts as a result.
+- Links are picked one at a time. A result counts for 1/(1 + k), where k links so far lead to it, and a phrase's worth is its score times the average of that over its results. The highest worth is picked, or of those within one part in 10^10 of it, the earliest on the ordinary list.
+- A phrase is left out if it leads to the same results as a picked link, or adds the same words, order and repeats aside.
+- `limit` counts links, and a smaller one gives the start of the same list. What's left out takes no place.
+- A link's search is the query's tokens as typed, less those that the phrase has in any variant, and then the phrase's words. Boundaries stay.
+- With `--query`, even an empty one, the demo takes each file for a result, and prints a line for each link, or nothing if there are none.
