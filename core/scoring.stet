@@ -74,13 +74,13 @@ pub fn level_ties(scores: [F64]) -> List<F64> {
   var leveled = copy scores
   for at in 1..ranking.size {
     (higher, lower) = (ranking[at - 1], ranking[at])
-    if scores[higher] - scores[lower] <= scores[higher] * tie_tolerance {
-      leveled[lower] = leveled[higher]
-    }
+    if is_tie(scores[higher], scores[lower]) { leveled[lower] = leveled[higher] }
   }
 
   leveled
 }
+
+pub fn is_tie(higher: F64, lower: F64) -> Bool { higher - lower <= higher * tie_tolerance }
 
 // Returns the scores' indexes, highest score first. Equal scores stay in order.
 pub fn rank(scores: [F64]) -> List<Int> {
