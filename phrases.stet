@@ -6,12 +6,13 @@ pub module
 must only panic explicitly
 must terminate
 
-part guarantees, core/proofs/phrases
+part links, guarantees, core/proofs/phrases
 
 import ./core/background { Background }
 import ./core/cohesion { Frequencies }
 import ./core/fragments { Choice }
 import ./core/lexicon { Lexicon, Term, Vocabulary }
+import ./core/picking { Candidate }
 import ./core/runs { Run }
 import ./core/scoring
 import ./folding
@@ -187,7 +188,7 @@ pub fn Extractor.extract(
 
   selection = @select(documents, options.min_count)
   (chosen, scores) = (selection.chosen, selection.scores)
-  spec keys = selection.keys
+  spec keys = selection.vocabulary.keys
   spec text = selection.text
   spec proposed = selection.proposed
 
@@ -250,16 +251,18 @@ pub proof fn limit_only_cuts_short(
 data Selection {
   chosen: List<Choice>,
   scores: List<F64>,
+  vocabulary: Vocabulary,
   // The documents' encoding, and the runs that were chosen from.
-  keys: ProofOnly<List<Text>>,
   text: ProofOnly<List<List<Term?>>>,
   proposed: ProofOnly<List<Run>>,
 }
 
 // Does all the work that doesn't depend on the limit.
 fn Extractor.select(self, documents: [List<Text>], min_count: Positive) -> Selection {
-  claim @encodes(documents, result.keys, result.text) and result.keys.size <= Size.max_items()
-  claim @are_candidates(result.keys, result.text, size_of(documents), result.proposed, min_count)
+  spec keys = result.vocabulary.keys
+
+  claim @encodes(documents, keys, result.text) and keys.size <= Size.max_items()
+  claim @are_candidates(keys, result.text, size_of(documents), result.proposed, min_count)
   claim fragments.are_chosen_from(result.proposed, result.chosen)
   claim result.scores.size == result.chosen.size
 
@@ -278,13 +281,7 @@ fn Extractor.select(self, documents: [List<Text>], min_count: Positive) -> Selec
     @score(documents, token_count, choice, vocabulary.keys_of(choice.run.terms))
   }))
 
-  Selection {
-    chosen,
-    scores,
-    keys: proof_only(vocabulary.keys),
-    text: proof_only(text),
-    proposed: proof_only(proposed),
-  }
+  Selection { chosen, scores, vocabulary, text: proof_only(text), proposed: proof_only(proposed) }
 }
 
 // Returns the runs that are common enough, hold together, and are rarer in the background.

@@ -1,5 +1,5 @@
 // Compares the package with a slow, plain model, which shares no code with it.
-import phrases { Count, Extractor, Options, Phrase, Place }
+import phrases { Count, Extractor, Link, Options, Phrase, Place }
 import random
 import phrases/folding
 
@@ -14,6 +14,7 @@ table stem(token: Str) -> Str {
   "bee" or "BEES"          => "b"
   "cow"                    => "c"
   "doe"                    => "d"
+  "elk" or "fox" or "gnu"  => token
   else                     => ""
 }
 
@@ -258,5 +259,102 @@ test "any tokens at all give phrases that are in the text" (
     expect phrase.occurrences.any(place => {
       text[place.document][place.start..place.start + phrase.words.size] == phrase.words
     })
+  }
+}
+
+// With fewer words, a search would seldom have enough links for their order to matter.
+const search_spellings: List<Text> = spellings + ["elk", "fox", "gnu"]
+
+fn random_words(edit rng: random.Rng, count: Int) -> List<Text> {
+  List.filled_by(count, _ => Text(search_spellings[rng.below(search_spellings.size)]))
+}
+
+data Search { case: Case, query: List<Text>, min_results: Int }
+
+// The results are on a few topics, so that some phrases share results and others reach new ones.
+fn random_search(seed: u64) -> Search {
+  case = random_case(seed)
+  var rng = random.new(~seed), text = Documents()
+  for _ in 0..1 + rng.below(4) {
+    topic = List.filled_by(3, _ => random_words(edit rng, 1 + rng.below(2)) + ["the"])
+    for _ in 0..rng.below(9) { text.push(topic.filter(_ => rng.below(3) > 0).join([])) }
+  }
+
+  query = random_words(edit rng, rng.below(4))
+  Search { case: Case { ..case, text }, query, min_results: 1 + rng.below(3) }
+}
+
+fn related(search: Search, limit: Size = 9999) -> List<Link> {
+  var extractor = new_extractor(search.case)
+  for tokens in search.case.background { extractor.add_background(tokens) }
+  options = Options { limit, min_count: search.case.min_count }
+  extractor.related_searches(search.case.text, search.query, options, search.min_results)
+}
+
+// This searches the results for the phrase, and doesn't go by its occurrences.
+fn model_link(search: Search, phrase: Phrase) -> Link {
+  var results = List<Size>()
+  for index, tokens in search.case.text {
+    if places_by_stems([tokens], phrase.words.size).has(stems(phrase.words)) { results.push(index) }
+  }
+
+  kept = search.query.filter(token => not phrase.words.any(word => stem(word) == stem(token)))
+  Link { phrase, results, search: kept + phrase.words }
+}
+
+fn model_added(search: Search, link: Link) -> List<Text> {
+  stems(search_spellings).filter(word => {
+    stems(link.phrase.words).has(word) and not stems(search.query).has(word)
+  })
+}
+
+fn model_worth(link: Link, picked: [Link]) -> F64 {
+  shares = link.results.map(index => 1.0 / F64(1 + picked.count(other => other.results.has(index))))
+  link.phrase.score * shares.sum() / F64(shares.size)
+}
+
+// Each pick starts again from the whole ordinary list, which the tests above compare with its
+// model.
+fn model_links(search: Search) -> List<Link> {
+  all = extract(search.case).map(phrase => model_link(search, phrase))
+  var picked = List<Link>()
+  loop {
+    left = all.filter(link => {
+      added = model_added(search, link)
+      not added.is_empty()
+        and search.min_results <= link.results.size < search.case.text.size
+        and picked.all(other => {
+          other.results != link.results and model_added(search, other) != added
+        })
+    })
+
+    highest = left.map(link => model_worth(link, picked)).max() else return picked
+    best = left.first_where(link => model_worth(link, picked) >= highest * (1.0 - 1e-10))
+    picked.push(best else panic("one has that worth"))
+  }
+}
+
+test "the links, their order, phrases, results and searches are the model's" (seed: u64) {
+  search = random_search(seed)
+  expected = model_links(search)
+  expect related(search) == expected
+  for limit in 0..=expected.size { expect related(search, limit) == expected[..limit] }
+}
+
+test "the random searches often have several links, and links that aren't in order of score" {
+  lists = List.filled_by(300, seed => related(random_search(u64(seed))))
+  expect lists.count(found => found.size >= 3) >= 50
+  expect lists.count(found => not found.map(link => -link.phrase.score).is_sorted()) >= 15
+}
+
+test "any results and query give links that narrow the search" (
+  text: Documents,
+  query: List<Text>,
+  boundaries: List<Text>,
+) {
+  for link in Extractor.new(boundaries).related_searches(text, query, Options { min_count: 1 }, 1) {
+    expect 1 <= link.results.size < text.size
+    expect link.phrase.words.any(word => not query.has(word))
+    expect link.search.last_items(link.phrase.words.size) == link.phrase.words
   }
 }
