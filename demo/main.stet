@@ -18,10 +18,11 @@ data Arguments {
   files: List<cli.File>,
   background: List<cli.File>,  // a file to compare with, which can be given many times
   limit: Size = 10,            // the most phrases to print
+  query: Text?,                // print related searches for this query, with each file as a result
 } where not files.is_empty(), "needs a file"
 
 Arguments is cli.Cli {
-  files as "FILE", background as "-b --background", limit as "-n --limit"
+  files as "FILE", background as "-b --background", limit as "-n --limit", query as "--query"
 }
 
 // Splits at whitespace. Punctuation at either end of a word becomes a token of its own, so that it
@@ -55,9 +56,16 @@ fn main() -> u8 {
   }
 
   documents = arguments.files.map(file => tokenize(io.read_text(file.path())))
-  for phrase in extractor.extract(documents, Options { limit: arguments.limit }) {
-    score = phrase.score.to_fixed(2).pad_start(8)
-    Console.print("{score}  {phrase.text()} ({phrase.count().with_noun("time", "times")})")
+  options = Options { limit: arguments.limit }
+  if arguments.query is some(query) {
+    for link in extractor.related_searches(documents, tokenize(query), options) {
+      Console.print("{link.search.join(" ")} ({link.results.size} of {documents.size})")
+    }
+  } else {
+    for phrase in extractor.extract(documents, options) {
+      score = phrase.score.to_fixed(2).pad_start(8)
+      Console.print("{score}  {phrase.text()} ({phrase.count().with_noun("time", "times")})")
+    }
   }
 
   0

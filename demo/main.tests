@@ -37,6 +37,41 @@ test "a file can't send commands to the terminal" {
   expect not printed(["a"], [("a", "x\u{1b}[2Jy. x\u{1b}[2Jy.")]).contains("\u{1b}")
 }
 
+// Runs the demo on five results, with these options.
+fn printed_for_results(options: [Text]) -> Text {
+  printed(tokenize("a b c d e") + options, [
+    ("a", "heat pumps . noise"),
+    ("b", "heat pump . noise"),
+    ("c", "heat pump grants"),
+    ("d", "heat pump grants"),
+    ("e", "boiler"),
+  ])
+}
+
+test "with a query, it prints related searches" {
+  expect printed_for_results(["--query", "heat pumps"])
+    == "heat pump grants (2 of 5)\nheat pumps noise (2 of 5)\n"
+}
+
+test "an empty query is still a query" {
+  expect printed_for_results(["--query", ""])
+    == "heat pump grants (2 of 5)\nnoise (2 of 5)\nheat pump (4 of 5)\n"
+}
+
+test "a query is split into tokens as a file is" {
+  expect printed_for_results(["--query", "(Heat\u{1b}pumps?)"])
+    == "( ?) heat pump grants (2 of 5)\n( Heat pumps ?) noise (2 of 5)\n"
+}
+
+test "the limit and the background apply to related searches" {
+  expect printed_for_results(["--query", "heat pumps", "-n", "1"]) == "heat pump grants (2 of 5)\n"
+  expect printed_for_results(["--query", "heat pumps", "-b", "c"]) == "heat pumps noise (2 of 5)\n"
+}
+
+test "with no links, it prints nothing" {
+  expect printed_for_results(["--query", "heat pump grants noise"]) == ""
+}
+
 expect tokenize("(A well-kept\n user's) guide... —")
   == ["(", "A", "well-kept", "user's", ")", "guide", "...", "—"]
 
