@@ -1,5 +1,5 @@
 // Runs large texts through the package, and prints how long each takes.
-import phrases { Extractor, Options, Phrase }
+import phrases { Extractor, Options }
 import random
 
 data WrongAnswer { about: Text }
@@ -11,10 +11,10 @@ fn random_document(edit rng: random.Rng) -> List<Text> {
   List.filled_by(document_size, _ => "w{100_000.0.pow(rng.float()).to_int_clamped(1, 100_000)}")
 }
 
-fn timed(name: Str, extract: fn() -> List<Phrase>) -> List<Phrase> {
+fn timed<T>(name: Str, extract: fn() -> List<T>) -> List<T> {
   start = Clock.monotonic()
   found = extract()
-  Console.print("{name}: {found.size} phrases in {(Clock.monotonic() - start).ms()} ms")
+  Console.print("{name}: {found.size} found in {(Clock.monotonic() - start).ms()} ms")
   found
 }
 
@@ -48,4 +48,29 @@ fn main() {
   chant = [List<Text>.filled(1_000_000, "la")]
   chanted = timed("one word over and over", () => extractor.extract(chant))
   check("the chant", chanted.size == 1 and chanted[0].count() == 1_000_000)
+
+  check_links(extractor, edit rng)
+}
+
+// Ten links should take at most about twice as long as the ten phrases that are timed before them.
+fn check_links(extractor: Extractor, edit rng: random.Rng) {
+  var results = List.filled_by(1_000, _ => random_document(edit rng) + random_document(edit rng))
+  for at in 0..results.size by 4 { results[at].replace_range(7, 10, ["old", "fig", "tree"]) }
+  _ = timed("phrases of 1,000 results", () => extractor.extract(results))
+  links = timed("their links", () => extractor.related_searches(results, ["Fig", "jam"]))
+  check("the planted link", links.size == 10 and links[0].search == ["jam", "old", "fig", "tree"])
+  check("its results", links[0].results == List.filled_by(250, n => Size(4 * n)))
+
+  all = timed("all of their links", () => {
+    extractor.related_searches(results, ["Fig", "jam"], Options { limit: 1 << 40 })
+  })
+
+  check("the first links", all.first_items(10) == links)
+  check("the links' results", Set.of(all.map(link => link.results)).size == all.size)
+
+  // Each result lacks a different word, so every phrase leads to nearly all of them.
+  copies = List.filled_by(1_000, at => results[0][..at] + results[0][at + 1..])
+  _ = timed("phrases of near copies", () => extractor.extract(copies))
+  near = timed("their links", () => extractor.related_searches(copies, []))
+  check("the near copies", near.size == 10 and near.all(link => link.results.size < 1_000))
 }
