@@ -1,4 +1,5 @@
-// The terms that the claims in phrases.stet are written in. None of this is compiled.
+// The terms that the claims in phrases.stet and links.stet are written in. None of this is
+// compiled.
 
 part of phrases
 
@@ -153,4 +154,39 @@ pub spec fn Extractor.keys_of(self, words: [Text]) -> List<Text> {
 
 pub spec fn fits(documents: [List<Text>], place: Place, size: Int) -> Bool {
   place.document < documents.size and place.start + size <= documents[place.document].size
+}
+
+// The indexes are those of all the documents that have the words or their variants, once each and
+// in ascending order.
+pub spec fn Extractor.are_results_of(
+  self,
+  documents: [List<Text>],
+  words: [Text],
+  indexes: [Size],
+) -> Bool {
+  opaque
+
+  picking.is_ascending(indexes) and every index: Size {
+    indexes.has(index) == any place: Place {
+      place.document == index and @occurs_at(documents, words, place)
+    }
+  }
+}
+
+pub spec fn Extractor.has_variant(self, tokens: [Text], word: Str) -> Bool {
+  any token in tokens { @lexicon.key(token) == @lexicon.key(word) }
+}
+
+pub spec fn Extractor.adds_a_word(self, query: [Text], words: [Text]) -> Bool {
+  opaque
+
+  any word in words { not @has_variant(query, word) }
+}
+
+// Each word that one phrase adds to the query is in the other too.
+pub spec fn Extractor.add_the_same(self, query: [Text], a: [Text], b: [Text]) -> Bool {
+  opaque
+
+  (every word in a { @has_variant(query, word) or @has_variant(b, word) })
+    and every word in b { @has_variant(query, word) or @has_variant(a, word) }
 }

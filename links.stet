@@ -23,43 +23,168 @@ pub fn Extractor.related_searches(
   options: Options = Options {},
   min_results: Positive = 2,
 ) -> List<Link> {
+  claim result.size <= options.limit
+  claim every link in result { @are_results_of(results, link.phrase.words, link.results) }
+  claim every link in result { min_results <= link.results.size < results.size }
+  claim every link in result { @adds_a_word(query, link.phrase.words) }
+  claim every j in 0..result.size {
+    every i in 0..j {
+      result[i].results != result[j].results
+        and not @add_the_same(query, result[i].phrase.words, result[j].phrase.words)
+    }
+  }
+
+  claim every link in result {
+    link.search
+      == query.filter(token => not @has_variant(link.phrase.words, token)) + link.phrase.words
+  }
+
   selection = @select(results, options.min_count)
   in_query = @terms_in(selection.vocabulary, query)
-  candidates = scoring.rank(selection.scores).filter_map(index => {
-    run = selection.chosen[index].run
-    reached = documents_of(run.places)
-    if reached.size < min_results or reached.size == results.size { return none }
+  candidates = find_candidates(selection, in_query, results.size, min_results)
+  spec keys = selection.vocabulary.keys
 
-    added = Set.of(run.terms.filter(term => not in_query.has(term)))
-    if added.is_empty() { return none }
-    Candidate { index, score: selection.scores[index], results: reached, added }
-  })
+  prove @is_selected(results, selection)
+  prove every candidate in candidates { picking.leads_within(candidate, results.size) } by {
+    candidate_leads_within(self, results, selection, in_query, candidate)
+  }
+
+  picked = picking.pick(candidates, results.size, options.limit)
+  prove every candidate in picked {
+    comes_from(selection, in_query, candidate) and can_link(candidate, results.size, min_results)
+  }
 
   // Finding a phrase's commonest form is slow, so it's left until the phrase has been picked.
-  picking.pick(candidates, results.size, options.limit).map(picked => {
-    run = selection.chosen[picked.index].run
-    words = commonest_form(results, run)
-    Link {
-      phrase: Phrase { words, occurrences: run.places, score: picked.score },
-      results: picked.results,
-      search: @search_for(query, words),
+  links = picked.map(candidate => @link_for(results, query, selection, candidate))
+  prove every at, link in links {
+    @describes(results, query, keys, link.phrase.words, picked[at])
+  } by {
+    form_describes_candidate(
+      self,
+      results,
+      query,
+      selection,
+      in_query,
+      picked[at],
+      link.phrase.words,
+    )
+  }
+
+  prove every at, link in links {
+    @are_results_of(results, link.phrase.words, link.results)
+      and @adds_a_word(query, link.phrase.words)
+  } by {
+    words_match_terms(self, results, query, keys, link.phrase.words, picked[at])
+  }
+
+  prove every j in 0..links.size {
+    every i in 0..j {
+      links[i].results != links[j].results
+        and not @add_the_same(query, links[i].phrase.words, links[j].phrase.words)
     }
-  })
+  } by {
+    repeats_match(
+      self,
+      results,
+      query,
+      keys,
+      links[i].phrase.words,
+      picked[i],
+      links[j].phrase.words,
+      picked[j],
+    )
+  }
+
+  links
+}
+
+// Returns the phrases that narrow the search and add to the query, in the ordinary list's order.
+fn find_candidates(
+  selection: Selection,
+  in_query: Set<Term>,
+  result_count: Size,
+  min_results: Positive,
+) -> List<Candidate> {
+  proved require selection.scores.size == selection.chosen.size
+  proved require every choice in selection.chosen { runs.in_reading_order(choice.run.places) }
+
+  claim every candidate in result {
+    comes_from(selection, in_query, candidate) and can_link(candidate, result_count, min_results)
+  }
+
+  var candidates =
+    scoring.rank(selection.scores).map(index => { candidate_for(selection, in_query, index) })
+
+  candidates.retain(candidate => can_link(candidate, result_count, min_results))
+  candidates
+}
+
+fn candidate_for(selection: Selection, in_query: Set<Term>, index: Int) -> Candidate {
+  proved require 0 <= index < selection.chosen.size, selection.scores.size == selection.chosen.size
+  proved require runs.in_reading_order(selection.chosen[index].run.places)
+
+  claim result.index == index and comes_from(selection, in_query, result)
+
+  run = selection.chosen[index].run
+  Candidate {
+    index,
+    score: selection.scores[index],
+    results: documents_of(run.places),
+    added: Set.of(run.terms.filter(term => not in_query.has(term))),
+  }
+}
+
+fn can_link(candidate: Candidate, result_count: Size, min_results: Positive) -> Bool {
+  min_results <= candidate.results.size < result_count and not candidate.added.is_empty()
+}
+
+fn Extractor.link_for(
+  self,
+  results: [List<Text>],
+  query: [Text],
+  selection: Selection,
+  candidate: Candidate,
+) -> Link {
+  proved require 0 <= candidate.index < selection.chosen.size
+  proved require selection.chosen[candidate.index].run.places.size >= 1
+  proved require runs.fits(results, selection.chosen[candidate.index].run)
+
+  claim shows(results, result.phrase, selection.chosen[candidate.index].run)
+  claim result.phrase.words == commonest_form(results, selection.chosen[candidate.index].run)
+  claim identical(result.phrase.score, candidate.score) and result.results == candidate.results
+  claim result.search
+    == query.filter(token => not @has_variant(result.phrase.words, token)) + result.phrase.words
+
+  run = selection.chosen[candidate.index].run
+  words = commonest_form(results, run)
+  Link {
+    phrase: Phrase { words, occurrences: run.places, score: candidate.score },
+    results: candidate.results,
+    search: @search_for(query, words),
+  }
 }
 
 // A token has no term if it's a boundary, or if the vocabulary lacks it.
 fn Extractor.terms_in(self, vocabulary: Vocabulary, tokens: [Text]) -> Set<Term> {
+  claim @are_terms_in(vocabulary.keys, tokens, result)
+
   Set.of(tokens.filter_map(token => vocabulary.find(try @lexicon.key(token))))
 }
 
-// Returns each document once, given places that are in reading order.
+// Returns the index of each document that has one of the places, once.
 fn documents_of(places: [Place]) -> List<Size> {
+  proved require runs.in_reading_order(places)
+
+  claim are_documents_of(places, result)
+
   var documents = places.map(place => place.document)
   documents.dedup()
   documents
 }
 
 fn Extractor.search_for(self, query: [Text], words: [Text]) -> List<Text> {
+  claim result == query.filter(token => not @has_variant(words, token)) + words
+
   keys = words.map(word => @lexicon.key(word))
   query.filter(token => not keys.has(@lexicon.key(token))) + words
 }

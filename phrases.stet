@@ -6,7 +6,7 @@ pub module
 must only panic explicitly
 must terminate
 
-part links, guarantees, core/proofs/phrases
+part links, guarantees, core/proofs/phrases, core/proofs/links
 
 import ./core/background { Background }
 import ./core/cohesion { Frequencies }

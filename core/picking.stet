@@ -18,17 +18,52 @@ pub data Candidate {
 pub fn pick(take candidates: List<Candidate>, result_count: Size, limit: Size) -> List<Candidate> {
   proved require every candidate in candidates { leads_within(candidate, result_count) }
 
+  claim result.size <= limit
+  claim every link in result { is_among(link, old candidates) }
+  claim has_no_repeats(result)
+  claim if result.size < limit {
+    every candidate in old candidates { is_repeated_in(candidate, result) }
+  }
+
   var picked = List<Candidate>(), links_to = List.filled(result_count, 0)
   while picked.size < limit and not candidates.is_empty() {
     decreases limit - picked.size
+    invariant links_to.size == result_count and every count in links_to { count <= picked.size }
+    invariant every link in picked { is_among(link, old candidates) }
+    invariant has_no_repeats(picked)
+    invariant every left in candidates {
+      is_among(left, old candidates) and not is_repeated_in(left, picked)
+    }
+
+    invariant every candidate in old candidates {
+      is_among(candidate, candidates) or is_repeated_in(candidate, picked)
+    }
 
     best = candidates.remove(find_best(candidates.map(candidate => worth(candidate, links_to))))
-    for index in best.results { links_to[index] += 1 }
+    count_link(edit links_to, best)
     candidates.retain(other => not is_repeat(other, best))
     picked.push(best)
   }
 
   picked
+}
+
+fn count_link(edit links_to: List<Int>, link: Candidate) {
+  proved require leads_within(link, links_to.size), every count in links_to { count <= 1 << 56 }
+
+  claim links_to.size == old links_to.size
+  claim every index, count in links_to {
+    count == (old links_to)[index] + Int(link.results.has(index))
+  }
+
+  for at, reached in link.results {
+    invariant links_to.size == old links_to.size
+    invariant every index, count in links_to {
+      count == (old links_to)[index] + Int(link.results[..at].has(index))
+    }
+
+    links_to[reached] += 1
+  }
 }
 
 // A result counts for less with each link that already leads to it.
@@ -50,8 +85,36 @@ fn find_best(worths: [F64]) -> Int {
   worths[..highest].find_where(value => scoring.is_tie(worths[highest], value)) else highest
 }
 
-fn is_repeat(a: Candidate, b: Candidate) -> Bool { a.results == b.results or a.added == b.added }
+fn is_repeat(a: Candidate, b: Candidate) -> Bool {
+  claim result == repeats(a, b)
+
+  a.results == b.results or a.added == b.added
+}
 
 pub spec fn leads_within(candidate: Candidate, result_count: Int) -> Bool {
-  every index in candidate.results { index < result_count }
+  is_ascending(candidate.results) and every index in candidate.results { index < result_count }
+}
+
+pub spec fn is_ascending(indexes: [Size]) -> Bool {
+  every j in 0..indexes.size {
+    every i in 0..j { indexes[i] < indexes[j] }
+  }
+}
+
+pub spec fn is_among(candidate: Candidate, candidates: [Candidate]) -> Bool {
+  any other in candidates { identical(other, candidate) }
+}
+
+pub spec fn is_repeated_in(candidate: Candidate, links: [Candidate]) -> Bool {
+  any link in links { repeats(candidate, link) }
+}
+
+pub spec fn has_no_repeats(links: [Candidate]) -> Bool {
+  every j in 0..links.size {
+    every i in 0..j { not repeats(links[j], links[i]) }
+  }
+}
+
+pub spec fn repeats(a: Candidate, b: Candidate) -> Bool {
+  a.results == b.results or every term: Term { a.added.has(term) == b.added.has(term) }
 }
