@@ -190,3 +190,26 @@ pub spec fn Extractor.add_the_same(self, query: [Text], a: [Text], b: [Text]) ->
   (every word in a { @has_variant(query, word) or @has_variant(b, word) })
     and every word in b { @has_variant(query, word) or @has_variant(a, word) }
 }
+
+// The words don't narrow the search, or add nothing to the query. Or else one of the links leads to
+// the same results or adds the same words, as their own link would.
+pub spec fn Extractor.is_offered_or_ruled_out(
+  self,
+  results: [List<Text>],
+  query: [Text],
+  words: [Text],
+  min_results: Int,
+  links: [Link],
+) -> Bool {
+  opaque
+
+  every reached: List<Size> {
+    if @are_results_of(results, words, reached)
+        and min_results <= reached.size < results.size
+        and @adds_a_word(query, words) {
+      any link in links {
+        link.results == reached or @add_the_same(query, link.phrase.words, words)
+      }
+    }
+  }
+}

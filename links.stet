@@ -39,16 +39,29 @@ pub fn Extractor.related_searches(
       == query.filter(token => not @has_variant(link.phrase.words, token)) + link.phrase.words
   }
 
-  selection = @select(results, options.min_count)
-  in_query = @terms_in(selection.vocabulary, query)
-  candidates = find_candidates(selection, in_query, results.size, min_results)
-  spec keys = selection.vocabulary.keys
+  // links_are_on_the_ordinary_list and no_link_is_missed follow from these.
+  spec all = @select(results, options.min_count)
+  claim every link in result {
+    any index, choice in all.chosen {
+      link.phrase.words == commonest_form(results, choice.run)
+        and link.phrase.occurrences == choice.run.places
+        and identical(link.phrase.score, all.scores[index])
+    }
+  }
 
+  claim result.size == options.limit or @misses_none(results, query, all, min_results, result)
+
+  selection = @select(results, options.min_count)
   prove @is_selected(results, selection)
-  prove every candidate in candidates { picking.leads_within(candidate, results.size) } by {
+
+  in_query = @terms_in(selection.vocabulary, query)
+  var candidates = find_candidates(selection, in_query)
+  spec found = candidates
+  prove every candidate in found { picking.leads_within(candidate, results.size) } by {
     candidate_leads_within(self, results, selection, in_query, candidate)
   }
 
+  candidates.retain(candidate => can_link(candidate, results.size, min_results))
   picked = picking.pick(candidates, results.size, options.limit)
   prove every candidate in picked {
     comes_from(selection, in_query, candidate) and can_link(candidate, results.size, min_results)
@@ -56,67 +69,66 @@ pub fn Extractor.related_searches(
 
   // Finding a phrase's commonest form is slow, so it's left until the phrase has been picked.
   links = picked.map(candidate => @link_for(results, query, selection, candidate))
-  prove every at, link in links {
-    @describes(results, query, keys, link.phrase.words, picked[at])
+  proof links_match_their_candidates(self, results, query, selection, in_query, picked, links)
+  prove if links.size < options.limit {
+    @misses_none(results, query, selection, min_results, links)
   } by {
-    form_describes_candidate(
-      self,
-      results,
-      query,
-      selection,
-      in_query,
-      picked[at],
-      link.phrase.words,
-    )
-  }
-
-  prove every at, link in links {
-    @are_results_of(results, link.phrase.words, link.results)
-      and @adds_a_word(query, link.phrase.words)
-  } by {
-    words_match_terms(self, results, query, keys, link.phrase.words, picked[at])
-  }
-
-  prove every j in 0..links.size {
-    every i in 0..j {
-      links[i].results != links[j].results
-        and not @add_the_same(query, links[i].phrase.words, links[j].phrase.words)
-    }
-  } by {
-    repeats_match(
-      self,
-      results,
-      query,
-      keys,
-      links[i].phrase.words,
-      picked[i],
-      links[j].phrase.words,
-      picked[j],
+    choices_are_offered(
+      self, results, query, selection, in_query, min_results, found, picked, links,
     )
   }
 
   links
 }
 
-// Returns the phrases that narrow the search and add to the query, in the ordinary list's order.
-fn find_candidates(
-  selection: Selection,
-  in_query: Set<Term>,
-  result_count: Size,
+// A link's phrase is one that `extract` gives when there's no limit, with nothing changed.
+pub proof fn links_are_on_the_ordinary_list(
+  extractor: Extractor,
+  results: [List<Text>],
+  query: [Text],
+  options: Options,
   min_results: Positive,
-) -> List<Candidate> {
+) {
+  claim if extractor.extract(results, Options { ..options, limit: 1 << 56 }) returns ordinary {
+    if extractor.related_searches(results, query, options, min_results) returns links {
+      every link in links {
+        any phrase in ordinary { identical(phrase, link.phrase) }
+      }
+    }
+  }
+
+  choices_are_listed(extractor, results, Options { ..options, limit: 1 << 56 })
+}
+
+// Unless the list of links is full, a phrase is only left out for one of the stated reasons.
+pub proof fn no_link_is_missed(
+  extractor: Extractor,
+  results: [List<Text>],
+  query: [Text],
+  options: Options,
+  min_results: Positive,
+) {
+  claim if extractor.extract(results, Options { ..options, limit: 1 << 56 }) returns ordinary {
+    if extractor.related_searches(results, query, options, min_results) returns links {
+      links.size == options.limit or every phrase in ordinary {
+        extractor.is_offered_or_ruled_out(results, query, phrase.words, min_results, links)
+      }
+    }
+  }
+
+  phrases_are_forms_of_choices(extractor, results, Options { ..options, limit: 1 << 56 })
+}
+
+// Returns a candidate for each phrase of the ordinary list, in its order.
+fn find_candidates(selection: Selection, in_query: Set<Term>) -> List<Candidate> {
   proved require selection.scores.size == selection.chosen.size
   proved require every choice in selection.chosen { runs.in_reading_order(choice.run.places) }
 
-  claim every candidate in result {
-    comes_from(selection, in_query, candidate) and can_link(candidate, result_count, min_results)
-  }
+  claim are_all_candidates(selection, in_query, result)
 
-  var candidates =
-    scoring.rank(selection.scores).map(index => { candidate_for(selection, in_query, index) })
-
-  candidates.retain(candidate => can_link(candidate, result_count, min_results))
-  candidates
+  order = scoring.rank(selection.scores)
+  proof pigeonhole_in_range(order, index => index, 0, order.size)
+  order.map(index => candidate_for(selection, in_query, index))
 }
 
 fn candidate_for(selection: Selection, in_query: Set<Term>, index: Int) -> Candidate {
@@ -145,11 +157,10 @@ fn Extractor.link_for(
   selection: Selection,
   candidate: Candidate,
 ) -> Link {
-  proved require 0 <= candidate.index < selection.chosen.size
-  proved require selection.chosen[candidate.index].run.places.size >= 1
-  proved require runs.fits(results, selection.chosen[candidate.index].run)
+  proved require @is_selected(results, selection), 0 <= candidate.index < selection.chosen.size
 
-  claim shows(results, result.phrase, selection.chosen[candidate.index].run)
+  claim is_link_for(results, selection, candidate, result)
+  claim result.phrase.occurrences == selection.chosen[candidate.index].run.places
   claim result.phrase.words == commonest_form(results, selection.chosen[candidate.index].run)
   claim identical(result.phrase.score, candidate.score) and result.results == candidate.results
   claim result.search

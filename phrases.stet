@@ -182,6 +182,7 @@ pub fn Extractor.extract(
   claim result.size == min(options.limit, order.size)
   claim every at, phrase in result {
     phrase.words == commonest_form(documents, all.chosen[order[at]].run)
+      and phrase.words.size == all.chosen[order[at]].run.terms.size
       and phrase.occurrences == all.chosen[order[at]].run.places
       and identical(phrase.score, all.scores[order[at]])
   }
@@ -265,6 +266,7 @@ fn Extractor.select(self, documents: [List<Text>], min_count: Positive) -> Selec
   claim @are_candidates(keys, result.text, size_of(documents), result.proposed, min_count)
   claim fragments.are_chosen_from(result.proposed, result.chosen)
   claim result.scores.size == result.chosen.size
+  claim every choice in result.chosen { runs.fits(documents, choice.run) }
 
   (vocabulary, text) = @lexicon.encode(documents)
 

@@ -33,6 +33,48 @@ spec fn sums_up(candidate: Candidate, run: Run, in_query: Set<Term>) -> Bool {
   }
 }
 
+spec fn are_all_candidates(selection: Selection, in_query: Set<Term>, found: [Candidate]) -> Bool {
+  (every candidate in found { comes_from(selection, in_query, candidate) })
+    and every index in 0..selection.chosen.size {
+      any candidate in found { candidate.index == index }
+    }
+}
+
+spec fn is_form_of(documents: [List<Text>], words: [Text], run: Run) -> Bool {
+  words.size == run.terms.size and is_verbatim(documents, words, run.places)
+}
+
+spec fn is_link_for(
+  documents: [List<Text>],
+  selection: Selection,
+  candidate: Candidate,
+  link: Link,
+) -> Bool {
+  0 <= candidate.index < selection.chosen.size
+    and is_form_of(documents, link.phrase.words, selection.chosen[candidate.index].run)
+    and link.results == candidate.results
+}
+
+// Each choice is offered or ruled out, in whichever form it's shown.
+spec fn Extractor.misses_none(
+  self,
+  documents: [List<Text>],
+  query: [Text],
+  selection: Selection,
+  min_results: Int,
+  links: [Link],
+) -> Bool {
+  opaque
+
+  every choice in selection.chosen {
+    every words: List<Text> {
+      if is_form_of(documents, words, choice.run) {
+        @is_offered_or_ruled_out(documents, query, words, min_results, links)
+      }
+    }
+  }
+}
+
 // The candidate has the results that the words occur in, and the terms of those that they add.
 spec fn Extractor.describes(
   self,
@@ -60,7 +102,10 @@ spec fn Extractor.is_selected(self, documents: [List<Text>], selection: Selectio
 
   @encodes(documents, selection.vocabulary.keys, selection.text)
     and every choice in selection.chosen {
-      runs.is_exact(selection.text, choice.run) and choice.run.terms.size >= 1
+      runs.is_exact(selection.text, choice.run)
+        and runs.fits(documents, choice.run)
+        and choice.run.terms.size >= 1
+        and choice.run.places.size >= 1
     }
 }
 
@@ -89,8 +134,7 @@ proof fn form_describes_candidate(
 
   require extractor.is_selected(documents, selection)
   require extractor.are_terms_in(keys, query, in_query), comes_from(selection, in_query, candidate)
-  require is_verbatim(documents, words, selection.chosen[candidate.index].run.places)
-  require words.size == selection.chosen[candidate.index].run.terms.size
+  require is_form_of(documents, words, selection.chosen[candidate.index].run)
 
   claim extractor.describes(documents, query, keys, words, candidate)
 
@@ -127,4 +171,195 @@ proof fn repeats_match(
 
   claim picking.repeats(other, candidate)
     == (candidate.results == other.results or extractor.add_the_same(query, words, other_words))
+}
+
+proof fn links_match_their_candidates(
+  extractor: Extractor,
+  documents: [List<Text>],
+  query: [Text],
+  selection: Selection,
+  in_query: Set<Term>,
+  picked: [Candidate],
+  links: [Link],
+) {
+  spec keys = selection.vocabulary.keys
+
+  require extractor.is_selected(documents, selection), extractor.are_terms_in(keys, query, in_query)
+  require links.size == picked.size, picking.has_no_repeats(picked)
+  require every at, candidate in picked {
+    comes_from(selection, in_query, candidate)
+      and not candidate.added.is_empty()
+      and is_link_for(documents, selection, candidate, links[at])
+  }
+
+  claim every at, link in links {
+    extractor.describes(documents, query, keys, link.phrase.words, picked[at])
+  }
+
+  claim every link in links {
+    extractor.are_results_of(documents, link.phrase.words, link.results)
+      and extractor.adds_a_word(query, link.phrase.words)
+  }
+
+  claim every j in 0..links.size {
+    every i in 0..j {
+      not extractor.add_the_same(query, links[i].phrase.words, links[j].phrase.words)
+    }
+  }
+
+  prove every at, link in links {
+    extractor.describes(documents, query, keys, link.phrase.words, picked[at])
+      and extractor.are_results_of(documents, link.phrase.words, link.results)
+      and extractor.adds_a_word(query, link.phrase.words)
+  } by {
+    words = link.phrase.words
+    form_describes_candidate(extractor, documents, query, selection, in_query, picked[at], words)
+    words_match_terms(extractor, documents, query, keys, words, picked[at])
+  }
+
+  prove every j in 0..links.size {
+    every i in 0..j {
+      not extractor.add_the_same(query, links[i].phrase.words, links[j].phrase.words)
+    }
+  } by {
+    (a, b) = (links[i].phrase.words, links[j].phrase.words)
+    repeats_match(extractor, documents, query, keys, a, picked[i], b, picked[j])
+  }
+}
+
+proof fn ascending_lists_match(a: [Size], b: [Size]) {
+  require picking.is_ascending(a), picking.is_ascending(b)
+  require every index: Size { a.has(index) == b.has(index) }
+  decreases a.size
+
+  claim a == b
+
+  if a.size > 0 and b.size > 0 {
+    prove b.has(a[a.size - 1]) and a.has(b[b.size - 1])
+    prove a[a.size - 1] == b[b.size - 1]
+    ascending_lists_match(a[..a.size - 1], b[..b.size - 1])
+  }
+}
+
+proof fn candidate_is_offered(
+  extractor: Extractor,
+  documents: [List<Text>],
+  query: [Text],
+  keys: [Text],
+  words: [Text],
+  candidate: Candidate,
+  min_results: Positive,
+  picked: [Candidate],
+  links: [Link],
+) {
+  require extractor.describes(documents, query, keys, words, candidate), links.size == picked.size
+  require every at, link in links {
+    link.results == picked[at].results
+      and extractor.describes(documents, query, keys, link.phrase.words, picked[at])
+  }
+
+  require if min_results <= candidate.results.size < documents.size
+      and not candidate.added.is_empty() {
+    picking.is_repeated_in(candidate, picked)
+  }
+
+  claim extractor.is_offered_or_ruled_out(documents, query, words, min_results, links)
+
+  words_match_terms(extractor, documents, query, keys, words, candidate)
+  prove every reached: List<Size> {
+    if extractor.are_results_of(documents, words, reached) { reached == candidate.results }
+  } by {
+    ascending_lists_match(reached, candidate.results)
+  }
+
+  prove every at, link in links {
+    if picking.repeats(candidate, picked[at]) {
+      link.results == candidate.results or extractor.add_the_same(query, link.phrase.words, words)
+    }
+  } by {
+    repeats_match(
+      extractor,
+      documents,
+      query,
+      keys,
+      link.phrase.words,
+      picked[at],
+      words,
+      candidate,
+    )
+  }
+}
+
+proof fn choices_are_offered(
+  extractor: Extractor,
+  documents: [List<Text>],
+  query: [Text],
+  selection: Selection,
+  in_query: Set<Term>,
+  min_results: Positive,
+  found: [Candidate],
+  picked: [Candidate],
+  links: [Link],
+) {
+  spec keys = selection.vocabulary.keys
+
+  require extractor.is_selected(documents, selection), extractor.are_terms_in(keys, query, in_query)
+  require are_all_candidates(selection, in_query, found), links.size == picked.size
+  require every at, link in links {
+    link.results == picked[at].results
+      and extractor.describes(documents, query, keys, link.phrase.words, picked[at])
+  }
+
+  require every candidate in found {
+    if min_results <= candidate.results.size < documents.size and not candidate.added.is_empty() {
+      picking.is_repeated_in(candidate, picked)
+    }
+  }
+
+  claim extractor.misses_none(documents, query, selection, min_results, links)
+
+  prove every candidate in found {
+    every words: List<Text> {
+      if is_form_of(documents, words, selection.chosen[candidate.index].run) {
+        extractor.is_offered_or_ruled_out(documents, query, words, min_results, links)
+      }
+    }
+  } by {
+    form_describes_candidate(extractor, documents, query, selection, in_query, candidate, words)
+    candidate_is_offered(
+      extractor, documents, query, keys, words, candidate, min_results, picked, links,
+    )
+  }
+}
+
+proof fn phrases_are_forms_of_choices(
+  extractor: Extractor,
+  documents: [List<Text>],
+  options: Options,
+) {
+  claim if extractor.extract(documents, options) returns phrases {
+    every phrase in phrases {
+      any choice in extractor.select(documents, options.min_count).chosen {
+        is_form_of(documents, phrase.words, choice.run)
+      }
+    }
+  }
+}
+
+proof fn choices_are_listed(extractor: Extractor, documents: [List<Text>], options: Options) {
+  require options.limit == 1 << 56
+
+  claim if extractor.extract(documents, options) returns phrases {
+    all = extractor.select(documents, options.min_count)
+    every index, choice in all.chosen {
+      any phrase in phrases {
+        phrase.words == commonest_form(documents, choice.run)
+          and phrase.occurrences == choice.run.places
+          and identical(phrase.score, all.scores[index])
+      }
+    }
+  }
+
+  order = scoring.rank(extractor.select(documents, options.min_count).scores)
+  pigeonhole_in_range(order, index => index, 0, order.size)
 }
