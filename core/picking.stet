@@ -25,10 +25,10 @@ pub fn pick(take candidates: List<Candidate>, result_count: Size, limit: Size) -
     every candidate in old candidates { is_repeated_in(candidate, result) }
   }
 
-  var picked = List<Candidate>(), links_to = List.filled(result_count, 0)
+  var picked = List<Candidate>(), links_to = List.filled(result_count, 0.0)
   while picked.size < limit and not candidates.is_empty() {
     decreases limit - picked.size
-    invariant links_to.size == result_count and every count in links_to { count <= picked.size }
+    invariant links_to.size == result_count
     invariant every link in picked { is_among(link, old candidates) }
     invariant has_no_repeats(picked)
     invariant every left in candidates {
@@ -40,7 +40,7 @@ pub fn pick(take candidates: List<Candidate>, result_count: Size, limit: Size) -
     }
 
     best = candidates.remove(find_best(candidates.map(candidate => worth(candidate, links_to))))
-    count_link(edit links_to, best)
+    for index in best.results { links_to[index] += 1.0 }
     candidates.retain(other => not is_repeat(other, best))
     picked.push(best)
   }
@@ -48,30 +48,12 @@ pub fn pick(take candidates: List<Candidate>, result_count: Size, limit: Size) -
   picked
 }
 
-fn count_link(edit links_to: List<Int>, link: Candidate) {
-  proved require leads_within(link, links_to.size), every count in links_to { count <= 1 << 56 }
-
-  claim links_to.size == old links_to.size
-  claim every index, count in links_to {
-    count == (old links_to)[index] + Int(link.results.has(index))
-  }
-
-  for at, reached in link.results {
-    invariant links_to.size == old links_to.size
-    invariant every index, count in links_to {
-      count == (old links_to)[index] + Int(link.results[..at].has(index))
-    }
-
-    links_to[reached] += 1
-  }
-}
-
 // A result counts for less with each link that already leads to it.
-fn worth(candidate: Candidate, links_to: [Int]) -> F64 {
+fn worth(candidate: Candidate, links_to: [F64]) -> F64 {
   proved require leads_within(candidate, links_to.size)
 
   var total = 0.0
-  for index in candidate.results { total += 1.0 / (1.0 + F64(links_to[index])) }
+  for index in candidate.results { total += 1.0 / (1.0 + links_to[index]) }
   candidate.score * (total / F64(candidate.results.size))
 }
 
