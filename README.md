@@ -39,6 +39,7 @@ gas boilers at 0:5 1:7
 | `add_background(tokens)` | Counts one document into the background. |
 | `add_background_counts(counts, token_count)` | Adds a frequency table of `Count { words, count }` that was made from `token_count` tokens. It fails with a `CountError` if a count is negative or exceeds `token_count`, or if that's out of range. It doesn't check the lines against each other. |
 | `extract(documents, Options { limit: 10, min_count: 2 })` | Returns the best phrases first. Each has `words`, `text()`, `count()`, `occurrences` and `score`. An occurrence is the index of a document and of a token in it. |
+| `related_searches(results, query, options, min_results: 2)` | Returns links that narrow a search, as [below](#related-searches). Each has a `phrase`, the indexes of the `results` that it leads to, and the tokens of its `search`. |
 
 Keep punctuation as tokens and declare it as boundaries, or phrases will run from one sentence into the next. `fold` can be your own function from a token to a key, such as a stemmer. If it returns an empty key, the token is a boundary. The background is optional, but the list is much better with one.
 
@@ -57,14 +58,54 @@ On one core, a million tokens take about 0.3 s to extract from, and about as lon
 
 Keep `max_words` small, and don't use a huge one to mean "no limit". On a repeated passage with no boundaries, time grows with the fourth power of the longest phrase, and memory with the third: two copies of 250 words take about 1 s and 75 MB, and of 500 words about 19 s and 530 MB. With `min_count: 1`, the passage needn't even be repeated.
 
+## Related searches
+The list above makes poor links, since the query itself comes first and many phrases lead to the same results. Give `related_searches` the results, one document each, and the query's tokens.
+
+```stet
+import text/phrases { Extractor }
+import text/phrases/folding
+
+fn tokens(text: Str) -> List<Text> { text.words().map(word => Text(word)) }
+
+fn main() {
+  extractor = Extractor.new(tokens("of ."), folding.english_plurals)
+  results: List<List<Text>> = [
+    tokens("heat pumps . noise"),
+    tokens("heat pump . noise"),
+    tokens("heat pump grants"),
+    tokens("heat pump grants"),
+    tokens("boiler"),
+  ]
+
+  for link in extractor.related_searches(results, tokens("cost of Heat Pumps")) {
+    Console.print("{link.phrase.text()}: search for '{link.search.join(" ")}' {link.results}")
+  }
+}
+```
+```text
+heat pump grants: search for 'cost of heat pump grants' [2, 3]
+noise: search for 'cost of Heat Pumps noise' [0, 1]
+```
+1. **Phrases.** Links come from the *ordinary list*, which is what `extract` gives for the same results and options, with no limit. A phrase is left out if all of its words are in the query, in any variant, or if it's in every result or in fewer than `min_results`. An empty result counts as a result, and any query is allowed.
+2. **Picking.** Links are picked one at a time. A result counts for 1/(1 + k), where k links so far lead to it, and a phrase's worth is its score times the average of that over its results. The highest worth is picked, or of those within one part in 10^10 of it, the earliest on the ordinary list. Then the phrases that lead to the same results, or add the same words to the query, are left out. `limit` counts links.
+3. **The search** is the query's tokens as typed, less those that the phrase has in any variant, and then the phrase's words. Boundaries stay.
+
+Ten links from 1,000 results of 1,000 tokens take about 0.2 s, which is 1 to 1.4 times as long as ten phrases.
+
+Don't use a very large `limit` to mean "all of them". Each link takes another pass over the phrases that are left and their results, so with no limit, time grows with the square of the number of phrases. Results of that size can have 40,000 to 60,000 links, which take 10 to 15 s, or about two minutes with `min_count` and `min_results` both at 1.
+
 ## The demo
 demo/main.stet compares English text files, and has a tokenizer and stop words that you can start from.
 
     stet build demo/main.stet -o tmp/demo
     tmp/demo README.md --background NOTES.md --limit 5
 
+With `--query TEXT`, each file is a result, and it prints each related search and how many of the results it leads to, as in `heat pump grants (2 of 5)`.
+
+    tmp/demo README.md NOTES.md SPEC.md --query "background counts"
+
 ## What's proved
-The claims are in phrases.stet, and the terms that they use are in guarantees.stet.
+The claims are in phrases.stet and links.stet, and the terms that they use are in guarantees.stet.
 
 **Of every list that `extract` returns:**
 - Each phrase is in the text word for word, and no other form of it is written more often.
@@ -76,6 +117,13 @@ The claims are in phrases.stet, and the terms that they use are in guarantees.st
 - If the list is shorter than `limit`, nothing is missed. A run that qualifies is either listed, or overlaps one listed phrase wherever it occurs. That phrase is longer, or as long and at least as common.
 - The list keeps to `limit`, and no phrase has a higher score than one before it. Equal scores are listed longest first, then commonest, then earliest. The scores themselves are only tested.
 - A smaller `limit` gives the start of the same list, so a full list has the best phrases of all.
+
+**Of every list that `related_searches` returns:**
+- A link leads to exactly the results that have its phrase or a variant, once each and in ascending order. They're at least `min_results`, never all of the results, and never the same as another link's.
+- Every link adds a word to the query, and no two add the same words.
+- Every link's phrase is on the ordinary list, with the same words, occurrences and score.
+- A link's search is the query less the variants of the phrase's words, and then those words.
+- The list keeps to `limit`. If it's shorter, each phrase of the ordinary list that narrows the search and adds a word has a link with the same results or the same added words. Which link is picked when is only tested.
 
 **Of the extractor:**
 - Two words are variants just when `fold` gives them the same key. A token is a boundary just when its key is empty, or is that of a declared boundary.
@@ -91,5 +139,6 @@ These are tested by examples, and against a plain model on random texts:
 - The likelihood ratio, and the scores: their values, that they're positive and finite, and that rounding doesn't set equal ones apart.
 - That a run is dropped when one chosen phrase overlaps all of its occurrences, but doesn't contain them.
 - Which form is shown, of several that are equally common.
+- The order that links are picked in, and that a smaller `limit` gives the start of the same links.
 
-Plurals are tested with every pair of last letters. The rest of folding, the defaults, the error that a refused table gives and the demo are tested by examples. test/large.stet runs a million tokens against a background of five million. slow/importer.sh adds the package to a new program, runs the example above, and proves that program.
+Plurals are tested with every pair of last letters. The rest of folding, the defaults, the error that a refused table gives and the demo are tested by examples. test/large.stet runs a million tokens against a background of five million, for phrases and for links, and prints the times without checking them. slow/importer.sh adds the package to a new program, and runs and proves each example above.

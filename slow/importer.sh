@@ -19,11 +19,22 @@ rm -f src/main.tests
 stet add "$package" text/phrases | tee "$work/added"
 grep -q 'has 1 unproved guard that could panic\.' "$work/added"
 
-# The README's example has to print what the README says.
-sed -n '/^```stet$/,/^```$/p' "$package/README.md" | grep -v '^```' > src/main.stet
-sed -n '/^```text$/,/^```$/p' "$package/README.md" | grep -v '^```' > "$work/expected"
-stet run src/main.stet | diff "$work/expected" -
-stet prove
+# Prints the README's nth block of one language.
+block() {
+  awk -v fence="\`\`\`$1" -v n="$2" '
+    $0 == "```" { inside = 0 }
+    inside { print }
+    $0 == fence && ++seen == n { inside = 1 }
+  ' "$package/README.md"
+}
+
+# Each of the README's examples has to print what the README says.
+for n in $(seq "$(grep -c '^```stet$' "$package/README.md")"); do
+  block stet "$n" > src/main.stet
+  block text "$n" > "$work/expected"
+  stet run src/main.stet | diff "$work/expected" -
+  stet prove
+done
 
 cat > src/main.stet <<'END'
 import text/phrases { Count, Extractor }
@@ -35,6 +46,10 @@ fn main() {
   extractor.add_background_counts([Count { words: ["people"], count: 9 }], 10)
   for phrase in extractor.extract([["Pumping", "people", ".", "pumpin", "people"]]) {
     Console.print(phrase.text())
+  }
+
+  for link in extractor.related_searches([["Pumping"], ["pumpin"], []], ["heat"]) {
+    Console.print(link.search.join(" "))
   }
 }
 END
