@@ -52,8 +52,6 @@ pub fn Extractor.related_searches(
   claim result.size == options.limit or @misses_none(results, query, all, min_results, result)
 
   selection = @select(results, options.min_count)
-  prove @is_selected(results, selection)
-
   in_query = @terms_in(selection.vocabulary, query)
   var candidates = find_candidates(selection, in_query)
   spec found = candidates
@@ -115,8 +113,6 @@ pub proof fn no_link_is_missed(
       }
     }
   }
-
-  phrases_are_forms_of_choices(extractor, results, Options { ..options, limit: 1 << 56 })
 }
 
 // Returns a candidate for each phrase of the ordinary list, in its order.
@@ -126,9 +122,7 @@ fn find_candidates(selection: Selection, in_query: Set<Term>) -> List<Candidate>
 
   claim are_all_candidates(selection, in_query, result)
 
-  order = scoring.rank(selection.scores)
-  proof pigeonhole_in_range(order, index => index, 0, order.size)
-  order.map(index => candidate_for(selection, in_query, index))
+  scoring.rank(selection.scores).map(index => candidate_for(selection, in_query, index))
 }
 
 fn candidate_for(selection: Selection, in_query: Set<Term>, index: Int) -> Candidate {

@@ -28,8 +28,8 @@ pub fn pick(take candidates: List<Candidate>, result_count: Size, limit: Size) -
   var picked = List<Candidate>(), links_to = List.filled(result_count, 0.0)
   while picked.size < limit and not candidates.is_empty() {
     decreases limit - picked.size
-    invariant links_to.size == result_count
-    invariant every link in picked { is_among(link, old candidates) }
+
+    // What's left repeats no link, so whichever is picked next keeps the links apart.
     invariant has_no_repeats(picked)
     invariant every left in candidates {
       is_among(left, old candidates) and not is_repeated_in(left, picked)

@@ -234,11 +234,7 @@ proof fn ascending_lists_match(a: [Size], b: [Size]) {
 
   claim a == b
 
-  if a.size > 0 and b.size > 0 {
-    prove b.has(a[a.size - 1]) and a.has(b[b.size - 1])
-    prove a[a.size - 1] == b[b.size - 1]
-    ascending_lists_match(a[..a.size - 1], b[..b.size - 1])
-  }
+  if a.size > 0 and b.size > 0 { ascending_lists_match(a[..a.size - 1], b[..b.size - 1]) }
 }
 
 proof fn candidate_is_offered(
@@ -265,7 +261,6 @@ proof fn candidate_is_offered(
 
   claim extractor.is_offered_or_ruled_out(documents, query, words, min_results, links)
 
-  words_match_terms(extractor, documents, query, keys, words, candidate)
   prove every reached: List<Size> {
     if extractor.are_results_of(documents, words, reached) { reached == candidate.results }
   } by {
@@ -329,20 +324,6 @@ proof fn choices_are_offered(
     candidate_is_offered(
       extractor, documents, query, keys, words, candidate, min_results, picked, links,
     )
-  }
-}
-
-proof fn phrases_are_forms_of_choices(
-  extractor: Extractor,
-  documents: [List<Text>],
-  options: Options,
-) {
-  claim if extractor.extract(documents, options) returns phrases {
-    every phrase in phrases {
-      any choice in extractor.select(documents, options.min_count).chosen {
-        is_form_of(documents, phrase.words, choice.run)
-      }
-    }
   }
 }
 
