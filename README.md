@@ -119,7 +119,7 @@ The claims are in phrases.stet and links.stet, and the terms that they use are i
 - A smaller `limit` gives the start of the same list, so a full list has the best phrases of all.
 
 **Of every list that `related_searches` returns:**
-- A link leads to exactly the results that have its phrase or a variant, once each and in ascending order. They're at least `min_results`, never all of the results, and never the same as another link's.
+- A link leads to exactly the results that have its phrase or a variant, once each and in ascending order. It never leads to fewer than `min_results`, to all of the results, or to the same ones as another link.
 - Every link adds a word to the query, and no two add the same words.
 - Every link's phrase is on the ordinary list, with the same words, occurrences and score.
 - A link's search is the query less the variants of the phrase's words, and then those words.
