@@ -166,7 +166,7 @@ pub spec fn Extractor.are_results_of(
 ) -> Bool {
   opaque
 
-  picking.is_ascending(indexes) and every index: Size {
+  is_ascending(indexes) and every index: Size {
     indexes.has(index) == any place: Place {
       place.document == index and @occurs_at(documents, words, place)
     }
@@ -191,6 +191,18 @@ pub spec fn Extractor.add_the_same(self, query: [Text], a: [Text], b: [Text]) ->
     and every word in b { @has_variant(query, word) or @has_variant(a, word) }
 }
 
+// No two links lead to the same results, or add the same words.
+pub spec fn Extractor.all_differ(self, query: [Text], links: [Link]) -> Bool {
+  opaque
+
+  every j in 0..links.size {
+    every i in 0..j {
+      links[i].results != links[j].results
+        and not @add_the_same(query, links[i].phrase.words, links[j].phrase.words)
+    }
+  }
+}
+
 // The words don't narrow the search, or add nothing to the query. Or else one of the links leads to
 // the same results or adds the same words, as their own link would.
 pub spec fn Extractor.is_offered_or_ruled_out(
@@ -211,5 +223,11 @@ pub spec fn Extractor.is_offered_or_ruled_out(
         link.results == reached or @add_the_same(query, link.phrase.words, words)
       }
     }
+  }
+}
+
+pub spec fn is_ascending(indexes: [Size]) -> Bool {
+  every j in 0..indexes.size {
+    every i in 0..j { indexes[i] < indexes[j] }
   }
 }

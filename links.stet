@@ -27,13 +27,7 @@ pub fn Extractor.related_searches(
   claim every link in result { @are_results_of(results, link.phrase.words, link.results) }
   claim every link in result { min_results <= link.results.size < results.size }
   claim every link in result { @adds_a_word(query, link.phrase.words) }
-  claim every j in 0..result.size {
-    every i in 0..j {
-      result[i].results != result[j].results
-        and not @add_the_same(query, result[i].phrase.words, result[j].phrase.words)
-    }
-  }
-
+  claim @all_differ(query, result)
   claim every link in result {
     link.search
       == query.filter(token => not @has_variant(link.phrase.words, token)) + link.phrase.words
@@ -52,7 +46,11 @@ pub fn Extractor.related_searches(
   claim result.size == options.limit or @misses_none(results, query, all, min_results, result)
 
   selection = @select(results, options.min_count)
-  in_query = @terms_in(selection.vocabulary, query)
+
+  // A program that imports the package needs this step, though `stet prove --prune` here doesn't.
+  prove @is_selected(results, selection)
+
+  in_query = @terms_in(selection.keys, query)
   var candidates = find_candidates(selection, in_query)
   spec found = candidates
   prove every candidate in found { picking.leads_within(candidate, results.size) } by {
@@ -66,7 +64,10 @@ pub fn Extractor.related_searches(
   }
 
   // Finding a phrase's commonest form is slow, so it's left until the phrase has been picked.
-  links = picked.map(candidate => @link_for(results, query, selection, candidate))
+  links = picked.map(candidate => {
+    @link_for(results, query, selection.chosen[candidate.index].run, candidate)
+  })
+
   proof links_match_their_candidates(self, results, query, selection, in_query, picked, links)
   prove if links.size < options.limit {
     @misses_none(results, query, selection, min_results, links)
@@ -148,19 +149,18 @@ fn Extractor.link_for(
   self,
   results: [List<Text>],
   query: [Text],
-  selection: Selection,
+  run: Run,
   candidate: Candidate,
 ) -> Link {
-  proved require @is_selected(results, selection), 0 <= candidate.index < selection.chosen.size
+  proved require run.places.size >= 1, runs.fits(results, run)
 
-  claim is_link_for(results, selection, candidate, result)
-  claim result.phrase.occurrences == selection.chosen[candidate.index].run.places
-  claim result.phrase.words == commonest_form(results, selection.chosen[candidate.index].run)
+  claim is_form_of(results, result.phrase.words, run)
+  claim result.phrase.words == commonest_form(results, run)
+    and result.phrase.occurrences == run.places
   claim identical(result.phrase.score, candidate.score) and result.results == candidate.results
   claim result.search
     == query.filter(token => not @has_variant(result.phrase.words, token)) + result.phrase.words
 
-  run = selection.chosen[candidate.index].run
   words = commonest_form(results, run)
   Link {
     phrase: Phrase { words, occurrences: run.places, score: candidate.score },
@@ -169,11 +169,23 @@ fn Extractor.link_for(
   }
 }
 
-// A token has no term if it's a boundary, or if the vocabulary lacks it.
-fn Extractor.terms_in(self, vocabulary: Vocabulary, tokens: [Text]) -> Set<Term> {
-  claim @are_terms_in(vocabulary.keys, tokens, result)
+// Returns the terms that the tokens stand for, given the key of each term.
+fn Extractor.terms_in(self, keys: [Text], tokens: [Text]) -> Set<Term> {
+  claim @are_terms_in(keys, tokens, result)
 
-  Set.of(tokens.filter_map(token => vocabulary.find(try @lexicon.key(token))))
+  wanted = Set.of(tokens.filter_map(token => @lexicon.key(token)))
+  prove every key: Text { wanted.has(key) == @has_key(tokens, key) }
+
+  var terms = Set<Term>()
+  for term, key in keys {
+    invariant every other: Term {
+      terms.has(other) == (other < term and wanted.has(keys[other]))
+    }
+
+    if wanted.has(key) { terms.add(term) }
+  }
+
+  terms
 }
 
 // Returns the index of each document that has one of the places, once.

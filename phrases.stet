@@ -189,7 +189,7 @@ pub fn Extractor.extract(
 
   selection = @select(documents, options.min_count)
   (chosen, scores) = (selection.chosen, selection.scores)
-  spec keys = selection.vocabulary.keys
+  spec keys = selection.keys
   spec text = selection.text
   spec proposed = selection.proposed
 
@@ -252,7 +252,8 @@ pub proof fn limit_only_cuts_short(
 data Selection {
   chosen: List<Choice>,
   scores: List<F64>,
-  vocabulary: Vocabulary,
+  // The key of each term.
+  keys: List<Text>,
   // The documents' encoding, and the runs that were chosen from.
   text: ProofOnly<List<List<Term?>>>,
   proposed: ProofOnly<List<Run>>,
@@ -260,10 +261,8 @@ data Selection {
 
 // Does all the work that doesn't depend on the limit.
 fn Extractor.select(self, documents: [List<Text>], min_count: Positive) -> Selection {
-  spec keys = result.vocabulary.keys
-
-  claim @encodes(documents, keys, result.text) and keys.size <= Size.max_items()
-  claim @are_candidates(keys, result.text, size_of(documents), result.proposed, min_count)
+  claim @encodes(documents, result.keys, result.text) and result.keys.size <= Size.max_items()
+  claim @are_candidates(result.keys, result.text, size_of(documents), result.proposed, min_count)
   claim fragments.are_chosen_from(result.proposed, result.chosen)
   claim result.scores.size == result.chosen.size
   claim every choice in result.chosen { runs.fits(documents, choice.run) }
@@ -283,7 +282,13 @@ fn Extractor.select(self, documents: [List<Text>], min_count: Positive) -> Selec
     @score(documents, token_count, choice, vocabulary.keys_of(choice.run.terms))
   }))
 
-  Selection { chosen, scores, vocabulary, text: proof_only(text), proposed: proof_only(proposed) }
+  Selection {
+    chosen,
+    scores,
+    keys: vocabulary.keys,
+    text: proof_only(text),
+    proposed: proof_only(proposed),
+  }
 }
 
 // Returns the runs that are common enough, hold together, and are rarer in the background.

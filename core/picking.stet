@@ -74,13 +74,7 @@ fn is_repeat(a: Candidate, b: Candidate) -> Bool {
 }
 
 pub spec fn leads_within(candidate: Candidate, result_count: Int) -> Bool {
-  is_ascending(candidate.results) and every index in candidate.results { index < result_count }
-}
-
-pub spec fn is_ascending(indexes: [Size]) -> Bool {
-  every j in 0..indexes.size {
-    every i in 0..j { indexes[i] < indexes[j] }
-  }
+  every index in candidate.results { index < result_count }
 }
 
 pub spec fn is_among(candidate: Candidate, candidates: [Candidate]) -> Bool {

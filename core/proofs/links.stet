@@ -3,7 +3,7 @@
 part of phrases
 
 spec fn are_documents_of(places: [Place], indexes: [Size]) -> Bool {
-  picking.is_ascending(indexes) and every index: Size {
+  is_ascending(indexes) and every index: Size {
     indexes.has(index) == any place in places { place.document == index }
   }
 }
@@ -100,13 +100,12 @@ spec fn Extractor.describes(
 spec fn Extractor.is_selected(self, documents: [List<Text>], selection: Selection) -> Bool {
   opaque
 
-  @encodes(documents, selection.vocabulary.keys, selection.text)
-    and every choice in selection.chosen {
-      runs.is_exact(selection.text, choice.run)
-        and runs.fits(documents, choice.run)
-        and choice.run.terms.size >= 1
-        and choice.run.places.size >= 1
-    }
+  @encodes(documents, selection.keys, selection.text) and every choice in selection.chosen {
+    runs.is_exact(selection.text, choice.run)
+      and runs.fits(documents, choice.run)
+      and choice.run.terms.size >= 1
+      and choice.run.places.size >= 1
+  }
 }
 
 proof fn candidate_leads_within(
@@ -130,7 +129,7 @@ proof fn form_describes_candidate(
   candidate: Candidate,
   words: [Text],
 ) {
-  spec keys = selection.vocabulary.keys
+  spec keys = selection.keys
 
   require extractor.is_selected(documents, selection)
   require extractor.are_terms_in(keys, query, in_query), comes_from(selection, in_query, candidate)
@@ -182,7 +181,7 @@ proof fn links_match_their_candidates(
   picked: [Candidate],
   links: [Link],
 ) {
-  spec keys = selection.vocabulary.keys
+  spec keys = selection.keys
 
   require extractor.is_selected(documents, selection), extractor.are_terms_in(keys, query, in_query)
   require links.size == picked.size, picking.has_no_repeats(picked)
@@ -201,11 +200,7 @@ proof fn links_match_their_candidates(
       and extractor.adds_a_word(query, link.phrase.words)
   }
 
-  claim every j in 0..links.size {
-    every i in 0..j {
-      not extractor.add_the_same(query, links[i].phrase.words, links[j].phrase.words)
-    }
-  }
+  claim extractor.all_differ(query, links)
 
   prove every at, link in links {
     extractor.describes(documents, query, keys, link.phrase.words, picked[at])
@@ -228,7 +223,7 @@ proof fn links_match_their_candidates(
 }
 
 proof fn ascending_lists_match(a: [Size], b: [Size]) {
-  require picking.is_ascending(a), picking.is_ascending(b)
+  require is_ascending(a), is_ascending(b)
   require every index: Size { a.has(index) == b.has(index) }
   decreases a.size
 
@@ -296,7 +291,7 @@ proof fn choices_are_offered(
   picked: [Candidate],
   links: [Link],
 ) {
-  spec keys = selection.vocabulary.keys
+  spec keys = selection.keys
 
   require extractor.is_selected(documents, selection), extractor.are_terms_in(keys, query, in_query)
   require are_all_candidates(selection, in_query, found), links.size == picked.size
