@@ -48,7 +48,7 @@ pub fn Extractor.related_searches(
   selection = @select(results, options.min_count)
 
   // A program that imports the package needs this step, though `stet prove --prune` here doesn't.
-  prove @is_selected(results, selection)
+  prove @is_selected(results, selection) and selection.scores.size == selection.chosen.size
 
   in_query = @terms_in(selection.keys, query)
   var candidates = find_candidates(selection, in_query)
@@ -174,6 +174,8 @@ fn Extractor.terms_in(self, keys: [Text], tokens: [Text]) -> Set<Term> {
   claim @are_terms_in(keys, tokens, result)
 
   wanted = Set.of(tokens.filter_map(token => @lexicon.key(token)))
+
+  // This step and the loop's invariant are the two halves of the claim.
   prove every key: Text { wanted.has(key) == @has_key(tokens, key) }
 
   var terms = Set<Term>()

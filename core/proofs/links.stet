@@ -262,6 +262,7 @@ proof fn candidate_is_offered(
     ascending_lists_match(reached, candidate.results)
   }
 
+  // A repeat in terms is a repeat in words.
   prove every at, link in links {
     if picking.repeats(candidate, picked[at]) {
       link.results == candidate.results or extractor.add_the_same(query, link.phrase.words, words)
