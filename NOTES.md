@@ -4,7 +4,7 @@
 None.
 
 ## Rules that must always hold
-The *ordinary list* is what `extract` gives. A *link* is a related search.
+The *ordinary list* is what `extract` gives. A *link* is a related search. A *name* is a phrase that I gave when I made the extractor, in any variant.
 
 1. Every phrase that I'm given is in my text word for word, just as it's shown.
 2. No phrase has a boundary word in it, or runs from one document into the next.
@@ -14,10 +14,12 @@ The *ordinary list* is what `extract` gives. A *link* is a related search.
 6. Variants of a phrase are listed once, under the form that's written most often.
 7. The best phrases come first on the ordinary list, and the same input always gives the same list.
 8. A phrase that qualifies is only left off the ordinary list if another phrase overlaps all of it, or the list is full.
-9. As long as there is enough memory, no text, query, table or setting makes the package panic or loop forever.
+9. As long as there is enough memory, no text, query, table, name or setting makes the package panic or loop forever.
 10. A link leads to exactly the results that have its phrase: never too few, never all of them, and never the same ones as another link.
 11. Every link adds a word to my query, and no two add the same words.
 12. Every link's phrase is on the ordinary list, unchanged.
+13. Only a name can be longer than `max_words`, or be listed without passing the test against chance.
+14. With no names, every answer is what it would be if the package didn't have names.
 
 ## Other rules
 - "Commoner in the background" compares rates: occurrences for each token, boundary words included. An equal rate doesn't qualify either.
@@ -30,11 +32,20 @@ The *ordinary list* is what `extract` gives. A *link* is a related search.
 - Of written forms that are equally common, the first in the text is shown.
 - Phrases of one length are chosen commonest first, and then earliest. Equal scores are listed longest first, and then in that order.
 - Scores that differ by no more than one part in 10^10 are equal, and are reported as the same number.
-- A repeated passage that's longer than `max_words` is listed in pieces, and not once for each word in it.
+- A repeated passage that's longer than `max_words` is listed in pieces, and not once for each word in it, unless it's a name.
 - `limit` only cuts the list short. A fragment stays out even if the limit cuts off its longer phrase.
 - A table's lines for the same phrase or its variants are added up, and may not exceed the table's token count. A line with a boundary or with no words is ignored, unless its count is negative.
 - The demo takes control codes and byte-order marks for whitespace.
 - A table is refused if it would take the background past 2^56 tokens.
+
+### Names
+- A name can be a phrase however many words it has, and needn't pass the test against chance. Its parts get neither exception, unless they're names too.
+- A name still needs `min_count`, and has to be rarer in the background (rule 5). So background documents are searched for each whole name, however long.
+- A name is shown as it's most often written in the text. Giving it twice, or in two variants, is the same as giving it once.
+- A name gets no bonus. It discounts and is discounted, scored and ranked like any other phrase of its length, so it's left out if one longer phrase overlaps all of it. It can be a link.
+- A name with no words, or with a boundary in it, is ignored, and isn't an error.
+- With a thousand names, extracting from a million tokens should take at most about twice as long as with none.
+- The demo takes `--name` any number of times, with or without `--query`, and splits each into tokens as it does a file.
 
 ### Related searches
 - Links come from the ordinary list for the same results and options, with no limit.
