@@ -12,6 +12,7 @@ import ./core/background { Background }
 import ./core/cohesion { Frequencies }
 import ./core/fragments { Choice }
 import ./core/lexicon { Lexicon, Term, Vocabulary }
+import ./core/names { Names }
 import ./core/picking { Candidate }
 import ./core/runs { Run }
 import ./core/scoring
@@ -52,10 +53,12 @@ pub data Options {
 
 // Holds the background along with the rules that it was counted by, so that a text is always
 // compared with it by the same rules. Make one, and use it for any number of texts.
-pub type Extractor { lexicon: Lexicon, max_words: Positive, background: Background }
+pub type Extractor { lexicon: Lexicon, max_words: Positive, names: Names, background: Background }
   claim @background.follows(@lexicon)
   claim every pub method {
-    identical(@lexicon, old @lexicon) and @max_words == old @max_words
+    identical(@lexicon, old @lexicon)
+      and @max_words == old @max_words
+      and identical(@names, old @names)
   }
 
 // No phrase will have more than max_words words, or contain one of the boundaries, which are
@@ -64,10 +67,14 @@ pub type Extractor { lexicon: Lexicon, max_words: Positive, background: Backgrou
 //
 // Tokens are variants of one word if `fold` gives them the same key. A variant of a boundary is a
 // boundary too, and so is any token whose key is empty.
+//
+// Each of the names is a list of tokens that belong together, so it needn't pass the test against
+// chance. A name with no words, or with a boundary, is ignored.
 pub fn Extractor.new(
   boundaries: [Text],
   take fold: fn(Str) -> Text = folding.ignore_case,
   max_words: Positive = 4,
+  names: [List<Text>] = [],
 ) -> Extractor {
   claim every word in boundaries { result.is_boundary(word) }
   claim every token: Text {
@@ -84,7 +91,13 @@ pub fn Extractor.new(
   claim result.background_size() == 0
   claim every words: List<Text> { result.times_in_background(words) == 0 }
 
-  Extractor { lexicon: Lexicon.new(boundaries, fold), max_words, background: Background.new() }
+  rules = Lexicon.new(boundaries, fold)
+  Extractor {
+    lexicon: rules,
+    max_words,
+    names: Names.new(rules, names),
+    background: Background.new(),
+  }
 }
 
 // Counts a document into the background. The document itself isn't kept.
@@ -291,7 +304,8 @@ fn Extractor.select(self, documents: [List<Text>], min_count: Positive) -> Selec
   }
 }
 
-// Returns the runs that are common enough, hold together, and are rarer in the background.
+// Returns the runs that are common enough, hold together or are names, and are rarer in the
+// background.
 fn Extractor.propose(
   self,
   vocabulary: Vocabulary,
@@ -340,7 +354,7 @@ fn Extractor.propose(
   spec repeated = found
 
   found.retain(run => {
-    frequencies.holds_together(run.terms)
+    (frequencies.holds_together(run.terms) or @names.includes(vocabulary.keys, run.terms))
       and @background.is_rarer(vocabulary.keys_of(run.terms), run.places.size, token_count)
   })
 

@@ -1,0 +1,48 @@
+// Holds the names that the caller vouches for.
+
+import ./lexicon { Lexicon, Term }
+
+// The names are a trie, so that neither their number nor their length slows a step through it. Each
+// beginning of a name has an entry, whose key is the position of the entry for all but its last
+// word, and then that word's key. Its value says whether it's a whole name.
+pub type Names { entries: Map<(Int, Text), Bool> = Map() }
+
+// What stands before a name's first word.
+const root = -1
+
+// Leaves out the names that no phrase could match, since they have no words or have a boundary.
+pub fn Names.new(lexicon: Lexicon, given: [List<Text>]) -> Names {
+  var names = Names {}
+  for words in given {
+    if lexicon.phrase_keys(words) is some(keys) { names.add(keys) }
+  }
+
+  names
+}
+
+fn Names.add(edit self, keys: [Text]) {
+  proved require not keys.is_empty()
+
+  var entry = root
+  for key in keys { entry = @entries.position_or_insert((entry, key), false) }
+  @entries.value_at(entry) = true
+}
+
+// Says whether the terms are a name. `known` has the key of each term.
+pub fn Names.includes(self, known: [Text], terms: [Term]) -> Bool {
+  proved require not terms.is_empty(), lexicon.are_known(known, terms)
+
+  @entry_of(known, terms) is some(entry) and @entries.value_at(entry)
+}
+
+// Returns none if no name begins with the terms.
+fn Names.entry_of(self, known: [Text], terms: [Term]) -> Int? {
+  proved require not terms.is_empty(), lexicon.are_known(known, terms)
+
+  var entry = root
+  for term in terms { entry = try @entry_after(entry, known[term]) }
+  entry
+}
+
+// Returns the entry for another's words and one more, or none if no name goes on that way.
+fn Names.entry_after(self, entry: Int, key: Text) -> Int? { @entries.position((entry, key)) }
