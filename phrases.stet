@@ -110,7 +110,7 @@ pub fn Extractor.add_background(edit self, tokens: [Text]) {
     }
   }
 
-  @background.add_document(@lexicon, tokens, @max_words)
+  @background.add_document(@lexicon, tokens, @max_words, @names)
 }
 
 // Adds a frequency table to the background. token_count is the size of the collection that it was

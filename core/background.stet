@@ -3,6 +3,7 @@
 part proofs/background
 
 import ./lexicon { Lexicon, Term, Vocabulary }
+import ./names { Names }
 
 // The counts are a trie, so that a phrase takes one small entry however long it is. An entry's key
 // is the position of the entry for all but its last word, and then that word.
@@ -42,8 +43,15 @@ pub fn Background.new() -> Background {
   Background {}
 }
 
-// Counts each run of up to max_words words.
-pub fn Background.add_document(edit self, lexicon: Lexicon, tokens: [Text], max_words: Int) {
+// Counts each run of up to max_words words, and each longer one that's a name or the beginning of
+// one. Without that, a long name would seem to be absent from the background.
+pub fn Background.add_document(
+  edit self,
+  lexicon: Lexicon,
+  tokens: [Text],
+  max_words: Int,
+  names: Names,
+) {
   proved require @follows(lexicon), max_words >= 1
 
   claim @follows(lexicon) and @token_count == old @token_count + tokens.size
@@ -65,7 +73,13 @@ pub fn Background.add_document(edit self, lexicon: Lexicon, tokens: [Text], max_
           + if 1 <= keys.size <= max_words { lexicon.times_before(tokens, keys, start) } else { 0 }
     }
 
-    @add_token(terms[start..].first_items(max_words))
+    reach = if names.longest > max_words {
+      names.reach(@vocabulary.keys, terms[start..])
+    } else {
+      0
+    }
+
+    @add_token(terms[start..].first_items(max(max_words, reach)))
     prove every keys: List<Text> {
       if 1 <= keys.size <= max_words {
         lexicon.times_before(tokens, keys, start + 1)

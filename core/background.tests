@@ -2,19 +2,30 @@ import ../folding
 import ../helpers { tokens }
 
 const rules = Lexicon.new(["."], folding.ignore_case)
+const no_names = Names.new(rules, [])
 
 test "runs are counted across variants, but not across boundaries or documents" {
   var background = Background.new()
-  background.add_document(rules, tokens("Red sea . red Sea salt red"), 2)
-  background.add_document(rules, tokens("sea"), 2)
+  background.add_document(rules, tokens("Red sea . red Sea salt red"), 2, no_names)
+  background.add_document(rules, tokens("sea"), 2, no_names)
   expect background.token_count == 8
   expect background.count(["red"]) == 3 and background.count(["red", "sea"]) == 2
   expect background.count(["sea", "red"]) == 0 and background.count(["tide"]) == 0
 }
 
+test "a name is counted however long it is, and other long runs aren't" {
+  names = Names.new(rules, [tokens("a b c d"), tokens("b c d"), tokens("a b")])
+  var background = Background.new()
+  background.add_document(rules, tokens("A b c d e . a b c . d a b C D a b c"), 2, names)
+  background.add_document(rules, tokens("d"), 2, names)
+  expect background.count(tokens("a b c d")) == 2 and background.count(tokens("b c d")) == 2
+  expect background.count(tokens("a b")) == 4
+  expect background.count(tokens("c d e")) == 0 and background.count(tokens("a b c d e")) == 0
+}
+
 test "a phrase is rarer by its rate, and an equal rate isn't rarer" {
   var background = Background.new()
-  background.add_document(rules, tokens("sea sea sea . . . . . ."), 2)
+  background.add_document(rules, tokens("sea sea sea . . . . . ."), 2, no_names)
   expect background.is_rarer(["sea"], 2, 5)
   expect not background.is_rarer(["sea"], 2, 6) and not background.is_rarer(["sea"], 9, 99)
 }
@@ -27,7 +38,7 @@ fn line(phrase: Str, count: Int) -> Count { Count { words: tokens(phrase), count
 
 test "a table's variants add up, with each other and with documents" {
   var background = Background.new()
-  background.add_document(rules, tokens("red sea"), 2)
+  background.add_document(rules, tokens("red sea"), 2, no_names)
   background.add_counts(rules, [line("Red Sea", 5), line("sea", 40), line("red sea", 2)], 100)
   expect background.token_count == 102
   expect background.count(["red", "sea"]) == 8 and background.count(["sea"]) == 41

@@ -5,7 +5,11 @@ import ./lexicon { Lexicon, Term }
 // The names are a trie, so that neither their number nor their length slows a step through it. Each
 // beginning of a name has an entry, whose key is the position of the entry for all but its last
 // word, and then that word's key. Its value says whether it's a whole name.
-pub type Names { entries: Map<(Int, Text), Bool> = Map() }
+pub type Names {
+  entries: Map<(Int, Text), Bool> = Map(),
+  // How many words the longest name has.
+  pub readonly longest: Size = 0,
+}
 
 // What stands before a name's first word.
 const root = -1
@@ -23,6 +27,7 @@ pub fn Names.new(lexicon: Lexicon, given: [List<Text>]) -> Names {
 fn Names.add(edit self, keys: [Text]) {
   proved require not keys.is_empty()
 
+  @longest = max(@longest, keys.size)
   var entry = root
   for key in keys { entry = @entries.position_or_insert((entry, key), false) }
   @entries.value_at(entry) = true
@@ -33,6 +38,21 @@ pub fn Names.includes(self, known: [Text], terms: [Term]) -> Bool {
   proved require not terms.is_empty(), lexicon.are_known(known, terms)
 
   @entry_of(known, terms) is some(entry) and @entries.value_at(entry)
+}
+
+// Returns how many of the slots, from the first, are a name or the beginning of one.
+pub fn Names.reach(self, known: [Text], slots: [Term?]) -> Size {
+  proved require every slot in slots {
+    if slot is some(term) { term < known.size }
+  }
+
+  var entry = root
+  for at, slot in slots {
+    term = slot else return at
+    entry = @entry_after(entry, known[term]) else return at
+  }
+
+  slots.size
 }
 
 // Returns none if no name begins with the terms.

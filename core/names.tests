@@ -1,5 +1,5 @@
 import ../folding
-import ../helpers { documents }
+import ../helpers { digit_text, documents }
 
 // Each digit is its own key, and is the term of the same number.
 const digits: List<Text> = List.filled_by(10, digit => "{digit}")
@@ -23,4 +23,11 @@ test "a name that's given twice, or in two variants, is held once" {
 
 test "a name with no words or with a boundary is ignored" {
   expect names_of(["", ".", ". 1 2", "1 . 2", "1 2 ."]) == names_of([])
+}
+
+test "a name's beginning reaches as far as a boundary, another word or the end" {
+  names = names_of(["1 2 3 4", "1 2"])
+  expect digit_text(["12345", "1234", "123", "1235", "12.34", "2", ""])
+      .map(slots => names.reach(digits, slots))
+    == [4, 4, 3, 3, 2, 0, 0]
 }
