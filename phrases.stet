@@ -61,15 +61,15 @@ pub type Extractor { lexicon: Lexicon, max_words: Positive, names: Names, backgr
       and identical(@names, old @names)
   }
 
-// No phrase will have more than max_words words, or contain one of the boundaries, which are
-// usually stop words and punctuation. Keep max_words small, since the time that `extract` takes can
-// grow with its fourth power.
+// No phrase will contain one of the boundaries, which are usually stop words and punctuation, and
+// only a name will have more than max_words words. Keep max_words small, since the time that
+// `extract` takes can grow with its fourth power.
 //
 // Tokens are variants of one word if `fold` gives them the same key. A variant of a boundary is a
 // boundary too, and so is any token whose key is empty.
 //
-// Each of the names is a list of tokens that belong together, so it needn't pass the test against
-// chance. A name with no words, or with a boundary, is ignored.
+// Each of the names is a list of tokens that belong together, so it can be of any length, and
+// needn't pass the test against chance. A name with no words, or with a boundary, is ignored.
 pub fn Extractor.new(
   boundaries: [Text],
   take fold: fn(Str) -> Text = folding.ignore_case,
@@ -353,9 +353,14 @@ fn Extractor.propose(
 
   spec repeated = found
 
+  long = @names.find_long(vocabulary.keys, text, found, @max_words, min_count)
   found.retain(run => {
-    (frequencies.holds_together(run.terms) or @names.includes(vocabulary.keys, run.terms))
-      and @background.is_rarer(vocabulary.keys_of(run.terms), run.places.size, token_count)
+    frequencies.holds_together(run.terms) or @names.includes(vocabulary.keys, run.terms)
+  })
+
+  found.append(long)
+  found.retain(run => {
+    @background.is_rarer(vocabulary.keys_of(run.terms), run.places.size, token_count)
   })
 
   prove every run in repeated {

@@ -1,6 +1,7 @@
-// Holds the names that the caller vouches for.
+// Holds the names that the caller vouches for, and finds the long ones in a text.
 
 import ./lexicon { Lexicon, Term }
+import ./runs { Run }
 
 // The names are a trie, so that neither their number nor their length slows a step through it. Each
 // beginning of a name has an entry, whose key is the position of the entry for all but its last
@@ -10,6 +11,9 @@ pub type Names {
   // How many words the longest name has.
   pub readonly longest: Size = 0,
 }
+
+// A run that's a name or the beginning of one, and its entry.
+data Beginning { run: Run, entry: Int }
 
 // What stands before a name's first word.
 const root = -1
@@ -53,6 +57,57 @@ pub fn Names.reach(self, known: [Text], slots: [Term?]) -> Size {
   }
 
   slots.size
+}
+
+// Returns each name of more than max_words words that occurs at least min_count times. `found` has
+// the runs of up to max_words words that do, and only those that begin a name are followed further.
+pub fn Names.find_long(
+  self,
+  known: [Text],
+  text: [List<Term?>],
+  found: [Run],
+  max_words: Int,
+  min_count: Int,
+) -> List<Run> {
+  if @longest <= max_words { return [] }
+
+  var beginnings = List<Beginning>(), long = List<Run>()
+  for run in found {
+    if run.terms.size == max_words and @entry_of(known, run.terms) is some(entry) {
+      beginnings.push(Beginning { run, entry })
+    }
+  }
+
+  for size in max_words..@longest {
+    beginnings = @extend_all(known, text, beginnings, size, min_count)
+    for beginning in beginnings {
+      if @entries.value_at(beginning.entry) { long.push(beginning.run) }
+    }
+  }
+
+  long
+}
+
+// Given the beginnings of one size, returns those of the next.
+fn Names.extend_all(
+  self,
+  known: [Text],
+  text: [List<Term?>],
+  beginnings: [Beginning],
+  size: Int,
+  min_count: Int,
+) -> List<Beginning> {
+  var longer = List<Beginning>()
+  for beginning in beginnings {
+    extended = runs.extensions(text, beginning.run, min_count)
+    for run in take extended {
+      if @entry_after(beginning.entry, known[run.terms[size]]) is some(entry) {
+        longer.push(Beginning { run, entry })
+      }
+    }
+  }
+
+  longer
 }
 
 // Returns none if no name begins with the terms.

@@ -96,7 +96,7 @@ pub fn empty_run(text: [List<Term?>]) -> Run {
 }
 
 // Returns the runs that are one word longer than this one, and common enough.
-fn extensions(text: [List<Term?>], run: Run, min_count: Int) -> List<Run> {
+pub fn extensions(text: [List<Term?>], run: Run, min_count: Int) -> List<Run> {
   proved require is_exact(text, run), min_count >= 1
 
   claim every found in result { is_exact(text, found) }

@@ -1,5 +1,5 @@
-// Examples of names.
-import phrases { Extractor, Options, Phrase, Positive }
+// Examples of names. The first seven tests are the owner's cases.
+import phrases { Count, Extractor, Options, Phrase, Positive }
 import phrases/folding
 import ../helpers { documents, tokens }
 
@@ -17,9 +17,56 @@ fn scores(phrases: [Phrase]) -> Text {
   phrases.map(phrase => "{phrase.text()} {phrase.score}").join(", ")
 }
 
+fn texts(phrases: [Phrase]) -> List<Text> { phrases.map(phrase => phrase.text()) }
+
+fn places(phrase: Phrase) -> Text {
+  phrase.occurrences.map(place => "{place.document}:{place.start}").join(" ")
+}
+
+const lgpl = "GNU Lesser General Public License"
+const licenses = "GNU Lesser General Public License | the GNU Lesser General Public License ."
+const grant = "air source heat pump grant"
+
+const grants =
+  "Air Source Heat Pump Grants | air source heat pump grants | air source heat pump grants"
+
 const tents = "red tent | red tent | red | red | tent | tent"
 
-// The owner's case 7.
+test "a long name is kept whole" {
+  expect texts(found(licenses, [])) == ["GNU Lesser General Public", "License"]
+
+  whole = new_extractor([lgpl], each(4, 1)).extract(split(licenses))
+  expect scores(whole) == "{lgpl} 2" and places(whole[0]) == "0:0 1:1"
+}
+
+test "a name that's empty, has a boundary or doesn't occur changes nothing" {
+  expect found(licenses, ["", "the {lgpl}", "Mozilla Public License"]) == found(licenses, [])
+}
+
+test "a name matches in any variant, and is shown once, as it's most often written" {
+  phrases = found(grants, [grant, "AIR SOURCE HEAT PUMP GRANT"])
+  expect scores(phrases) == "air source heat pump grants 3" and places(phrases[0]) == "0:0 1:0 2:0"
+}
+
+test "a name discounts its parts" {
+  phrases = found("{grants} | grant | grant", [grant])
+  expect scores(phrases) == "air source heat pump grants 3, grants 2"
+  expect phrases.map(phrase => phrase.count()) == [3, 5]
+}
+
+test "a name can be a related search" {
+  results = split("{grants} | grant | grant")
+  links = new_extractor([grant]).related_searches(results, tokens("heat pump"))
+  expect links.size == 1 and links[0].phrase.text() == "air source heat pump grants"
+  expect links[0].results == [0, 1, 2] and links[0].search == tokens("air source heat pump grants")
+}
+
+test "a name needs the least count, and gets no bonus" {
+  text = "{grant} . boiler | boiler"
+  expect texts(found(text, [grant])) == ["boiler"]
+  expect scores(found(text, [grant], Options { min_count: 1 })) == "boiler 2, {grant} 1"
+}
+
 test "a name needn't pass the test against chance" {
   expect scores(found(tents, [])) == "red 4, tent 4"
   expect scores(found(tents, ["red tent"])) == "red tent 2, red 2, tent 2"
@@ -34,5 +81,42 @@ test "a short name still needs the least count, and to be rarer in the backgroun
 
   var extractor = new_extractor(["red tent"])
   extractor.add_background(tokens("Red Tents . ."))
-  expect extractor.extract(split(tents)).map(phrase => phrase.text()) == ["red", "tent"]
+  expect texts(extractor.extract(split(tents))) == ["red", "tent"]
+}
+
+test "a long name that's commoner in the background isn't listed" {
+  var counted = new_extractor([lgpl]), tabled = new_extractor([lgpl])
+  counted.add_background(tokens("gnu lesser general public licenses"))
+  tabled.add_background_counts([Count { words: tokens(lgpl), count: 1 }], 5)
+  expect counted.extract(split(licenses)).is_empty()
+  expect texts(tabled.extract(split(licenses))) == ["GNU Lesser General Public", "License"]
+}
+
+test "a long name is listed if only its parts are common in the background" {
+  var extractor = new_extractor([lgpl])
+  extractor.add_background(tokens("GNU Lesser General Public Lesser General Public License"))
+  expect texts(extractor.extract(split(licenses))) == [lgpl]
+}
+
+test "a name's parts keep to max_words, unless they're names too" {
+  text = "a b c d e f | a b c d e f | a b c d e | a b c d e"
+  expect texts(found(text, ["a b c d e f"])) == ["a b c d e f", "a b c d", "e"]
+  expect scores(found(text, ["a b c d e f", "a b c d e"])) == "a b c d e f 2, a b c d e 2"
+}
+
+test "a long name is left out if one longer name overlaps all of it" {
+  text = "a b c d e f g | a b c d e f g"
+  expect texts(found(text, ["b c d e f", "a b c d e f g"])) == ["a b c d e f g"]
+  expect texts(found(text, ["c d e f g", "a b c d e f"])) == ["a b c d e f", "g"]
+}
+
+test "a name may overlap itself, but doesn't cross a boundary or the end of a document" {
+  phrases = found("ha ha ha ha ha ha | ha ha ha ha | ha . ha ha ha ha", ["ha ha ha ha ha"])
+  expect phrases.filter(phrase => phrase.words.size > 1).map(phrase => places(phrase))
+    == ["0:0 0:1"]
+}
+
+test "a name can have thousands of words" {
+  name = List.filled_by(3_000, at => "w{at}").join(" ")
+  expect texts(found("{name} | {name}", [name])) == [name]
 }
