@@ -19,10 +19,15 @@ data Arguments {
   background: List<cli.File>,  // a file to compare with, which can be given many times
   limit: Size = 10,            // the most phrases to print
   query: Text?,                // print related searches for this query, with each file as a result
+  names: List<Text>,           // a name to keep whole, which can be given many times
 } where not files.is_empty(), "needs a file"
 
 Arguments is cli.Cli {
-  files as "FILE", background as "-b --background", limit as "-n --limit", query as "--query"
+  files as "FILE",
+  background as "-b --background",
+  limit as "-n --limit",
+  query as "--query",
+  names as "--name"
 }
 
 // Splits at whitespace. Punctuation at either end of a word becomes a token of its own, so that it
@@ -50,7 +55,8 @@ fn fold(token: Str) -> Text {
 
 fn main() -> u8 {
   arguments = cli.read<Arguments>("demo") catch e { return cli.report(e) }
-  var extractor = Extractor.new(tokenize(stop_words), fold)
+  names = arguments.names.map(name => tokenize(name))
+  var extractor = Extractor.new(tokenize(stop_words), fold, names: names)
   for file in arguments.background {
     extractor.add_background(tokenize(io.read_text(file.path())))
   }

@@ -72,6 +72,34 @@ test "with no links, it prints nothing" {
   expect printed_for_results(["--query", "heat pump grants noise"]) == ""
 }
 
+// Runs the demo on two files that have a long name, with these options.
+fn printed_for_licenses(options: [Text]) -> Text {
+  printed(tokenize("a b") + options, [
+    ("a", "GNU Lesser General Public License"),
+    ("b", "the GNU Lesser General Public License ."),
+    ("c", "Apache License, version 2"),
+  ])
+}
+
+const lgpl = "gnu lesser general public license"
+
+test "a name is kept whole" {
+  expect printed_for_licenses(["--name", lgpl])
+    == "    2.00  GNU Lesser General Public License (2 times)\n"
+}
+
+test "names can be given many times, and with a query" {
+  expect printed_for_licenses(["c", "--name", "x", "--name", lgpl, "--name", "y", "--query", "gnu"])
+    == "GNU Lesser General Public License (2 of 3)\n"
+}
+
+test "a name is split into tokens as a file is, so punctuation makes it ignored" {
+  expect printed_for_licenses(["--name", "\u{feff}GNU\u{1b}lesser  general\npublic licenses"])
+    == printed_for_licenses(["--name", lgpl])
+  expect printed_for_licenses(["--name", each("", "{lgpl}.", "the {lgpl}")])
+    == printed_for_licenses([])
+}
+
 expect tokenize("(A well-kept\n user's) guide... —")
   == ["(", "A", "well-kept", "user's", ")", "guide", "...", "—"]
 

@@ -20,7 +20,13 @@ table stem(token: Str) -> Str {
 
 fn stems(tokens: [Text]) -> List<Text> { tokens.map(token => Text(stem(token))) }
 
-data Case { text: Documents, background: Documents, max_words: Int, min_count: Int }
+data Case {
+  text: Documents,
+  background: Documents,
+  max_words: Int,
+  min_count: Int,
+  names: Documents = [],
+}
 
 // Builds documents from a few stock passages, since independent tokens would seldom form a phrase.
 fn random_documents(edit rng: random.Rng, stock: Documents) -> Documents {
@@ -45,8 +51,29 @@ fn random_case(seed: u64) -> Case {
   }
 }
 
+const longest_name = 8
+
+// Adds names that are mostly cut from the text. Some are empty, or have a boundary or a stray word.
+fn with_names(case: Case, seed: u64) -> Case {
+  var rng = random.new(seed ^ 0x5555), names = Documents()
+  for tokens in case.text + case.background {
+    for _ in 0..rng.below(1 + tokens.size) {
+      var name = copy tokens[rng.below(tokens.size + 1)..].first_items(rng.below(longest_name))
+      if rng.below(8) == 0 { name.push(spellings[rng.below(spellings.size)]) }
+      names.push(name)
+    }
+  }
+
+  // Otherwise the background would seldom have a long name that the text repeats.
+  Case { ..case, names, background: case.background + names.filter(_ => rng.below(6) == 0) }
+}
+
+fn named_case(seed: u64) -> Case { with_names(random_case(seed), seed) }
+
+fn is_name(case: Case, key: [Text]) -> Bool { case.names.any(name => stems(name) == key) }
+
 fn new_extractor(case: Case) -> Extractor {
-  Extractor.new(["the"], folding.english_plurals, case.max_words)
+  Extractor.new(["the"], folding.english_plurals, case.max_words, case.names)
 }
 
 fn extract(case: Case, limit: Size = 9999) -> List<Phrase> {
@@ -128,14 +155,15 @@ fn model_form(text: Documents, places: [Place], size: Int) -> List<Text> {
 
 // Returns the phrases in the order they're chosen, and not by score.
 fn model(case: Case) -> List<Phrase> {
-  here = places_by_stems(case.text, case.max_words)
-  there = places_by_stems(case.background, case.max_words)
+  here = places_by_stems(case.text, max(case.max_words, longest_name))
+  there = places_by_stems(case.background, max(case.max_words, longest_name))
   (total, total_there) = (size_of(case.text), size_of(case.background))
 
   var chosen = List<Phrase>()
   for key in here.keys().sorted_by(key => (-key.size, -here[key].size)) {
     places = here[key]
     count_there = there.get(key)?.size else 0
+    if key.size > case.max_words and not is_name(case, key) { continue }
     if places.size < case.min_count { continue }
     if count_there > 0 and count_there * total >= places.size * total_there { continue }
     is_collocation = List.filled_by(key.size - 1, at => at + 1).all(cut => {
@@ -147,7 +175,7 @@ fn model(case: Case) -> List<Phrase> {
     })
 
     standalone = places.size - (discounts.max() else 0)
-    if not is_collocation or standalone == 0 { continue }
+    if not (is_collocation or is_name(case, key)) or standalone == 0 { continue }
 
     var score = model_spread(case.text, places) * F64(standalone) / F64(places.size)
     if total_there > 0 {
@@ -190,6 +218,7 @@ fn expect_the_models_list(case: Case) {
 
 test "the phrases, their order, forms, places and scores are the model's" (seed: u64) {
   expect_the_models_list(random_case(seed))
+  expect_the_models_list(named_case(seed))
 }
 
 // The second half of the text is the first half backward, in other words. So each phrase has a twin
@@ -212,7 +241,7 @@ test "phrases that tie are in the model's order" (seed: u64) {
 }
 
 test "the list is ranked, and a limit only cuts it short" (seed: u64, limit: u8) {
-  case = random_case(seed)
+  case = each(random_case(seed), named_case(seed))
   found = extract(case)
   expect found.all(phrase => phrase.score > 0.0 and phrase.score.is_finite())
   for at in 1..found.size { expect found[at - 1].score >= found[at].score }
@@ -220,7 +249,7 @@ test "the list is ranked, and a limit only cuts it short" (seed: u64, limit: u8)
 }
 
 test "no phrase is listed twice, or only appears inside a longer one" (seed: u64) {
-  found = extract(random_case(seed))
+  found = extract(each(random_case(seed), named_case(seed)))
   for at, phrase in found {
     for other_at, other in found {
       is_fragment = phrase.occurrences.all(a => other.occurrences.any(b => {
@@ -235,9 +264,9 @@ test "no phrase is listed twice, or only appears inside a longer one" (seed: u64
 }
 
 test "a background gives the same list as a table of its counts" (seed: u64) {
-  case = random_case(seed)
+  case = each(random_case(seed), named_case(seed))
   var extractor = new_extractor(case)
-  counts = windows(case.background, 6).map(((_, words)) => Count { words, count: 1 })
+  counts = windows(case.background, longest_name).map(((_, words)) => Count { words, count: 1 })
   extractor.add_background_counts(counts, size_of(case.background))
   options = Options { limit: 9999, min_count: case.min_count }
   expect extractor.extract(case.text, options) == extract(case)
@@ -248,6 +277,36 @@ test "the random cases often have long phrases, and phrases that the background 
   expect cases.count(case => extract(case).any(phrase => phrase.words.size >= 3)) >= 20
   expect cases.count(case => extract(case).size < extract(Case { ..case, background: [] }).size)
     >= 20
+}
+
+test "the order of the names, their variants and their repeats make no difference" (seed: u64) {
+  case = named_case(seed)
+  shouted = case.names.reversed().map(name => name.map(word => word.upper_ascii()))
+  expect extract(Case { ..case, names: shouted + case.names }) == extract(case)
+  expect extract(Case { ..case, names: shouted }) == extract(case)
+}
+
+fn long_phrases(case: Case) -> Int {
+  extract(case).count(phrase => phrase.words.size > case.max_words)
+}
+
+test "the random names are often long and listed, ruled out by the background, or short and needed" {
+  cases = List.filled_by(300, seed => named_case(u64(seed)))
+  expect cases.count(case => long_phrases(case) > 0) >= 50
+  expect cases.count(case => long_phrases(case) < long_phrases(Case { ..case, background: [] }))
+    >= 15
+  expect cases.count(case => {
+    long_phrases(case) == 0 and extract(case) != extract(Case { ..case, names: [] })
+  }) >= 15
+}
+
+test "any names at all are listed whole, or else ignored" (name: List<Text>, others: Documents) {
+  phrases = Extractor.new([], max_words: 1, names: others + [name]).extract([name, name])
+  if name.is_empty() or name.any(word => folding.ignore_case(word) == "") {
+    expect phrases == Extractor.new([], max_words: 1, names: others).extract([name, name])
+  } else {
+    expect phrases.map(phrase => phrase.words) == [name]
+  }
 }
 
 test "any tokens at all give phrases that are in the text" (
@@ -335,7 +394,8 @@ fn model_links(search: Search) -> List<Link> {
 }
 
 test "the links, their order, phrases, results and searches are the model's" (seed: u64) {
-  search = random_search(seed)
+  plain = random_search(seed)
+  search = each(plain, Search { ..plain, case: with_names(plain.case, seed) })
   expected = model_links(search)
   expect related(search) == expected
   for limit in 0..=expected.size { expect related(search, limit) == expected[..limit] }
