@@ -50,6 +50,7 @@ fn main() {
   check("the chant", chanted.size == 1 and chanted[0].count() == 1_000_000)
 
   check_links(extractor, edit rng)
+  check_names(edit rng)
 }
 
 // Ten links should take at most about twice as long as the ten phrases that are timed before them.
@@ -73,4 +74,43 @@ fn check_links(extractor: Extractor, edit rng: random.Rng) {
   _ = timed("phrases of near copies", () => extractor.extract(copies))
   near = timed("their links", () => extractor.related_searches(copies, []))
   check("the near copies", near.size == 10 and near.all(link => link.results.size < 1_000))
+}
+
+// With a thousand names, extracting should take at most about twice as long as with none.
+fn check_names(edit rng: random.Rng) {
+  // They have 5 to 54 words, and all begin with the commonest word, twice.
+  names: List<List<Text>> = List.filled_by(1_000, n => {
+    List<Text>.filled(2, "w1") + ["name{n}"] + random_document(edit rng)[..2 + n % 50]
+  })
+
+  // Each name is planted in two documents of noise, and the first is in the background too.
+  documents = List.filled_by(2_000, at => {
+    name = names[at / 2]
+    name + random_document(edit rng)[name.size..]
+  })
+
+  var plain = Extractor.new([]), named = Extractor.new([], names: names)
+  plain.add_background(documents[0])
+  named.add_background(documents[0])
+  _ = timed("a million tokens with no names", () => plain.extract(documents))
+  _ = timed("with a thousand names", () => named.extract(documents))
+
+  expected = names[1..].sorted()
+  check("the planted names", long_phrases(named, documents, 2) == expected)
+
+  only_names = List.filled_by(34_000, at => copy names[at % 1_000])
+  _ = timed("a text of just those names, with none given", () => plain.extract(only_names))
+  found = timed("with all of them given", () => named.extract(only_names))
+  check("the repeated names", long_phrases(named, only_names, 34) == expected)
+
+  // No one name accounts for the words that they all begin with.
+  check("the names' beginning", found.any(phrase => phrase.text() == "w1 w1"))
+}
+
+// Returns the phrases of more than four words, sorted. Each has to occur `count` times.
+fn long_phrases(extractor: Extractor, documents: [List<Text>], count: Int) -> List<List<Text>> {
+  all = extractor.extract(documents, Options { limit: 1 << 40 })
+  long = all.filter(phrase => phrase.words.size > 4)
+  check("the long phrases' counts", long.all(phrase => phrase.count() == count))
+  long.map(phrase => phrase.words).sorted()
 }
