@@ -5,6 +5,16 @@ part of phrases
 
 pub spec fn Extractor.is_boundary(self, token: Str) -> Bool { @lexicon.key(token) is none }
 
+// The claim of `new` says which words these are.
+pub spec fn Extractor.is_name(self, words: [Text]) -> Bool { @names.has(@keys_of(words)) }
+
+// There's at least one word, none is a boundary, and each is a variant of the other's.
+pub spec fn Extractor.are_variants(self, words: [Text], other: [Text]) -> Bool {
+  words.size == other.size and words.size >= 1 and every k in 0..words.size {
+    not @is_boundary(words[k]) and @lexicon.key(words[k]) == @lexicon.key(other[k])
+  }
+}
+
 // The words are written just so at one of the places.
 pub spec fn is_verbatim(documents: [List<Text>], words: [Text], places: [Place]) -> Bool {
   any place in places { is_written_at(documents, words, place) }
@@ -80,10 +90,10 @@ pub spec fn Extractor.qualifies(
 ) -> Bool {
   opaque
 
-  1 <= words.size <= @max_words
+  words.size >= 1
     and @times_in_all(documents, words) >= min_count
     and @is_rarer_in_background(documents, words)
-    and @holds_together(documents, words)
+    and (@is_name(words) or words.size <= @max_words and @holds_together(documents, words))
 }
 
 // The background either lacks the phrase, or has less of it for each token than the documents do.

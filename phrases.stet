@@ -87,6 +87,12 @@ pub fn Extractor.new(
     result.is_boundary(token) or result.keys_of([token]) == [(old fold)(token)]
   }
 
+  claim every words: List<Text> {
+    result.is_name(words) == any name in names { result.are_variants(name, words) }
+  } by {
+    given_names_are_held(result, names, words)
+  }
+
   claim result.max_words == max_words
   claim result.background_size() == 0
   claim every words: List<Text> { result.times_in_background(words) == 0 }
@@ -104,7 +110,7 @@ pub fn Extractor.new(
 pub fn Extractor.add_background(edit self, tokens: [Text]) {
   claim @background_size() == (old self).background_size() + tokens.size
   claim every words: List<Text> {
-    if 1 <= words.size <= @max_words {
+    if 1 <= words.size <= @max_words or @is_name(words) {
       @times_in_background(words)
         == (old self).times_in_background(words) + @times_in(tokens, words)
     }
@@ -146,8 +152,10 @@ pub fn Extractor.extract(
 ) -> List<Phrase> {
   claim result.size <= options.limit
   claim every phrase in result {
-    1 <= phrase.words.size <= @max_words and phrase.count() >= options.min_count
+    phrase.words.size >= 1 and phrase.count() >= options.min_count
   }
+
+  claim every phrase in result { phrase.words.size <= @max_words or @is_name(phrase.words) }
 
   claim every phrase in result { is_verbatim(documents, phrase.words, phrase.occurrences) }
   claim every phrase in result { is_commonest(documents, phrase.words, phrase.occurrences) }
@@ -173,7 +181,9 @@ pub fn Extractor.extract(
   }
 
   claim every phrase in result { @is_rarer_in_background(documents, phrase.words) }
-  claim every phrase in result { @exceeds_chance(documents, phrase.words) } by {
+  claim every phrase in result {
+    @is_name(phrase.words) or @exceeds_chance(documents, phrase.words)
+  } by {
     qualifying_exceeds_chance(self, documents, phrase.words, options.min_count)
   }
 
@@ -313,7 +323,7 @@ fn Extractor.propose(
   take empty: Run,
   min_count: Positive,
 ) -> List<Run> {
-  proved require uses_only(vocabulary.keys, text),
+  proved require runs.uses_only(vocabulary.keys, text),
     runs.is_exact(text, empty),
     empty.terms.is_empty()
 
@@ -333,6 +343,33 @@ fn Extractor.propose(
   }
 
   token_count = empty.places.size
+  var found = @find_eligible(vocabulary.keys, text, empty, min_count)
+  spec eligible = found
+
+  found.retain(run => {
+    @background.is_rarer(vocabulary.keys_of(run.terms), run.places.size, token_count)
+  })
+
+  prove every run in eligible {
+    if @is_candidate(vocabulary.keys, text, token_count, run.terms, min_count) { found.has(run) }
+  }
+
+  found
+}
+
+// Returns the runs that are common enough, and are either names or short and hold together.
+fn Extractor.find_eligible(
+  self,
+  keys: [Text],
+  text: [List<Term?>],
+  take empty: Run,
+  min_count: Positive,
+) -> List<Run> {
+  proved require runs.uses_only(keys, text), runs.is_exact(text, empty), empty.terms.is_empty()
+
+  claim @are_eligible(keys, text, (old empty).places.size, result, min_count)
+
+  token_count = empty.places.size
   var found = runs.find_runs(text, empty, @max_words, min_count)
   frequencies = Frequencies.new(found, token_count)
   prove every run in found { run.places.size == runs.times(text, run.terms) } by {
@@ -347,26 +384,31 @@ fn Extractor.propose(
     parts_are_counted(text, found, frequencies, run.terms, min_count, @max_words)
   }
 
-  prove every run in found { lexicon.are_known(vocabulary.keys, run.terms) } by {
-    terms_are_known(vocabulary.keys, text, run)
+  prove every run in found { lexicon.are_known(keys, run.terms) } by {
+    runs.terms_are_known(keys, text, run)
   }
 
   spec repeated = found
 
-  long = @names.find_long(vocabulary.keys, text, found, @max_words, min_count)
+  long = @names.find_long(keys, text, found, @max_words, min_count)
   found.retain(run => {
-    frequencies.holds_together(run.terms) or @names.includes(vocabulary.keys, run.terms)
+    frequencies.holds_together(run.terms) or @names.includes(keys, run.terms)
   })
 
-  found.append(long)
-  found.retain(run => {
-    @background.is_rarer(vocabulary.keys_of(run.terms), run.places.size, token_count)
-  })
-
-  prove every run in repeated {
-    if @is_candidate(vocabulary.keys, text, token_count, run.terms, min_count) { found.has(run) }
+  prove every run in found {
+    repeated.has(run) and @is_eligible(keys, text, token_count, run.terms, min_count)
   }
 
+  prove every run in repeated {
+    if @is_eligible(keys, text, token_count, run.terms, min_count) { found.has(run) }
+  }
+
+  prove every run in long { run.places.size == runs.times(text, run.terms) } by {
+    runs.places_are_counted(text, run.terms, run.places)
+  }
+
+  proof short_and_long_are_all(self, keys, text, token_count, repeated, found, long, min_count)
+  found.append(long)
   found
 }
 

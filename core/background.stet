@@ -2,7 +2,7 @@
 
 part proofs/background
 
-import ./lexicon { Lexicon, Term, Vocabulary }
+import ./lexicon { Lexicon, Term, Vocabulary, begins_with }
 import ./names { Names }
 
 // The counts are a trie, so that a phrase takes one small entry however long it is. An entry's key
@@ -58,7 +58,7 @@ pub fn Background.add_document(
   claim every keys: List<Text> {
     @times(keys)
       == (old self).times(keys)
-        + if 1 <= keys.size <= max_words { lexicon.times_in(tokens, keys) } else { 0 }
+        + if is_counted(keys, max_words, names) { lexicon.times_in(tokens, keys) } else { 0 }
   }
 
   terms = @vocabulary.encode(lexicon, tokens)
@@ -70,7 +70,11 @@ pub fn Background.add_document(
     invariant every keys: List<Text> {
       @times(keys)
         == (old self).times(keys)
-          + if 1 <= keys.size <= max_words { lexicon.times_before(tokens, keys, start) } else { 0 }
+          + if is_counted(keys, max_words, names) {
+            lexicon.times_before(tokens, keys, start)
+          } else {
+            0
+          }
     }
 
     reach = if names.longest > max_words {
@@ -79,15 +83,19 @@ pub fn Background.add_document(
       0
     }
 
-    @add_token(terms[start..].first_items(max(max_words, reach)))
+    size = max(max_words, reach)
     prove every keys: List<Text> {
-      if 1 <= keys.size <= max_words {
-        lexicon.times_before(tokens, keys, start + 1)
-          == lexicon.times_before(tokens, keys, start)
-            + Int(begins_with(known, terms[start..].first_items(max_words), keys))
+      if begins_with(known, terms[start..], keys) {
+        is_counted(keys, max_words, names) == (keys.size <= size)
       }
+    }
+
+    @add_token(terms[start..].first_items(size))
+    prove every keys: List<Text> {
+      begins_with(known, terms[start..].first_items(size), keys)
+        == (is_counted(keys, max_words, names) and lexicon.begins_at(tokens, keys, start))
     } by {
-      window_matches_tokens(lexicon, known, tokens, terms, start, max_words, keys)
+      window_matches_tokens(lexicon, known, tokens, terms, start, size, keys)
     }
   }
 }
@@ -267,6 +275,11 @@ pub spec fn Background.has_less(self, keys: [Text], count: Int, token_count: Int
   opaque
 
   @times(keys) == 0 or @times(keys) * token_count < count * @token_count
+}
+
+// A document adds its occurrences of the phrase with these keys.
+pub spec fn is_counted(keys: [Text], max_words: Int, names: Names) -> Bool {
+  keys.size >= 1 and (keys.size <= max_words or names.has_beginning(keys))
 }
 
 // How often the phrase with these keys has been counted.

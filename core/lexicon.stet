@@ -186,6 +186,13 @@ pub spec fn spell(keys: [Text], terms: [Term]) -> [Text] {
   terms.map(term => keys.get(term) else "")
 }
 
+// The slots begin with the phrase that has these keys.
+pub spec fn begins_with(known: [Text], slots: [Term?], keys: [Text]) -> Bool {
+  1 <= keys.size <= slots.size and every k in 0..keys.size {
+    slots[k] is some(term) and term < known.size and known[term] == keys[k]
+  }
+}
+
 pub spec fn are_known(keys: [Text], terms: [Term]) -> Bool {
   every term in terms { term < keys.size }
 }

@@ -1,6 +1,10 @@
 // Holds the names that the caller vouches for, and finds the long ones in a text.
+//
+// Wherever there are terms, `known` has the key of each.
 
-import ./lexicon { Lexicon, Term }
+part proofs/names
+
+import ./lexicon { Lexicon, Term, begins_with }
 import ./runs { Run }
 
 // The names are a trie, so that neither their number nor their length slows a step through it. Each
@@ -10,7 +14,11 @@ pub type Names {
   entries: Map<(Int, Text), Bool> = Map(),
   // How many words the longest name has.
   pub readonly longest: Size = 0,
+  // The keys of each entry's words.
+  phrases: ProofOnly<List<List<Text>>> = proof_only([]),
 }
+  claim is_trie(@entries, @phrases)
+  claim every phrase in @phrases { phrase.size <= @longest }
 
 // A run that's a name or the beginning of one, and its entry.
 data Beginning { run: Run, entry: Int }
@@ -20,8 +28,16 @@ const root = -1
 
 // Leaves out the names that no phrase could match, since they have no words or have a boundary.
 pub fn Names.new(lexicon: Lexicon, given: [List<Text>]) -> Names {
+  claim every keys: List<Text> {
+    result.has(keys) == any words in given { lexicon.is_phrase(words, keys) }
+  }
+
   var names = Names {}
-  for words in given {
+  for at, words in given {
+    invariant every keys: List<Text> {
+      names.has(keys) == any done in given[..at] { lexicon.is_phrase(done, keys) }
+    }
+
     if lexicon.phrase_keys(words) is some(keys) { names.add(keys) }
   }
 
@@ -31,15 +47,38 @@ pub fn Names.new(lexicon: Lexicon, given: [List<Text>]) -> Names {
 fn Names.add(edit self, keys: [Text]) {
   proved require not keys.is_empty()
 
+  claim every other: List<Text> { @has(other) == ((old self).has(other) or other == keys) }
+
   @longest = max(@longest, keys.size)
   var entry = root
-  for key in keys { entry = @entries.position_or_insert((entry, key), false) }
+  for at, key in keys {
+    invariant @is_entry_of(entry, keys[..at]) and keys.size <= @longest
+    invariant every other: List<Text> { @has(other) == (old self).has(other) }
+
+    entry = @add_entry(entry, key)
+  }
+
   @entries.value_at(entry) = true
 }
 
-// Says whether the terms are a name. `known` has the key of each term.
+// Returns the entry for another's words and one more, which it adds if it's new.
+fn Names.add_entry(edit self, entry: Int, key: Text) -> Int {
+  proved require root <= entry < @phrases.size, phrase_at(@phrases, entry).size < @longest
+
+  claim @is_entry_of(result, phrase_at(old @phrases, entry) + [key]) and @longest == old @longest
+  claim every keys: List<Text> { @has(keys) == (old self).has(keys) }
+
+  spec phrase = phrase_at(@phrases, entry) + [key]
+  next = @entries.position_or_insert((entry, key), false)
+  @phrases = proof_only(if next < @phrases.size { @phrases } else { @phrases + [phrase] })
+  next
+}
+
+// Says whether the terms are a name.
 pub fn Names.includes(self, known: [Text], terms: [Term]) -> Bool {
   proved require not terms.is_empty(), lexicon.are_known(known, terms)
+
+  claim result == @is_name(known, terms)
 
   @entry_of(known, terms) is some(entry) and @entries.value_at(entry)
 }
@@ -50,9 +89,28 @@ pub fn Names.reach(self, known: [Text], slots: [Term?]) -> Size {
     if slot is some(term) { term < known.size }
   }
 
+  claim every keys: List<Text> {
+    if begins_with(known, slots, keys) { @has_beginning(keys) == (keys.size <= result) }
+  }
+
   var entry = root
   for at, slot in slots {
+    invariant root <= entry < @phrases.size and phrase_at(@phrases, entry).size == at
+    invariant at == 0 or begins_with(known, slots, phrase_at(@phrases, entry))
+    invariant every keys: List<Text> {
+      if begins_with(known, slots, keys) and keys.size <= at { @has_beginning(keys) }
+    }
+
     term = slot else return at
+    prove every keys: List<Text> {
+      if begins_with(known, slots, keys) and keys.size > at and @has_beginning(keys) {
+        @has_beginning(phrase_at(@phrases, entry) + [known[term]])
+      }
+    } by {
+      beginning_has_an_entry(self, keys, at + 1)
+      prove keys[..at + 1] == phrase_at(@phrases, entry) + [known[term]]
+    }
+
     entry = @entry_after(entry, known[term]) else return at
   }
 
@@ -69,23 +127,70 @@ pub fn Names.find_long(
   max_words: Int,
   min_count: Int,
 ) -> List<Run> {
+  proved require max_words >= 1, min_count >= 1, runs.uses_only(known, text)
+  proved require runs.are_runs(text, found, 1, max_words, min_count)
+
+  claim @are_names(known, text, result, max_words + 1, @longest, min_count)
+
   if @longest <= max_words { return [] }
 
-  var beginnings = List<Beginning>(), long = List<Run>()
-  for run in found {
-    if run.terms.size == max_words and @entry_of(known, run.terms) is some(entry) {
+  var beginnings = @beginnings_among(known, text, found, max_words, min_count), long = List<Run>()
+  for size in max_words..@longest {
+    invariant @are_beginnings(known, text, beginnings, size, min_count)
+    invariant @are_names(known, text, long, max_words + 1, size, min_count)
+
+    beginnings = @extend_all(known, text, beginnings, size, min_count)
+    whole = @names_among(beginnings)
+    proof names_are_all(self, known, text, beginnings, whole, size + 1, min_count)
+    long.append(whole)
+  }
+
+  long
+}
+
+// Returns the beginnings of one size.
+fn Names.beginnings_among(
+  self,
+  known: [Text],
+  text: [List<Term?>],
+  found: [Run],
+  size: Int,
+  min_count: Int,
+) -> List<Beginning> {
+  proved require size >= 1, min_count >= 1, runs.uses_only(known, text)
+  proved require runs.are_runs(text, found, 1, size, min_count)
+
+  claim @are_beginnings(known, text, result, size, min_count)
+
+  var beginnings = List<Beginning>()
+  for at, run in found {
+    invariant @are_some_beginnings(known, text, beginnings, size, min_count)
+    invariant every beginning in beginnings {
+      every j in at..found.size { beginning.run.terms != found[j].terms }
+    }
+
+    invariant every done in found[..at] {
+      if done.terms.size == size and @begins_name(known, done.terms) {
+        lists(beginnings, done.terms)
+      }
+    }
+
+    proof runs.terms_are_known(known, text, run)
+    if run.terms.size == size and @entry_of(known, run.terms) is some(entry) {
       beginnings.push(Beginning { run, entry })
     }
   }
 
-  for size in max_words..@longest {
-    beginnings = @extend_all(known, text, beginnings, size, min_count)
-    for beginning in beginnings {
-      if @entries.value_at(beginning.entry) { long.push(beginning.run) }
-    }
-  }
+  beginnings
+}
 
-  long
+fn Names.names_among(self, beginnings: [Beginning]) -> List<Run> {
+  proved require every beginning in beginnings { 0 <= beginning.entry < @phrases.size }
+  proved require beginnings.all_distinct(beginning => beginning.run.terms)
+
+  claim @are_whole_ones(beginnings, result)
+
+  beginnings.filter(beginning => @entries.value_at(beginning.entry)).map(beginning => beginning.run)
 }
 
 // Given the beginnings of one size, returns those of the next.
@@ -97,14 +202,64 @@ fn Names.extend_all(
   size: Int,
   min_count: Int,
 ) -> List<Beginning> {
+  proved require size >= 1, min_count >= 1, runs.uses_only(known, text)
+  proved require @are_beginnings(known, text, beginnings, size, min_count)
+
+  claim @are_beginnings(known, text, result, size + 1, min_count)
+
   var longer = List<Beginning>()
-  for beginning in beginnings {
-    extended = runs.extensions(text, beginning.run, min_count)
-    for run in take extended {
-      if @entry_after(beginning.entry, known[run.terms[size]]) is some(entry) {
-        longer.push(Beginning { run, entry })
-      }
+  for at, beginning in beginnings {
+    invariant @are_some_beginnings(known, text, longer, size + 1, min_count)
+    invariant every found in longer {
+      every j in at..beginnings.size { found.run.terms[..size] != beginnings[j].run.terms }
     }
+
+    invariant every done in beginnings[..at] {
+      @has_extensions(known, text, longer, done.run.terms, min_count)
+    }
+
+    longer.append(@extensions(known, text, beginning, min_count))
+  }
+
+  proof extensions_are_all(self, known, text, beginnings, longer, size, min_count)
+  longer
+}
+
+// Returns the beginnings that are one word longer than this one, and common enough.
+fn Names.extensions(
+  self,
+  known: [Text],
+  text: [List<Term?>],
+  beginning: Beginning,
+  min_count: Int,
+) -> List<Beginning> {
+  spec terms = beginning.run.terms
+
+  proved require min_count >= 1, runs.uses_only(known, text), @is_beginning(known, text, beginning)
+
+  claim @are_some_beginnings(known, text, result, terms.size + 1, min_count)
+  claim every found in result { found.run.terms[..terms.size] == terms }
+  claim @has_extensions(known, text, result, terms, min_count)
+
+  extended = runs.extensions(text, beginning.run, min_count)
+  spec all = extended
+
+  var longer = List<Beginning>()
+  for at, run in take extended {
+    invariant @are_some_beginnings(known, text, longer, terms.size + 1, min_count)
+    invariant every found in longer { found.run.terms[..terms.size] == terms }
+    invariant every found in longer {
+      every j in at..all.size { found.run.terms != all[j].terms }
+    }
+
+    invariant every done in all[..at] {
+      if @begins_name(known, done.terms) { lists(longer, done.terms) }
+    }
+
+    proof runs.terms_are_known(known, text, run)
+    key = known[run.terms[beginning.run.terms.size]]
+    prove lexicon.spell(known, run.terms) == lexicon.spell(known, terms) + [key]
+    if @entry_after(beginning.entry, key) is some(entry) { longer.push(Beginning { run, entry }) }
   }
 
   longer
@@ -114,10 +269,74 @@ fn Names.extend_all(
 fn Names.entry_of(self, known: [Text], terms: [Term]) -> Int? {
   proved require not terms.is_empty(), lexicon.are_known(known, terms)
 
+  spec keys = lexicon.spell(known, terms)
+
+  claim if result is some(entry) { @is_entry_of(entry, keys) } else { not @has_beginning(keys) }
+
   var entry = root
-  for term in terms { entry = try @entry_after(entry, known[term]) }
+  for at, term in terms {
+    invariant @is_entry_of(entry, keys[..at])
+
+    proof beginning_has_an_entry(self, keys, at + 1)
+    prove keys[..at + 1] == keys[..at] + [known[term]]
+    entry = try @entry_after(entry, known[term])
+  }
+
   entry
 }
 
 // Returns the entry for another's words and one more, or none if no name goes on that way.
-fn Names.entry_after(self, entry: Int, key: Text) -> Int? { @entries.position((entry, key)) }
+fn Names.entry_after(self, entry: Int, key: Text) -> Int? {
+  proved require root <= entry < @phrases.size
+
+  spec keys = phrase_at(@phrases, entry) + [key]
+  claim if result is some(next) { @is_entry_of(next, keys) } else { not @has_beginning(keys) }
+
+  @entries.position((entry, key))
+}
+
+// The phrase with these keys is a name.
+pub spec fn Names.has(self, keys: [Text]) -> Bool {
+  @phrases.find(keys) is some(entry) and @is_whole(entry)
+}
+
+// The phrase with these keys is a name or the beginning of one.
+pub spec fn Names.has_beginning(self, keys: [Text]) -> Bool {
+  claim if result { keys.size <= @longest }
+
+  @phrases.has(keys)
+}
+
+pub spec fn Names.is_name(self, known: [Text], terms: [Term]) -> Bool {
+  opaque
+
+  claim if result { 1 <= terms.size <= @longest }
+
+  lexicon.are_known(known, terms) and @has(lexicon.spell(known, terms))
+}
+
+// These are all the names of `shortest` to `longest` words that are common enough, once each.
+pub spec fn Names.are_names(
+  self,
+  known: [Text],
+  text: [List<Term?>],
+  found: [Run],
+  shortest: Int,
+  longest: Int,
+  min_count: Int,
+) -> Bool {
+  found.all_distinct(run => run.terms)
+    and (every run in found {
+      runs.is_exact(text, run)
+        and @is_name(known, run.terms)
+        and shortest <= run.terms.size <= longest
+        and run.places.size >= min_count
+    })
+    and every terms: List<Term> {
+      if shortest <= terms.size <= longest
+          and @is_name(known, terms)
+          and runs.times(text, terms) >= min_count {
+        runs.lists(found, terms)
+      }
+    }
+}

@@ -17,26 +17,22 @@ spec fn phrase_at(phrases: [List<Text>], entry: Int) -> [Text] {
   if 0 <= entry < phrases.size { phrases[entry] } else { [] }
 }
 
-spec fn begins_with(known: [Text], slots: [Term?], keys: [Text]) -> Bool {
-  1 <= keys.size <= slots.size and every k in 0..keys.size {
-    slots[k] is some(term) and term < known.size and known[term] == keys[k]
-  }
-}
-
 proof fn window_matches_tokens(
   rules: Lexicon,
   known: [Text],
   tokens: [Text],
   terms: [Term?],
   start: Int,
-  max_words: Int,
+  size: Int,
   keys: [Text],
 ) {
   require lexicon.encodes(rules, known, tokens, terms), 0 <= start < terms.size
-  require 1 <= keys.size <= max_words
+  require size >= 1
 
-  claim begins_with(known, terms[start..].first_items(max_words), keys)
-    == rules.begins_at(tokens, keys, start)
+  claim begins_with(known, terms[start..], keys)
+    == (keys.size >= 1 and rules.begins_at(tokens, keys, start))
+  claim begins_with(known, terms[start..].first_items(size), keys)
+    == (keys.size <= size and begins_with(known, terms[start..], keys))
 }
 
 proof fn key_is_found(counted: Background, entry: Int, key: Text) {

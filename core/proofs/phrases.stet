@@ -38,6 +38,18 @@ proof fn form_stands_for_its_run(
   claim extractor.stands_for(documents, keys, words, run)
 }
 
+proof fn given_names_are_held(extractor: Extractor, given: [List<Text>], words: [Text]) {
+  spec keys = extractor.keys_of(words)
+
+  require extractor.names.has(keys) == any name in given { extractor.lexicon.is_phrase(name, keys) }
+
+  claim extractor.is_name(words) == any name in given { extractor.are_variants(name, words) }
+
+  prove every name in given {
+    extractor.are_variants(name, words) == extractor.lexicon.is_phrase(name, keys)
+  }
+}
+
 // This is `qualifies`, for terms.
 spec fn Extractor.is_candidate(
   self,
@@ -47,10 +59,23 @@ spec fn Extractor.is_candidate(
   terms: [Term],
   min_count: Int,
 ) -> Bool {
-  1 <= terms.size <= @max_words
-    and runs.times(text, terms) >= min_count
+  @is_eligible(keys, text, token_count, terms, min_count)
     and @background.has_less(lexicon.spell(keys, terms), runs.times(text, terms), token_count)
-    and is_cohesive(text, token_count, terms)
+}
+
+// The terms are a candidate, unless the background rules them out.
+spec fn Extractor.is_eligible(
+  self,
+  keys: [Text],
+  text: [List<Term?>],
+  token_count: Int,
+  terms: [Term],
+  min_count: Int,
+) -> Bool {
+  terms.size >= 1
+    and runs.times(text, terms) >= min_count
+    and (@names.is_name(keys, terms)
+      or terms.size <= @max_words and is_cohesive(text, token_count, terms))
 }
 
 // The runs are all the candidates, once each and with their exact places.
@@ -73,6 +98,60 @@ spec fn Extractor.are_candidates(
     and every terms: List<Term> {
       if @is_candidate(keys, text, token_count, terms, min_count) { runs.lists(found, terms) }
     }
+}
+
+// The runs are all the eligible ones, once each and with their exact places.
+spec fn Extractor.are_eligible(
+  self,
+  keys: [Text],
+  text: [List<Term?>],
+  token_count: Int,
+  found: [Run],
+  min_count: Int,
+) -> Bool {
+  found.all_distinct(run => run.terms)
+    and (every run in found {
+      runs.is_exact(text, run)
+        and lexicon.are_known(keys, run.terms)
+        and run.places.size == runs.times(text, run.terms)
+        and @is_eligible(keys, text, token_count, run.terms, min_count)
+    })
+    and every terms: List<Term> {
+      if @is_eligible(keys, text, token_count, terms, min_count) { runs.lists(found, terms) }
+    }
+}
+
+// An eligible run is either a repeated one that was kept, or a long name, and never both.
+proof fn short_and_long_are_all(
+  extractor: Extractor,
+  keys: [Text],
+  text: [List<Term?>],
+  token_count: Int,
+  repeated: [Run],
+  short: [Run],
+  long: [Run],
+  min_count: Int,
+) {
+  spec names = extractor.names
+
+  require runs.are_runs(text, repeated, 1, extractor.max_words, min_count)
+  require names.are_names(keys, text, long, extractor.max_words + 1, names.longest, min_count)
+  require every run in repeated {
+    run.places.size == runs.times(text, run.terms) and lexicon.are_known(keys, run.terms)
+  }
+
+  require short.all_distinct(run => run.terms)
+  require every run in short {
+    repeated.has(run) and extractor.is_eligible(keys, text, token_count, run.terms, min_count)
+  }
+
+  require every run in repeated {
+    if extractor.is_eligible(keys, text, token_count, run.terms, min_count) { short.has(run) }
+  }
+
+  require every run in long { run.places.size == runs.times(text, run.terms) }
+
+  claim extractor.are_eligible(keys, text, token_count, short + long, min_count)
 }
 
 spec fn is_cohesive(text: [List<Term?>], token_count: Int, terms: [Term]) -> Bool {
@@ -173,6 +252,7 @@ proof fn candidate_qualifies(
 
   counts_agree(extractor, documents, keys, text, terms, words)
   prove extractor.keys_of(words) == lexicon.spell(keys, terms)
+  prove extractor.is_name(words) == extractor.names.is_name(keys, terms)
   prove every cut in 1..terms.size {
     extractor.times_in_all(documents, words[..cut]) == runs.times(text, terms[..cut])
       and extractor.times_in_all(documents, words[cut..]) == runs.times(text, terms[cut..])
@@ -192,7 +272,7 @@ proof fn qualifying_exceeds_chance(
 ) {
   require extractor.qualifies(documents, words, min_count)
 
-  claim extractor.exceeds_chance(documents, words)
+  claim extractor.is_name(words) or extractor.exceeds_chance(documents, words)
 }
 
 proof fn all_are_shown(documents: [List<Text>], chosen: [Choice], best: [Int], phrases: [Phrase]) {
@@ -321,20 +401,6 @@ proof fn words_are_accounted_for(
   prove every place: Place {
     if extractor.occurs_at(documents, words, place) { run.places.has(place) }
   }
-}
-
-spec fn uses_only(keys: [Text], text: [List<Term?>]) -> Bool {
-  every document in text {
-    every slot in document {
-      if slot is some(term) { term < keys.size }
-    }
-  }
-}
-
-proof fn terms_are_known(keys: [Text], text: [List<Term?>], run: Run) {
-  require uses_only(keys, text), runs.is_exact(text, run), run.places.size >= 1
-
-  claim lexicon.are_known(keys, run.terms)
 }
 
 proof fn sizes_agree(

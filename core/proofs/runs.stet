@@ -135,3 +135,17 @@ spec fn count_before(places: [Place], document: Int, start: Int) -> Int {
     place.document < document or (place.document == document and place.start < start)
   })
 }
+
+pub spec fn uses_only(keys: [Text], text: [List<Term?>]) -> Bool {
+  every document in text {
+    every slot in document {
+      if slot is some(term) { term < keys.size }
+    }
+  }
+}
+
+pub proof fn terms_are_known(keys: [Text], text: [List<Term?>], run: Run) {
+  require uses_only(keys, text), is_exact(text, run), run.places.size >= 1
+
+  claim lexicon.are_known(keys, run.terms)
+}

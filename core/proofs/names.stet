@@ -1,0 +1,164 @@
+// What names.stet's claims rest on.
+
+part of names
+
+// Each entry has a phrase of its own, which is that of an earlier entry and one more word.
+spec fn is_trie(entries: Map<(Int, Text), Bool>, phrases: [List<Text>]) -> Bool {
+  phrases.size == entries.size
+    and phrases.all_distinct(phrase => phrase)
+    and every entry, line in entries.entry_list() {
+      root <= line.key.0 < entry and phrases[entry] == phrase_at(phrases, line.key.0) + [line.key.1]
+    }
+}
+
+spec fn phrase_at(phrases: [List<Text>], entry: Int) -> [Text] {
+  if 0 <= entry < phrases.size { phrases[entry] } else { [] }
+}
+
+spec fn Names.is_entry_of(self, entry: Int, keys: [Text]) -> Bool {
+  root <= entry < @phrases.size and phrase_at(@phrases, entry) == keys
+}
+
+proof fn beginning_has_an_entry(names: Names, keys: [Text], size: Int) {
+  require 1 <= size <= keys.size
+  decreases keys.size - size
+
+  claim if names.has_beginning(keys) { names.has_beginning(keys[..size]) }
+
+  if size < keys.size { beginning_has_an_entry(names, keys, size + 1) }
+}
+
+spec fn Names.begins_name(self, known: [Text], terms: [Term]) -> Bool {
+  opaque
+
+  lexicon.are_known(known, terms) and @has_beginning(lexicon.spell(known, terms))
+}
+
+spec fn Names.is_beginning(self, known: [Text], text: [List<Term?>], beginning: Beginning) -> Bool {
+  opaque
+
+  runs.is_exact(text, beginning.run)
+    and lexicon.are_known(known, beginning.run.terms)
+    and beginning.entry != root
+    and @is_entry_of(beginning.entry, lexicon.spell(known, beginning.run.terms))
+}
+
+spec fn Names.are_some_beginnings(
+  self,
+  known: [Text],
+  text: [List<Term?>],
+  beginnings: [Beginning],
+  size: Int,
+  min_count: Int,
+) -> Bool {
+  beginnings.all_distinct(beginning => beginning.run.terms) and every beginning in beginnings {
+    @is_beginning(known, text, beginning)
+      and beginning.run.terms.size == size
+      and beginning.run.places.size >= min_count
+  }
+}
+
+// These are all the beginnings of one size that are common enough, once each.
+spec fn Names.are_beginnings(
+  self,
+  known: [Text],
+  text: [List<Term?>],
+  beginnings: [Beginning],
+  size: Int,
+  min_count: Int,
+) -> Bool {
+  @are_some_beginnings(known, text, beginnings, size, min_count) and every terms: List<Term> {
+    if terms.size == size and @begins_name(known, terms) and runs.times(text, terms) >= min_count {
+      lists(beginnings, terms)
+    }
+  }
+}
+
+spec fn lists(beginnings: [Beginning], terms: [Term]) -> Bool {
+  any beginning in beginnings { beginning.run.terms == terms }
+}
+
+spec fn Names.has_extensions(
+  self,
+  known: [Text],
+  text: [List<Term?>],
+  longer: [Beginning],
+  terms: [Term],
+  min_count: Int,
+) -> Bool {
+  every term: Term {
+    if @begins_name(known, terms + [term]) and runs.times(text, terms + [term]) >= min_count {
+      lists(longer, terms + [term])
+    }
+  }
+}
+
+proof fn extensions_are_all(
+  names: Names,
+  known: [Text],
+  text: [List<Term?>],
+  beginnings: [Beginning],
+  longer: [Beginning],
+  size: Int,
+  min_count: Int,
+) {
+  require size >= 1, names.are_beginnings(known, text, beginnings, size, min_count)
+  require names.are_some_beginnings(known, text, longer, size + 1, min_count)
+  require every beginning in beginnings {
+    names.has_extensions(known, text, longer, beginning.run.terms, min_count)
+  }
+
+  claim names.are_beginnings(known, text, longer, size + 1, min_count)
+
+  prove every terms: List<Term> {
+    if terms.size == size + 1
+        and names.begins_name(known, terms)
+        and runs.times(text, terms) >= min_count {
+      lists(longer, terms)
+    }
+  } by {
+    // Without their last word, they begin a name and are common enough, so they were extended.
+    runs.part_is_no_rarer(text, terms, 0, size)
+    beginning_has_an_entry(names, lexicon.spell(known, terms), size)
+    prove lexicon.spell(known, terms[..size]) == lexicon.spell(known, terms)[..size]
+    prove names.begins_name(known, terms[..size])
+    prove terms == terms[..size] + [terms[size]]
+  }
+}
+
+spec fn Names.is_whole(self, entry: Int) -> Bool {
+  0 <= entry < @entries.size and @entries.entry_list()[entry].value
+}
+
+spec fn Names.are_whole_ones(self, beginnings: [Beginning], whole: [Run]) -> Bool {
+  whole.all_distinct(run => run.terms)
+    and (every run in whole {
+      any beginning in beginnings { beginning.run == run and @is_whole(beginning.entry) }
+    })
+    and every beginning in beginnings {
+      if @is_whole(beginning.entry) { whole.has(beginning.run) }
+    }
+}
+
+proof fn names_are_all(
+  names: Names,
+  known: [Text],
+  text: [List<Term?>],
+  beginnings: [Beginning],
+  whole: [Run],
+  size: Int,
+  min_count: Int,
+) {
+  require names.are_beginnings(known, text, beginnings, size, min_count)
+  require names.are_whole_ones(beginnings, whole)
+
+  claim names.are_names(known, text, whole, size, size, min_count)
+
+  prove every beginning in beginnings {
+    names.is_whole(beginning.entry) == names.is_name(known, beginning.run.terms)
+  }
+
+  prove every terms: List<Term> {
+    if names.is_name(known, terms) { names.begins_name(known, terms) }
+  }
+}
