@@ -35,7 +35,7 @@ gas boilers at 0:5 1:7
 ## Calls
 | Call | What it does |
 |-|-|
-| `Extractor.new(boundaries, fold, max_words)` | Sets the words that no phrase may contain, how variants are folded (`folding.ignore_case` by default) and the longest phrase (4 words by default). |
+| `Extractor.new(boundaries, fold, max_words, names)` | Sets the words that no phrase may contain, how variants are folded (`folding.ignore_case` by default), the longest phrase (4 words by default) and the [names](#names) to keep whole (none by default). |
 | `add_background(tokens)` | Counts one document into the background. |
 | `add_background_counts(counts, token_count)` | Adds a frequency table of `Count { words, count }` that was made from `token_count` tokens. It fails with a `CountError` if a count is negative or exceeds `token_count`, or if that's out of range. It doesn't check the lines against each other. |
 | `extract(documents, Options { limit: 10, min_count: 2 })` | Returns the best phrases first. Each has `words`, `text()`, `count()`, `occurrences` and `score`. An occurrence is the index of a document and of a token in it. |
@@ -50,13 +50,42 @@ A table has to be complete in two ways, or a phrase that's commoner in the backg
 `folding.english_plurals` goes by spelling, apart from a few common words. It misses irregular plurals, those of two-letter words ("ads"), and most of those of nouns that end in -u or a single s ("emus", "irises"), though not in -us ("viruses").
 
 ## How phrases are picked
-1. **Proposing.** A single word or a run of words has to occur `min_count` times, and at a higher rate than in the background. Wherever a run is cut in two, its halves have to meet more often than chance suggests (Dunning's likelihood ratio, at the 5% level).
+1. **Proposing.** A single word or a run of words has to occur `min_count` times, and at a higher rate than in the background. Unless it's a name, it can't be longer than `max_words`, and wherever it's cut in two, its halves have to meet more often than chance suggests (Dunning's likelihood ratio, at the 5% level).
 2. **Discounting.** Longer phrases are chosen first. Each phrase is discounted by the one chosen phrase that overlaps most of its occurrences, and dropped if that one overlaps them all.
 3. **Scoring.** The score is unusualness × spread × the share that wasn't discounted. Unusualness is the logarithm of the smoothed ratio of the two rates. For spread, each document that has the phrase adds from 1, if its occurrences are bunched, up to the square root of their number, if they're evenly spaced.
 
 On one core, a million tokens take about 0.3 s to extract from, and about as long to add to the background. With `min_count: 1` and no limit, extracting takes about ten times as long.
 
 Keep `max_words` small, and don't use a huge one to mean "no limit". On a repeated passage with no boundaries, time grows with the fourth power of the longest phrase, and memory with the third: two copies of 250 words take about 1 s and 75 MB, and of 500 words about 19 s and 530 MB. With `min_count: 1`, the passage needn't even be repeated.
+
+## Names
+A name that's longer than `max_words` gets cut, as in "GNU Lesser General Public". To keep the names that you know whole, give each as tokens when you make the extractor.
+
+```stet
+import text/phrases { Extractor }
+
+fn tokens(text: Str) -> List<Text> { text.words().map(word => Text(word)) }
+
+fn main() {
+  names: List<List<Text>> = [tokens("gnu lesser general public license")]
+  extractor = Extractor.new(tokens("the ."), names: names)
+  documents: List<List<Text>> = [
+    tokens("GNU Lesser General Public License"),
+    tokens("the GNU Lesser General Public License ."),
+  ]
+
+  for phrase in extractor.extract(documents) { Console.print(phrase.text()) }
+}
+```
+```text
+GNU Lesser General Public License
+```
+- **A name can have any number of words, and needn't pass the test against chance.** That doesn't go for its parts, unless they're names too.
+- **It matches in any variant,** and is shown as it's most often written in the text. Giving it twice, or in two variants, is the same as giving it once.
+- **It gets no bonus.** It has to occur `min_count` times, and at a higher rate than in the background. It's discounted, scored and ranked like any other phrase of its length, and can be a related search. Background documents are searched for each name, but a table has to list it.
+- **A name with no words, or with a boundary in it, is ignored,** with no error. So if "of" is a boundary, "Bank of England" is ignored.
+
+A thousand names add little to the time for a million tokens of ordinary text. A text that's made of nothing but names took up to 1.7 times as long as with none given, or up to 4 times with a `max_words` of 1. Adding it to the background took 2 to 5 times as long. Time also grows with a name's length if it overlaps itself, as "la la la" does, and with the square of its length in any case: one of 100,000 words adds about a second.
 
 ## Related searches
 The list above makes poor links, since the query itself comes first and many phrases lead to the same results. Give `related_searches` the results, one document each, and the query's tokens.
@@ -104,6 +133,10 @@ With `--query TEXT`, each file is a result, and it prints each related search an
 
     tmp/demo README.md NOTES.md SPEC.md --query "background counts"
 
+Each `--name TEXT` gives a name, with or without `--query`. It's split into tokens as a file is, so it's ignored if it has a stop word, a number, or punctuation at either end of a word.
+
+    tmp/demo README.md --name "GNU Lesser General Public License"
+
 ## What's proved
 The claims are in phrases.stet and links.stet, and the terms that they use are in guarantees.stet.
 
@@ -112,9 +145,9 @@ The claims are in phrases.stet and links.stet, and the terms that they use are i
 - No phrase contains a boundary, or runs from one document into the next.
 - A phrase's occurrences are all the places where it or a variant occurs, once each and in reading order, and its count is their number.
 - No phrase appears only inside one longer phrase on the list, and no two are variants of each other.
-- Each phrase *qualifies*: it keeps to `min_count` and `max_words`, passes the test against chance wherever it's cut, and is absent from the background or has a lower rate there than in the text.
-- Wherever a phrase is cut in two, its halves meet more often than independent ones would on average. That the excess is significant at the 5% level is only tested.
-- If the list is shorter than `limit`, nothing is missed. A run that qualifies is either listed, or overlaps one listed phrase wherever it occurs. That phrase is longer, or as long and at least as common.
+- Each phrase *qualifies*: it keeps to `min_count`, and is absent from the background or has a lower rate there than in the text. Unless it's a name, it also keeps to `max_words`, and passes the test against chance wherever it's cut.
+- Wherever a phrase that isn't a name is cut in two, its halves meet more often than independent ones would on average. That the excess is significant at the 5% level is only tested.
+- If the list is shorter than `limit`, nothing is missed. A run that qualifies, which may be a name of any length, is either listed, or overlaps one listed phrase wherever it occurs. That phrase is longer, or as long and at least as common.
 - The list keeps to `limit`, and no phrase has a higher score than one before it. Equal scores are listed longest first, then commonest, then earliest. The scores themselves are only tested.
 - A smaller `limit` gives the start of the same list, so a full list has the best phrases of all.
 
@@ -127,7 +160,8 @@ The claims are in phrases.stet and links.stet, and the terms that they use are i
 
 **Of the extractor:**
 - Two words are variants just when `fold` gives them the same key. A token is a boundary just when its key is empty, or is that of a declared boundary.
-- The background starts empty. A document or a table adds exactly its own tokens, and its own occurrences of each phrase of up to `max_words` words. Those are the counts that `extract` compares with.
+- Some words are a name just when they're a variant of one that was given, and that one has at least one word and no boundary.
+- The background starts empty. A document or a table adds exactly its own tokens, and its own occurrences of each name and each phrase of up to `max_words` words. Those are the counts that `extract` compares with.
 - A table is refused just when a count is negative, a phrase's lines add up to more than its token count, or that token count is negative or takes the background past 2^56 tokens. Then nothing changes.
 
 **Of the package's code:** every loop ends, and no index or arithmetic can fail, with one exception. The background's count of tokens is checked at run time, and would overflow at 2^63, after centuries of adding documents. That's the one unproved guard that `stet add` reports. This doesn't cover running out of memory, Stet's own libraries, or a `fold` of yours that panics or never returns. The package has no call of `panic`, but no proof would stop one from being added.
@@ -138,7 +172,8 @@ The claims are proved here with the package's own folds. Your program's `stet pr
 These are tested by examples, and against a plain model on random texts:
 - The likelihood ratio, and the scores: their values, that they're positive and finite, and that rounding doesn't set equal ones apart.
 - That a run is dropped when one chosen phrase overlaps all of its occurrences, but doesn't contain them.
+- That a name is scored like any other phrase, and that the order, variants and repeats of the names make no difference to a score.
 - Which form is shown, of several that are equally common.
 - The order that links are picked in, and that a smaller `limit` gives the start of the same links.
 
-Plurals are tested with every pair of last letters. The rest of folding, the defaults, the error that a refused table gives and the demo are tested by examples. test/large.stet runs a million tokens against a background of five million, for phrases and for links, and prints the times without checking them. slow/importer.sh adds the package to a new program, and runs and proves each example above.
+Plurals are tested with every pair of last letters. The rest of folding, the defaults, the error that a refused table gives and the demo are tested by examples. test/large.stet runs a million tokens against a background of five million, for phrases and for links, and another million with a thousand names. It prints the times without checking them. slow/importer.sh adds the package to a new program, and runs and proves each example above.
