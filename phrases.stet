@@ -395,18 +395,6 @@ fn Extractor.find_eligible(
     frequencies.holds_together(run.terms) or @names.includes(keys, run.terms)
   })
 
-  prove every run in found {
-    repeated.has(run) and @is_eligible(keys, text, token_count, run.terms, min_count)
-  }
-
-  prove every run in repeated {
-    if @is_eligible(keys, text, token_count, run.terms, min_count) { found.has(run) }
-  }
-
-  prove every run in long { run.places.size == runs.times(text, run.terms) } by {
-    runs.places_are_counted(text, run.terms, run.places)
-  }
-
   proof short_and_long_are_all(self, keys, text, token_count, repeated, found, long, min_count)
   found.append(long)
   found

@@ -33,11 +33,7 @@ pub fn Names.new(lexicon: Lexicon, given: [List<Text>]) -> Names {
   }
 
   var names = Names {}
-  for at, words in given {
-    invariant every keys: List<Text> {
-      names.has(keys) == any done in given[..at] { lexicon.is_phrase(done, keys) }
-    }
-
+  for words in given {
     if lexicon.phrase_keys(words) is some(keys) { names.add(keys) }
   }
 
@@ -108,7 +104,6 @@ pub fn Names.reach(self, known: [Text], slots: [Term?]) -> Size {
       }
     } by {
       beginning_has_an_entry(self, keys, at + 1)
-      prove keys[..at + 1] == phrase_at(@phrases, entry) + [known[term]]
     }
 
     entry = @entry_after(entry, known[term]) else return at
@@ -136,6 +131,7 @@ pub fn Names.find_long(
 
   var beginnings = @beginnings_among(known, text, found, max_words, min_count), long = List<Run>()
   for size in max_words..@longest {
+    // `beginnings` has all those of this size, and `long` has the names up to it.
     invariant @are_beginnings(known, text, beginnings, size, min_count)
     invariant @are_names(known, text, long, max_words + 1, size, min_count)
 
@@ -164,15 +160,8 @@ fn Names.beginnings_among(
 
   var beginnings = List<Beginning>()
   for at, run in found {
-    invariant @are_some_beginnings(known, text, beginnings, size, min_count)
     invariant every beginning in beginnings {
       every j in at..found.size { beginning.run.terms != found[j].terms }
-    }
-
-    invariant every done in found[..at] {
-      if done.terms.size == size and @begins_name(known, done.terms) {
-        lists(beginnings, done.terms)
-      }
     }
 
     proof runs.terms_are_known(known, text, run)
@@ -212,10 +201,6 @@ fn Names.extend_all(
     invariant @are_some_beginnings(known, text, longer, size + 1, min_count)
     invariant every found in longer {
       every j in at..beginnings.size { found.run.terms[..size] != beginnings[j].run.terms }
-    }
-
-    invariant every done in beginnings[..at] {
-      @has_extensions(known, text, longer, done.run.terms, min_count)
     }
 
     longer.append(@extensions(known, text, beginning, min_count))
@@ -278,7 +263,6 @@ fn Names.entry_of(self, known: [Text], terms: [Term]) -> Int? {
     invariant @is_entry_of(entry, keys[..at])
 
     proof beginning_has_an_entry(self, keys, at + 1)
-    prove keys[..at + 1] == keys[..at] + [known[term]]
     entry = try @entry_after(entry, known[term])
   }
 

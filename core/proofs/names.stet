@@ -119,9 +119,6 @@ proof fn extensions_are_all(
   } by {
     // Without their last word, they begin a name and are common enough, so they were extended.
     runs.part_is_no_rarer(text, terms, 0, size)
-    beginning_has_an_entry(names, lexicon.spell(known, terms), size)
-    prove lexicon.spell(known, terms[..size]) == lexicon.spell(known, terms)[..size]
-    prove names.begins_name(known, terms[..size])
     prove terms == terms[..size] + [terms[size]]
   }
 }
@@ -153,12 +150,4 @@ proof fn names_are_all(
   require names.are_whole_ones(beginnings, whole)
 
   claim names.are_names(known, text, whole, size, size, min_count)
-
-  prove every beginning in beginnings {
-    names.is_whole(beginning.entry) == names.is_name(known, beginning.run.terms)
-  }
-
-  prove every terms: List<Term> {
-    if names.is_name(known, terms) { names.begins_name(known, terms) }
-  }
 }

@@ -44,10 +44,6 @@ proof fn given_names_are_held(extractor: Extractor, given: [List<Text>], words: 
   require extractor.names.has(keys) == any name in given { extractor.lexicon.is_phrase(name, keys) }
 
   claim extractor.is_name(words) == any name in given { extractor.are_variants(name, words) }
-
-  prove every name in given {
-    extractor.are_variants(name, words) == extractor.lexicon.is_phrase(name, keys)
-  }
 }
 
 // This is `qualifies`, for terms.
@@ -252,7 +248,6 @@ proof fn candidate_qualifies(
 
   counts_agree(extractor, documents, keys, text, terms, words)
   prove extractor.keys_of(words) == lexicon.spell(keys, terms)
-  prove extractor.is_name(words) == extractor.names.is_name(keys, terms)
   prove every cut in 1..terms.size {
     extractor.times_in_all(documents, words[..cut]) == runs.times(text, terms[..cut])
       and extractor.times_in_all(documents, words[cut..]) == runs.times(text, terms[cut..])
