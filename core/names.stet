@@ -173,6 +173,7 @@ fn Names.beginnings_among(
   beginnings
 }
 
+// Returns the beginnings that are whole names.
 fn Names.names_among(self, beginnings: [Beginning]) -> List<Run> {
   proved require every beginning in beginnings { 0 <= beginning.entry < @phrases.size }
   proved require beginnings.all_distinct(beginning => beginning.run.terms)
