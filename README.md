@@ -145,28 +145,29 @@ The claims are in phrases.stet and links.stet, and the terms that they use are i
 - No phrase contains a boundary, or runs from one document into the next.
 - A phrase's occurrences are all the places where it or a variant occurs, once each and in reading order, and its count is their number.
 - No phrase appears only inside one longer phrase on the list, and no two are variants of each other.
-- Each phrase *qualifies*: it keeps to `min_count`, and is absent from the background or has a lower rate there than in the text. Unless it's a name, it also keeps to `max_words`, and passes the test against chance wherever it's cut.
-- Wherever a phrase that isn't a name is cut in two, its halves meet more often than independent ones would on average. That the excess is significant at the 5% level is only tested.
-- If the list is shorter than `limit`, nothing is missed. A run that qualifies, which may be a name of any length, is either listed, or overlaps one listed phrase wherever it occurs. That phrase is longer, or as long and at least as common.
+- Each phrase *qualifies*: it occurs at least `min_count` times, and at a higher rate than in the background, by the counts that you gave. Unless it's a name, it also has at most `max_words` words, and passes the test against chance.
+- If the list is shorter than `limit`, a run of words that qualifies is only left out when one listed phrase overlaps every occurrence of it. That phrase is longer, or as long and at least as common. One shared word is an overlap, so even a name can lose to a phrase that has only part of it.
 - The list keeps to `limit`, and no phrase has a higher score than one before it. Equal scores are listed longest first, then commonest, then earliest. The scores themselves are only tested.
 - A smaller `limit` gives the start of the same list, so a full list has the best phrases of all.
+
+The test against chance is only partly proved. Wherever a run that passes it is cut in two, its halves meet more often than independent ones would on average. That it draws the line at the 5% level, and so neither lets in weak runs nor turns away good ones, is only tested.
 
 **Of every list that `related_searches` returns:**
 - A link leads to exactly the results that have its phrase or a variant, once each and in ascending order. It never leads to fewer than `min_results`, to all of the results, or to the same ones as another link.
 - Every link adds a word to the query, and no two add the same words.
 - Every link's phrase is on the ordinary list, with the same words, occurrences and score.
 - A link's search is the query less the variants of the phrase's words, and then those words.
-- The list keeps to `limit`. If it's shorter, each phrase of the ordinary list that narrows the search and adds a word has a link with the same results or the same added words. Which link is picked when is only tested.
+- The list keeps to `limit`. If it's shorter, a phrase of the ordinary list that could be a link is only left out when a link has the same results or adds the same words. Which link is picked when is only tested.
 
 **Of the extractor:**
 - Two words are variants just when `fold` gives them the same key. A token is a boundary just when its key is empty, or is that of a declared boundary.
-- Some words are a name just when they're a variant of one that was given, and that one has at least one word and no boundary.
-- The background starts empty. A document or a table adds exactly its own tokens, and its own occurrences of each name and each phrase of up to `max_words` words. Those are the counts that `extract` compares with.
-- A table is refused just when a count is negative, a phrase's lines add up to more than its token count, or that token count is negative or takes the background past 2^56 tokens. Then nothing changes.
+- The names are exactly those that you gave, in any variant, less those with no words or with a boundary.
+- The background starts empty. A document adds exactly its tokens, and its occurrences of each name and each phrase of up to `max_words` words. A table adds exactly its token count and the counts that it lists, and nothing for a name or a part of a phrase that it leaves out. Those are the counts that `extract` compares with.
+- A table is refused just when a count is negative, a phrase's lines add up to more than the table's token count, or that token count is negative or takes the background past 2^56 tokens. Then nothing changes.
 
 **Of the package's code:** every loop ends, and no index or arithmetic can fail, with one exception. The background's count of tokens is checked at run time, and would overflow at 2^63, after centuries of adding documents. That's the one unproved guard that `stet add` reports. This doesn't cover running out of memory, Stet's own libraries, or a `fold` of yours that panics or never returns. The package has no call of `panic`, but no proof would stop one from being added.
 
-The claims are proved here with the package's own folds. Your program's `stet prove` proves again those that rule out panics, with your fold, which takes about 20 s the first time.
+The claims are proved here with the package's own folds. Your program's `stet prove` proves again those that rule out panics, with your fold, which takes about 20 s the first time. If your program calls `related_searches`, that proof passes with the cache that `stet add` used, but fails with an empty one, as in CI, and so does `stet release`. That's bug 1 in REVIEWS.md.
 
 ## What's only tested
 These are tested by examples, and against a plain model on random texts:
