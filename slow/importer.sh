@@ -1,5 +1,5 @@
 #!/bin/sh
-# Adds the package to new programs, and proves them as a user would.
+# Adds the package to new programs, and proves and releases them as a build server would.
 #
 # A program that imports the package proves the claims behind its guards again, for its own fold and
 # without proofs/found/. So a proof that only just passes here can fail there. Run this from the
@@ -28,12 +28,19 @@ block() {
   ' "$package/README.md"
 }
 
+# Each command gets an empty cache, since what `stet add` left in its own can hide a failure.
+prove_and_release() {
+  STET_CACHE=$(mktemp -d "$work/cache.XXXXXX") stet prove
+  stet accept
+  STET_CACHE=$(mktemp -d "$work/cache.XXXXXX") stet release
+}
+
 # Each of the README's examples has to print what the README says.
 for n in $(seq "$(grep -c '^```stet$' "$package/README.md")"); do
   block stet "$n" > src/main.stet
   block text "$n" > "$work/expected"
   stet run src/main.stet | diff "$work/expected" -
-  stet prove
+  prove_and_release
 done
 
 cat > src/main.stet <<'END'
@@ -53,5 +60,5 @@ fn main() {
   }
 }
 END
-stet prove
+prove_and_release
 echo "importer: passed."
