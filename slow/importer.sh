@@ -43,22 +43,40 @@ for n in $(seq "$(grep -c '^```stet$' "$package/README.md")"); do
   prove_and_release
 done
 
-cat > src/main.stet <<'END'
-import text/phrases { Count, Extractor }
+# Which claims an importer has to prove depends on what it calls. So each of these lines gets a
+# program to itself, and then one program has them all.
+cat > "$work/calls" <<'END'
+  extractor.add_background(["people", "talk"])
+  extractor.add_background_counts([phrases.Count { words: ["people"], count: 9 }], 10)
+  for phrase in extractor.extract(text) { Console.print("{phrase.text()} {phrase.count()}") }
+  for link in extractor.related_searches(text, ["heat"]) { Console.print(link.search.join(" ")) }
+END
+
+# A method that's added to the package needs a line above.
+for method in $(sed -n 's/^pub fn [A-Za-z]*\.\([a-z_]*\)(.*/\1/p' "$package"/*.stet); do
+  if [ "$method" != new ] && ! grep -q "\.$method(" "$work/calls"; then
+    echo "importer: no program calls $method."
+    exit 1
+  fi
+done
+
+for lines in $(seq "$(wc -l < "$work/calls")") '1,$'; do
+  cat > src/main.stet <<END
+import text/phrases { Extractor }
 
 fn stem(token: Str) -> Text { token.lower_ascii().first_bytes(5) }
 
-fn main() {
-  var extractor = Extractor.new(["."], stem, 3)
-  extractor.add_background_counts([Count { words: ["people"], count: 9 }], 10)
-  for phrase in extractor.extract([["Pumping", "people", ".", "pumpin", "people"]]) {
-    Console.print(phrase.text())
-  }
+fn use(edit extractor: Extractor, text: [List<Text>]) {
+  Console.print("{text.size} documents")
+$(sed -n "${lines}p" "$work/calls")
+}
 
-  for link in extractor.related_searches([["Pumping"], ["pumpin"], []], ["heat"]) {
-    Console.print(link.search.join(" "))
-  }
+fn main() {
+  var extractor = Extractor.new(["."], stem, 3, [["heat", "pump"]])
+  use(edit extractor, [["Pumping", "people"], ["pumpin", "people"], []])
 }
 END
-prove_and_release
+  prove_and_release
+done
+
 echo "importer: passed."
