@@ -20,6 +20,7 @@ The *ordinary list* is what `extract` gives. A *link* is a related search. A *na
 12. Every link's phrase is on the ordinary list, unchanged.
 13. Only a name can be longer than `max_words`, or be listed without passing the test against chance.
 14. With no names, every answer is what it would be if the package didn't have names.
+15. A program that imports the package as README.md shows can be proved and released with an empty cache.
 
 ## Other rules
 - "Commoner in the background" compares rates: occurrences for each token, boundary words included. An equal rate doesn't qualify either.

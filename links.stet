@@ -64,9 +64,7 @@ pub fn Extractor.related_searches(
   }
 
   // Finding a phrase's commonest form is slow, so it's left until the phrase has been picked.
-  links = picked.map(candidate => {
-    @link_for(results, query, selection.chosen[candidate.index].run, candidate)
-  })
+  links = picked.map(candidate => @link_for(results, query, selection.run_of(candidate), candidate))
 
   proof links_match_their_candidates(self, results, query, selection, in_query, picked, links)
   prove if links.size < options.limit {
@@ -145,6 +143,13 @@ fn can_link(candidate: Candidate, result_count: Size, min_results: Positive) -> 
   min_results <= candidate.results.size < result_count and not candidate.added.is_empty()
 }
 
+// Written at its call, this index is a guard that an importer's release can fail to prove.
+fn Selection.run_of(self, candidate: Candidate) -> read Run {
+  proved require 0 <= candidate.index < @chosen.size
+
+  @chosen[candidate.index].run
+}
+
 fn Extractor.link_for(
   self,
   results: [List<Text>],
@@ -155,8 +160,10 @@ fn Extractor.link_for(
   proved require run.places.size >= 1, runs.fits(results, run)
 
   claim is_form_of(results, result.phrase.words, run)
-  claim result.phrase.words == commonest_form(results, run)
-    and result.phrase.occurrences == run.places
+
+  // Without the `if`, a program that imports the package can't prove its call of related_searches.
+  claim if commonest_form(results, run) returns form { result.phrase.words == form }
+  claim result.phrase.occurrences == run.places
   claim identical(result.phrase.score, candidate.score) and result.results == candidate.results
   claim result.search
     == query.filter(token => not @has_variant(result.phrase.words, token)) + result.phrase.words

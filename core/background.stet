@@ -170,7 +170,9 @@ pub fn Background.add_counts(edit self, lexicon: Lexicon, counts: [Count], token
     }
   }
 
-  if not 0 <= token_count <= (1 << 56) - @token_count { fail :bad_token_count }
+  // The sums here and in fold_counts are wide so that they're safe without the type's claims, which
+  // an importer's release doesn't always use.
+  if token_count < 0 or i128(@token_count) + i128(token_count) > 1 << 56 { fail :bad_token_count }
   totals = fold_counts(lexicon, counts, token_count)
   @token_count += token_count
   for keys, count in totals {
@@ -233,7 +235,7 @@ fn fold_counts(lexicon: Lexicon, counts: [Count], token_count: Int) -> Map<List<
     keys = lexicon.phrase_keys(line.words) else continue
 
     edit total = totals.get_or_insert(keys, 0)
-    if line.count > token_count - total { fail :more_than_the_tokens(index) }
+    if i128(total) + i128(line.count) > token_count { fail :more_than_the_tokens(index) }
     total += line.count
   }
 
