@@ -97,6 +97,25 @@ test "the parts of a phrase aren't listed beside it, unless they also appear els
   expect found.map(phrase => (phrase.text(), phrase.count())) == [("old fig tree", 2), ("fig", 3)]
 }
 
+test "a phrase is only discounted for the words that it shares" {
+  details = tokens("Price delivery colour size weight stock rating warranty seller returns")
+  var texts = List<Text>.filled(20, "Samsung Galaxy Tab Ultra keyboard cover .")
+  texts.append(List<Text>.filled(2, "Samsung Galaxy Tab Ultra . {details.join(" , ")} ."))
+  texts.push("Tab Ultra keyboard cover .")
+
+  extractor = Extractor.new([".", ","], folding.english_plurals)
+  found = extractor.extract(documents(texts), Options { limit: 1 << 56 })
+  lines = found.map(phrase => "{phrase.text()}: {phrase.count()} {phrase.score.to_fixed(9)}")
+  expect lines.first_items(3) == [
+    "Samsung Galaxy Tab Ultra: 22 22.000000000",
+    "Tab Ultra keyboard cover: 21 11.000000000",
+    "Price: 2 2.000000000",
+  ]
+
+  expect lines.last() == "Tab Ultra: 23 1.000000000"
+  expect extractor.extract(documents(texts)) == found[..10]
+}
+
 test "an unusual phrase outranks a more frequent one that's nearly as common in the background" {
   var extractor = Extractor.new(stop_words)
   extractor.add_background_counts([Count { words: ["said"], count: 250 }], 1000)
