@@ -127,6 +127,18 @@ fn overlap(a: Place, a_size: Int, b: Place, b_size: Int) -> Bool {
   a.document == b.document and a.start < b.start + b_size and b.start < a.start + a_size
 }
 
+// Returns the place of each word of each occurrence.
+fn word_places(places: [Place], size: Int) -> List<Place> {
+  places.flat_map(place => List.filled_by(size, k => Place { ..place, start: place.start + k }))
+}
+
+// Returns the share of a phrase's words that lie in occurrences of another.
+fn covered_share(places: [Place], size: Int, other: Phrase) -> F64 {
+  words = word_places(places, size)
+  others = Set.of(word_places(other.occurrences, other.words.size))
+  F64(words.count(word => others.has(word))) / F64(words.size)
+}
+
 fn model_spread(text: Documents, places: [Place]) -> F64 {
   var spread = 0.0
   for document, tokens in text {
@@ -170,14 +182,14 @@ fn model(case: Case) -> List<Phrase> {
       beats_chance(places.size, here[key[..cut]].size, here[key[cut..]].size, total)
     })
 
-    discounts = chosen.map(other => {
-      places.count(a => other.occurrences.any(b => overlap(a, key.size, b, other.words.size)))
+    is_overlapped = chosen.any(other => {
+      places.all(a => other.occurrences.any(b => overlap(a, key.size, b, other.words.size)))
     })
 
-    standalone = places.size - (discounts.max() else 0)
-    if not (is_collocation or is_name(case, key)) or standalone == 0 { continue }
+    if not (is_collocation or is_name(case, key)) or is_overlapped { continue }
 
-    var score = model_spread(case.text, places) * F64(standalone) / F64(places.size)
+    discount = chosen.map(other => covered_share(places, key.size, other)).max() else 0.0
+    var score = model_spread(case.text, places) * (1.0 - discount)
     if total_there > 0 {
       var chance = if key.size == 1 { 0.0 } else { F64(total_there) }
       for word in key {
@@ -260,6 +272,18 @@ test "no phrase is listed twice, or only appears inside a longer one" (seed: u64
 
       expect is_fragment == (at == other_at)
     }
+  }
+}
+
+// With no background, a phrase that isn't discounted scores its spread.
+test "no phrase loses more than the share of its words that one other phrase covers" (seed: u64) {
+  case = Case { ..each(random_case(seed), named_case(seed)), background: [] }
+  found = extract(case)
+  for phrase in found {
+    others = found.filter(other => other.words != phrase.words)
+    shares = others.map(other => covered_share(phrase.occurrences, phrase.words.size, other))
+    lost = 1.0 - phrase.score / model_spread(case.text, phrase.occurrences)
+    expect lost < (shares.max() else 0.0) + 1e-9
   }
 }
 
