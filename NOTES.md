@@ -21,6 +21,7 @@ The *ordinary list* is what `extract` gives. A *link* is a related search. A *na
 13. Only a name can be longer than `max_words`, or be listed without passing the test against chance.
 14. With no names, every answer is what it would be if the package didn't have names.
 15. A program that imports the package as README.md shows can be proved and released with an empty cache.
+16. A phrase is never discounted by more than the share of its words that one other phrase covers.
 
 ## Other rules
 - "Commoner in the background" compares rates: occurrences for each token, boundary words included. An equal rate doesn't qualify either.
@@ -29,7 +30,7 @@ The *ordinary list* is what `extract` gives. A *link* is a related search. A *na
 - `max_words` has no cap.
 - Plurals are folded by spelling, apart from a few common words. The owner doesn't want a dictionary of them.
 - A variant of a boundary word is a boundary too, so declaring "us" also stops at "US". So is a blank token, with either of the package's folds.
-- Occurrences may overlap: "ha ha" occurs twice in "ha ha ha".
+- Occurrences may overlap: "ha ha" occurs twice in "ha ha ha", and has four words there for its discount.
 - Of written forms that are equally common, the first in the text is shown.
 - Phrases of one length are chosen commonest first, and then earliest. Equal scores are listed longest first, and then in that order.
 - Scores that differ by no more than one part in 10^10 are equal, and are reported as the same number.

@@ -51,7 +51,7 @@ A table has to be complete in two ways, or a phrase that's commoner in the backg
 
 ## How phrases are picked
 1. **Proposing.** A single word or a run of words has to occur `min_count` times, and at a higher rate than in the background. Unless it's a name, it can't be longer than `max_words`, and wherever it's cut in two, its halves have to meet more often than chance suggests (Dunning's likelihood ratio, at the 5% level).
-2. **Discounting.** Longer phrases are chosen first. Each phrase is discounted by the one chosen phrase that overlaps most of its occurrences, and dropped if that one overlaps them all.
+2. **Discounting.** Longer phrases are chosen first. A phrase's words are counted over all of its occurrences, and it's discounted by the share of them that lie in one phrase chosen before it, whichever covers the most. It's dropped if one chosen phrase overlaps every occurrence of it.
 3. **Scoring.** The score is unusualness × spread × the share that wasn't discounted. Unusualness is the logarithm of the smoothed ratio of the two rates. For spread, each document that has the phrase adds from 1, if its occurrences are bunched, up to the square root of their number, if they're evenly spaced.
 
 On one core, a million tokens take about 0.3 s to extract from, and about as long to add to the background. With `min_count: 1` and no limit, extracting takes about ten times as long.

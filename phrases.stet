@@ -411,7 +411,7 @@ fn Extractor.score(
 
   count = choice.run.places.size
   scoring.unusualness(@background, keys, count, token_count)
-    * scoring.spread(documents, choice.run.places) * (F64(choice.standalone) / F64(count))
+    * scoring.spread(documents, choice.run.places) * choice.share()
 }
 
 // Makes a phrase of the choice at each index.

@@ -1,19 +1,23 @@
 // Drops the runs that are only fragments of another, and says how much the rest stand alone.
 //
-// A run is discounted by the one chosen run that accounts for most of it, and not by all of them
+// A run is discounted by the one chosen run that covers most of its words, and not by all of them
 // together. In a long text, nearly every "solar panel" is part of some longer run that's repeated
 // once or twice, and those mustn't add up to hide it.
 //
-// Sharing a token counts the same as lying inside. That way a repeated passage of more than
-// max_words words is listed in pieces that lie end to end, and not once for each word.
+// A run is dropped if it shares so much as a token with one chosen run wherever it occurs. That way
+// a repeated passage of more than max_words words is listed in pieces that lie end to end, and not
+// once for each word.
 
 part proofs/fragments
 
 import ./lexicon { Term }
 import ./runs { Place, Run }
 
-// `standalone` is how many of the run's occurrences are left after the discount.
-pub data Choice { run: Run, standalone: Size }
+// `standalone` is how many words of all the run's occurrences are left after the discount.
+pub data Choice { run: Run, standalone: i128 }
+
+// Returns the share of the run's words that are left after the discount.
+pub fn Choice.share(self) -> F64 { F64(@standalone) / F64(word_count(@run)) }
 
 // For each token of each document, the index of each choice that has an occurrence over it.
 type Cover = List<List<List<Int>>>
@@ -45,18 +49,19 @@ pub fn choose(text: [List<Term?>], take candidates: List<Run>) -> List<Choice> {
       if choice.run.terms.size > 1 { is_marked(cover, choice.run, index) }
     }
 
-    standalone = Size(run.places.size - largest_overlap(cover, run))
-    if standalone == 0 {
+    if is_overlapped(cover, run) {
       proof marks_account_for_run(cover, chosen, run)
       continue
     }
 
-    // A fragment would have had every occurrence discounted, so it can't have got this far.
+    // A fragment would have had every occurrence overlapped, so it can't have got this far.
     prove every index, other in chosen {
       if is_fragment(run.places, run.terms.size, other.run.places, other.run.terms.size) {
         every place in run.places { is_covered(cover, place.document, place.start, index) }
       }
     }
+
+    standalone = word_count(run) - most_covered(cover, run)
 
     // Only single words come after a single word, and those can't overlap it.
     if run.terms.size > 1 { mark(edit cover, run, chosen.size) }
@@ -69,58 +74,40 @@ pub fn choose(text: [List<Term?>], take candidates: List<Run>) -> List<Choice> {
   chosen
 }
 
-// Returns the most occurrences of a run that overlap any one choice.
-fn largest_overlap(cover: Cover, run: Run) -> Int {
-  proved require run.terms.size >= 1, runs.fits(cover, run)
+// Occurrences may overlap, so there can be more of these than the text has tokens.
+fn word_count(run: Run) -> i128 { i128(run.places.size) * i128(run.terms.size) }
 
-  claim every choice: Int {
-    if every place in run.places { is_covered(cover, place.document, place.start, choice) } {
-      result >= run.places.size
-    }
+// Says whether any one choice overlaps every occurrence of a run.
+fn is_overlapped(cover: Cover, run: Run) -> Bool {
+  proved require run.places.size >= 1, runs.fits(cover, run)
+
+  claim result == any choice: Int {
+    every place in run.places { touches(cover, place, run.terms.size, choice) }
   }
 
-  claim 0 <= result <= run.places.size
-  claim if result == run.places.size > 0 {
-    any choice: Int {
-      every place in run.places { touches(cover, place, run.terms.size, choice) }
-    }
-  }
-
-  var overlaps = Map<Int, Int>(), touched = List<Int>()
-  for at, place in run.places {
-    invariant every choice: Int {
-      0 <= (overlaps.get(choice) else 0) <= at
-        and ((overlaps.get(choice) else 0) == at)
-          == every done in run.places[..at] { touches(cover, done, run.terms.size, choice) }
-    }
-
-    list_touched(edit touched, cover, place, run.terms.size)
-    spec before = overlaps
-    for n, choice in touched {
-      invariant every other: Int {
-        (overlaps.get(other) else 0) == (before.get(other) else 0) + Int(touched[..n].has(other))
-      }
-
-      overlaps.increment(choice)
-    }
-  }
-
-  prove every choice, count in overlaps { (overlaps.get(choice) else 0) == count }
-  overlaps.values().max() else 0
+  list_touched(cover, run.places[0], run.terms.size).any(choice => {
+    run.places.all(place => is_touched(cover, place, run.terms.size, choice))
+  })
 }
 
-// Lists the choices that overlap one occurrence. It reuses the list, to save allocating one.
-fn list_touched(edit touched: List<Int>, cover: Cover, place: Place, words: Size) {
+fn is_touched(cover: Cover, place: Place, words: Size, choice: Int) -> Bool {
   proved require place.document < cover.size, place.start + words <= cover[place.document].size
 
-  claim touched.all_distinct(choice => choice)
-  claim every choice: Int { touched.has(choice) == touches(cover, place, words, choice) }
+  claim result == touches(cover, place, words, choice)
 
-  touched.clear()
+  cover[place.document][place.start..place.start + words].any(choices => choices.has(choice))
+}
+
+// Lists the choices that overlap one occurrence.
+fn list_touched(cover: Cover, place: Place, words: Size) -> List<Int> {
+  proved require place.document < cover.size, place.start + words <= cover[place.document].size
+
+  claim every choice: Int { result.has(choice) == touches(cover, place, words, choice) }
+
+  var touched = List<Int>()
   for choices in cover[place.document][place.start..place.start + words] {
     spec before = touched
     for n, choice in choices {
-      invariant touched.all_distinct(other => other)
       invariant every other: Int {
         touched.has(other) == (before.has(other) or choices[..n].has(other))
       }
@@ -128,6 +115,22 @@ fn list_touched(edit touched: List<Int>, cover: Cover, place: Place, words: Size
       touched.push_unique(choice)
     }
   }
+
+  touched
+}
+
+// Returns the most words of a run, over all its occurrences, that any one choice covers.
+fn most_covered(cover: Cover, run: Run) -> i128 {
+  proved require runs.fits(cover, run)
+
+  var covered = Map<Int, i128>()
+  for place in run.places {
+    for choices in cover[place.document][place.start..place.start + run.terms.size] {
+      for choice in choices { covered.get_or_insert(choice, 0) += 1 }
+    }
+  }
+
+  covered.values().max() else 0
 }
 
 fn mark(edit cover: Cover, run: Run, choice: Int) {
