@@ -110,6 +110,32 @@ test "a long name is left out if one longer name overlaps all of it" {
   expect texts(found(text, ["c d e f g", "a b c d e f"])) == ["a b c d e f", "g"]
 }
 
+const yesterday = "Yesterday New York Stock Exchange closed ."
+const exchange = "New York Stock Exchange"
+
+test "a run that cuts a name wherever it occurs is left out" {
+  text = "{yesterday} | {yesterday}"
+  expect scores(found(text, [exchange])) == "{exchange} 2, Yesterday 2, closed 2"
+  expect texts(found(text, [])) == ["Yesterday New York Stock", "Exchange closed"]
+}
+
+test "a run that only sometimes cuts a name is listed, and discounts it" {
+  phrases = found("{yesterday} | {yesterday} | Yesterday New York Stock .", [exchange])
+  expect scores(phrases) == "Yesterday New York Stock 3, closed 2, {exchange} 0.5"
+  expect phrases.map(phrase => phrase.count()) == [3, 2, 2]
+}
+
+test "a run that has all of a name doesn't cut it" {
+  text = "Cheap direct flights New York . | Cheap direct flights New York ."
+  expect scores(found(text, ["New York"])) == "direct flights New York 2, Cheap 2"
+}
+
+test "two names that share a word are both listed" {
+  text = "New York Minster . | New York Minster ."
+  expect scores(new_extractor(["New York", "York Minster"], 2).extract(split(text)))
+    == "New York 2, York Minster 1"
+}
+
 test "a name may overlap itself, but doesn't cross a boundary or the end of a document" {
   phrases = found("ha ha ha ha ha ha | ha ha ha ha | ha . ha ha ha ha", ["ha ha ha ha ha"])
   expect phrases.filter(phrase => phrase.words.size > 1).map(phrase => places(phrase))
