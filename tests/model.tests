@@ -70,6 +70,17 @@ fn with_names(case: Case, seed: u64) -> Case {
 
 fn named_case(seed: u64) -> Case { with_names(random_case(seed), seed) }
 
+// With a few short names in a text of no boundaries, the runs that cut them are seldom names too.
+fn sparsely_named_case(seed: u64) -> Case {
+  var rng = random.new(seed)
+  stock = List.filled_by(4, _ => {
+    random_words(edit rng, 3 + rng.below(5)).filter(word => stem(word) != "")
+  })
+
+  names = stock.map(words => copy words.last_items(2 + rng.below(4)).first_items(2 + rng.below(2)))
+  Case { ..random_case(seed), text: random_documents(edit rng, stock), names }
+}
+
 fn is_name(case: Case, key: [Text]) -> Bool { case.names.any(name => stems(name) == key) }
 
 fn new_extractor(case: Case) -> Extractor {
@@ -139,6 +150,31 @@ fn covered_share(places: [Place], size: Int, other: Phrase) -> F64 {
   F64(words.count(word => others.has(word))) / F64(words.size)
 }
 
+// Each occurrence of a run has some but not all of the words of one of the name's, and another
+// word.
+fn always_cuts(places: [Place], size: Int, name_places: [Place], name_size: Int) -> Bool {
+  places.all(a => name_places.any(b => {
+    if not overlap(a, size, b, name_size) { return false }
+    (words, name) = (word_places([a], size), word_places([b], name_size))
+    0 < name.count(word => words.has(word)) < name_size and words.any(word => not name.has(word))
+  }))
+}
+
+// Returns the places of each name that has the least count, and is rarer in the background.
+fn qualifying_names(case: Case) -> Map<List<Text>, List<Place>> {
+  there = places_by_stems(case.background, longest_name)
+  var names = places_by_stems(case.text, longest_name)
+  names.retain((key, places) => {
+    count_there = there.get(key)?.size else 0
+    is_name(case, key)
+      and places.size >= case.min_count
+      and (count_there == 0
+        or count_there * size_of(case.text) < places.size * size_of(case.background))
+  })
+
+  names
+}
+
 fn model_spread(text: Documents, places: [Place]) -> F64 {
   var spread = 0.0
   for document, tokens in text {
@@ -170,6 +206,7 @@ fn model(case: Case) -> List<Phrase> {
   here = places_by_stems(case.text, max(case.max_words, longest_name))
   there = places_by_stems(case.background, max(case.max_words, longest_name))
   (total, total_there) = (size_of(case.text), size_of(case.background))
+  names = qualifying_names(case)
 
   var chosen = List<Phrase>()
   for key in here.keys().sorted_by(key => (-key.size, -here[key].size)) {
@@ -186,9 +223,13 @@ fn model(case: Case) -> List<Phrase> {
       places.all(a => other.occurrences.any(b => overlap(a, key.size, b, other.words.size)))
     })
 
-    if not (is_collocation or is_name(case, key)) or is_overlapped { continue }
+    cuts_a_name =
+      names.any((name, its_places) => always_cuts(places, key.size, its_places, name.size))
+    if not is_name(case, key) and (not is_collocation or is_overlapped or cuts_a_name) { continue }
 
     discount = chosen.map(other => covered_share(places, key.size, other)).max() else 0.0
+    if discount == 1.0 { continue }
+
     var score = model_spread(case.text, places) * (1.0 - discount)
     if total_there > 0 {
       var chance = if key.size == 1 { 0.0 } else { F64(total_there) }
@@ -231,6 +272,7 @@ fn expect_the_models_list(case: Case) {
 test "the phrases, their order, forms, places and scores are the model's" (seed: u64) {
   expect_the_models_list(random_case(seed))
   expect_the_models_list(named_case(seed))
+  expect_the_models_list(sparsely_named_case(seed))
 }
 
 // The second half of the text is the first half backward, in other words. So each phrase has a twin
@@ -287,6 +329,18 @@ test "no phrase loses more than the share of its words that one other phrase cov
   }
 }
 
+test "a name that qualifies is whole in one phrase, and no other run always cuts it" (seed: u64) {
+  case = each(named_case(seed), sparsely_named_case(seed))
+  found = extract(case)
+  for name, places in qualifying_names(case) {
+    expect found.any(phrase => covered_share(places, name.size, phrase) == 1.0)
+    expect found.all(phrase => {
+      is_name(case, stems(phrase.words))
+        or not always_cuts(phrase.occurrences, phrase.words.size, places, name.size)
+    })
+  }
+}
+
 test "a background gives the same list as a table of its counts" (seed: u64) {
   case = each(random_case(seed), named_case(seed))
   var extractor = new_extractor(case)
@@ -322,6 +376,16 @@ test "the random names are often long and listed, ruled out by the background, o
   expect cases.count(case => {
     long_phrases(case) == 0 and extract(case) != extract(Case { ..case, names: [] })
   }) >= 15
+}
+
+test "the sparse names are often cut by a phrase that would be listed without them" {
+  cases = List.filled_by(100, seed => sparsely_named_case(u64(seed)))
+  expect cases.count(case => {
+    names = qualifying_names(case)
+    extract(Case { ..case, names: [] }).any(phrase => names.any((name, places) => {
+      always_cuts(phrase.occurrences, phrase.words.size, places, name.size)
+    }))
+  }) >= 20
 }
 
 test "any names at all are listed whole, or else ignored" (name: List<Text>, others: Documents) {
