@@ -22,6 +22,7 @@ The *ordinary list* is what `extract` gives. A *link* is a related search. A *na
 14. With no names, every answer is what it would be if the package didn't have names.
 15. A program that imports the package as README.md shows can be proved and released with an empty cache.
 16. A phrase is never discounted by more than the share of its words that one other phrase covers.
+17. A name that has the minimum count and is rarer in the background is only left off the ordinary list if one other phrase covers all of it wherever it occurs, or the list is full.
 
 ## Other rules
 - "Commoner in the background" compares rates: occurrences for each token, boundary words included. An equal rate doesn't qualify either.
@@ -44,7 +45,8 @@ The *ordinary list* is what `extract` gives. A *link* is a related search. A *na
 - A name can be a phrase however many words it has, and needn't pass the test against chance. Its parts get neither exception, unless they're names too.
 - A name still needs `min_count`, and has to be rarer in the background (rule 5). So background documents are searched for each whole name, however long.
 - A name is shown as it's most often written in the text. Giving it twice, or in two variants, is the same as giving it once.
-- A name gets no bonus. It discounts and is discounted, scored and ranked like any other phrase of its length, so it's left out if one longer phrase overlaps all of it. It can be a link.
+- A name gets no bonus. It discounts and is discounted, scored and ranked like any other phrase of its length, and can be a link.
+- A name keeps out the runs that always cut it, even if the name itself is dropped or the limit cuts it off.
 - A name with no words, or with a boundary in it, is ignored, and isn't an error.
 - With a thousand names, extracting from a million tokens should take at most about twice as long as with none.
 - The demo takes `--name` any number of times, with or without `--query`, and splits each into tokens as it does a file.

@@ -51,7 +51,7 @@ A table has to be complete in two ways, or a phrase that's commoner in the backg
 
 ## How phrases are picked
 1. **Proposing.** A single word or a run of words has to occur `min_count` times, and at a higher rate than in the background. Unless it's a name, it can't be longer than `max_words`, and wherever it's cut in two, its halves have to meet more often than chance suggests (Dunning's likelihood ratio, at the 5% level).
-2. **Discounting.** Longer phrases are chosen first. A phrase's words are counted over all of its occurrences, and it's discounted by the share of them that lie in one phrase chosen before it, whichever covers the most. It's dropped if one chosen phrase overlaps every occurrence of it.
+2. **Discounting.** Longer phrases are chosen first. A phrase's words are counted over all of its occurrences, and it's discounted by the share of them that lie in one phrase chosen before it, whichever covers the most. It's dropped if one chosen phrase overlaps every occurrence of it, or, for a name, covers every word of every occurrence.
 3. **Scoring.** The score is unusualness × spread × the share that wasn't discounted. Unusualness is the logarithm of the smoothed ratio of the two rates. For spread, each document that has the phrase adds from 1, if its occurrences are bunched, up to the square root of their number, if they're evenly spaced.
 
 On one core, a million tokens take about 0.3 s to extract from, and about as long to add to the background. With `min_count: 1` and no limit, extracting takes about ten times as long.
@@ -81,6 +81,8 @@ fn main() {
 GNU Lesser General Public License
 ```
 - **A name can have any number of words, and needn't pass the test against chance.** That doesn't go for its parts, unless they're names too.
+- **A run that always cuts it is left out,** and discounts nothing, unless that run is a name too. A run *cuts* a name where it has some but not all of the words of an occurrence, and also a word outside it, as "Cheap direct flights New" does "New York". It has to cut the same name everywhere it occurs, and that name has to occur `min_count` times, and at a higher rate than in the background.
+- **It's only dropped if one chosen phrase covers all of it,** wherever it occurs, as "direct flights New York" may. If a phrase shares just some of its words, it's discounted for those.
 - **It matches in any variant,** and is shown as it's most often written in the text. Giving it twice, or in two variants, is the same as giving it once.
 - **It gets no bonus.** It has to occur `min_count` times, and at a higher rate than in the background. It's discounted, scored and ranked like any other phrase of its length, and can be a related search. Background documents are searched for each name, but a table has to list it.
 - **A name with no words, or with a boundary in it, is ignored,** with no error. So if "of" is a boundary, "Bank of England" is ignored.

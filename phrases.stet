@@ -300,7 +300,8 @@ fn Extractor.select(self, documents: [List<Text>], min_count: Positive) -> Selec
   candidates = @propose(vocabulary, text, empty, min_count)
   spec proposed = candidates
 
-  chosen = fragments.choose(text, candidates)
+  named = @names.among(vocabulary.keys, candidates)
+  chosen = fragments.choose(text, candidates, named)
   scores = scoring.level_ties(chosen.map(choice => {
     @score(documents, token_count, choice, vocabulary.keys_of(choice.run.terms))
   }))

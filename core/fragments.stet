@@ -6,9 +6,9 @@
 //
 // A run is dropped if it shares so much as a token with one chosen run wherever it occurs. That way
 // a repeated passage of more than max_words words is listed in pieces that lie end to end, and not
-// once for each word.
+// once for each word. A name is only dropped if one chosen run covers all of it.
 
-part proofs/fragments
+part cuts, proofs/fragments
 
 import ./lexicon { Term }
 import ./runs { Place, Run }
@@ -19,19 +19,26 @@ pub data Choice { run: Run, standalone: i128 }
 // Returns the share of the run's words that are left after the discount.
 pub fn Choice.share(self) -> F64 { F64(@standalone) / F64(word_count(@run)) }
 
-// For each token of each document, the index of each choice that has an occurrence over it.
+// For each token of each document, the index of each choice (or name) that has an occurrence over
+// it.
 type Cover = List<List<List<Int>>>
 
-pub fn choose(text: [List<Term?>], take candidates: List<Run>) -> List<Choice> {
+// `names` has the terms of the candidates that are names.
+pub fn choose(
+  text: [List<Term?>],
+  take candidates: List<Run>,
+  names: Set<List<Term>>,
+) -> List<Choice> {
   proved require every run in candidates { run.terms.size >= 1 and run.places.size >= 1 }
   proved require every run in candidates { runs.fits(text, run) }
   proved require candidates.all_distinct(run => run.terms)
 
   claim are_chosen_from(old candidates, result)
 
+  drop_cutting(text, edit candidates, names)
   candidates.sort_by(run => (-run.terms.size, -run.places.size, run.places[0]))
 
-  var cover: Cover = text.map(terms => List.filled(terms.size, List<Int>()))
+  var cover = empty_cover(text)
   var chosen = List<Choice>()
   spec sorted = candidates
 
@@ -49,7 +56,7 @@ pub fn choose(text: [List<Term?>], take candidates: List<Run>) -> List<Choice> {
       if choice.run.terms.size > 1 { is_marked(cover, choice.run, index) }
     }
 
-    if is_overlapped(cover, run) {
+    if not names.has(run.terms) and is_overlapped(cover, run) {
       proof marks_account_for_run(cover, chosen, run)
       continue
     }
@@ -62,6 +69,7 @@ pub fn choose(text: [List<Term?>], take candidates: List<Run>) -> List<Choice> {
     }
 
     standalone = word_count(run) - most_covered(cover, run)
+    if standalone == 0 { continue }
 
     // Only single words come after a single word, and those can't overlap it.
     if run.terms.size > 1 { mark(edit cover, run, chosen.size) }
@@ -131,6 +139,10 @@ fn most_covered(cover: Cover, run: Run) -> i128 {
   }
 
   covered.values().max() else 0
+}
+
+fn empty_cover(text: [List<Term?>]) -> Cover {
+  text.map(terms => List.filled(terms.size, List<Int>()))
 }
 
 fn mark(edit cover: Cover, run: Run, choice: Int) {

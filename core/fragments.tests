@@ -3,7 +3,7 @@ import ../helpers { digit_text }
 // Lists each choice's terms, and how many of its words stand alone.
 fn choices(documents: [Text], max_words: Int = 4) -> List<Text> {
   text = digit_text(documents)
-  choose(text, runs.find_runs(text, runs.empty_run(text), max_words, 2)).map(choice => {
+  choose(text, runs.find_runs(text, runs.empty_run(text), max_words, 2), Set()).map(choice => {
     "{choice.run.terms.map(term => "{term}").join("")} x{choice.standalone}"
   })
 }

@@ -79,6 +79,20 @@ pub fn Names.includes(self, known: [Text], terms: [Term]) -> Bool {
   @entry_of(known, terms) is some(entry) and @entries.value_at(entry)
 }
 
+// Returns the terms of the runs that are names.
+pub fn Names.among(self, known: [Text], found: [Run]) -> Set<List<Term>> {
+  proved require every run in found {
+    not run.terms.is_empty() and lexicon.are_known(known, run.terms)
+  }
+
+  var named = Set<List<Term>>()
+  for run in found {
+    if @includes(known, run.terms) { named.add(run.terms) }
+  }
+
+  named
+}
+
 // Returns how many of the slots, from the first, are a name or the beginning of one.
 pub fn Names.reach(self, known: [Text], slots: [Term?]) -> Size {
   proved require every slot in slots {

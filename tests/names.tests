@@ -104,10 +104,10 @@ test "a name's parts keep to max_words, unless they're names too" {
   expect scores(found(text, ["a b c d e f", "a b c d e"])) == "a b c d e f 2, a b c d e 2"
 }
 
-test "a long name is left out if one longer name overlaps all of it" {
+test "a long name is left out if one longer name covers all of it" {
   text = "a b c d e f g | a b c d e f g"
   expect texts(found(text, ["b c d e f", "a b c d e f g"])) == ["a b c d e f g"]
-  expect texts(found(text, ["c d e f g", "a b c d e f"])) == ["a b c d e f", "g"]
+  expect scores(found(text, ["c d e f g", "a b c d e f"])) == "a b c d e f 2, c d e f g 0.4"
 }
 
 const yesterday = "Yesterday New York Stock Exchange closed ."
@@ -134,6 +134,23 @@ test "two names that share a word are both listed" {
   text = "New York Minster . | New York Minster ."
   expect scores(new_extractor(["New York", "York Minster"], 2).extract(split(text)))
     == "New York 2, York Minster 1"
+}
+
+test "a run may cut a name that's commoner in the background" {
+  var extractor = new_extractor([exchange])
+  extractor.add_background_counts([Count { words: tokens(exchange), count: 1 }], 4)
+  expect texts(extractor.extract(split("{yesterday} | {yesterday}")))
+    == ["Yesterday New York Stock", "Exchange closed"]
+}
+
+test "a run may cut a name that lacks the least count" {
+  expect texts(found("a b x a b . . . . . .", ["b x a"])) == ["a b"]
+}
+
+test "a run may cut a different name in each place" {
+  text = "a b c | z a b | b c | z a | . . . ."
+  expect scores(new_extractor(["b c", "z a"], 2).extract(split(text)))
+    == "a b 2, b c 1.5, z a 1.5, a 1, b 1"
 }
 
 test "a name may overlap itself, but doesn't cross a boundary or the end of a document" {
