@@ -148,7 +148,10 @@ The claims are in phrases.stet and links.stet, and the terms that they use are i
 - A phrase's occurrences are all the places where it or a variant occurs, once each and in reading order, and its count is their number.
 - No phrase appears only inside one longer phrase on the list, and no two are variants of each other.
 - Each phrase *qualifies*: it occurs at least `min_count` times, and at a higher rate than in the background, by the counts that you gave. Unless it's a name, it also has at most `max_words` words, and passes the test against chance.
-- If the list is shorter than `limit`, a run of words that qualifies is only left out when one listed phrase overlaps every occurrence of it. That phrase is longer, or as long and at least as common. One shared word is an overlap, so even a name can lose to a phrase that has only part of it.
+- Unless it's a name, no phrase cuts the same qualifying name everywhere it occurs.
+- If the list is shorter than `limit`, a run of words that qualifies is only left out when one listed phrase overlaps every occurrence of it. One shared word is an overlap. That phrase is longer, or as long and at least as common, unless the run always cuts a qualifying name.
+- If the list is shorter than `limit`, a name that qualifies is only left out when one listed phrase covers every word of every occurrence of it.
+- A phrase's discount is just the words that one phrase chosen before it covers, whichever covers the most, and is never all of them. That claim is in core/fragments.stet. Turning the discount into a score is only tested.
 - The list keeps to `limit`, and no phrase has a higher score than one before it. Equal scores are listed longest first, then commonest, then earliest. The scores themselves are only tested.
 - A smaller `limit` gives the start of the same list, so a full list has the best phrases of all.
 
@@ -174,7 +177,7 @@ The claims are proved here with the package's own folds. Your program's `stet pr
 ## What's only tested
 These are tested by examples, and against a plain model on random texts:
 - The likelihood ratio, and the scores: their values, that they're positive and finite, and that rounding doesn't set equal ones apart.
-- That a run is dropped when one chosen phrase overlaps all of its occurrences, but doesn't contain them.
+- That a run that isn't a name is dropped when one chosen phrase overlaps all of its occurrences, but doesn't cover them.
 - That a name is scored like any other phrase, and that the order, variants and repeats of the names make no difference to a score.
 - Which form is shown, of several that are equally common.
 - The order that links are picked in, and that a smaller `limit` gives the start of the same links.

@@ -125,6 +125,23 @@ pub spec fn Extractor.exceeds_chance(self, documents: [List<Text>], words: [Text
   }
 }
 
+// One of the phrases overlaps every occurrence of the words, or covers them all if they're a name.
+// Unless the words cut a name, one that does so is also no shorter or rarer.
+pub spec fn Extractor.is_listed_or_hidden(
+  self,
+  documents: [List<Text>],
+  phrases: [Phrase],
+  words: [Text],
+  min_count: Int,
+) -> Bool {
+  opaque
+
+  (any phrase in phrases { @overlaps_all(documents, phrase, words) })
+    and (not @is_name(words) or any phrase in phrases { @covers_all(documents, phrase, words) })
+    and (@cuts_a_name(documents, words, min_count)
+      or any phrase in phrases { @accounts_for(documents, phrase, words) })
+}
+
 // The phrase overlaps every occurrence of the words, and is longer, or as long and no rarer. So a
 // phrase accounts for its own words.
 pub spec fn Extractor.accounts_for(
@@ -137,11 +154,73 @@ pub spec fn Extractor.accounts_for(
 
   (phrase.words.size > words.size
       or phrase.words.size == words.size and phrase.count() >= @times_in_all(documents, words))
-    and every place: Place {
-      if @occurs_at(documents, words, place) {
-        fragments.overlaps_one(phrase.occurrences, phrase.words.size, place, words.size)
+    and @overlaps_all(documents, phrase, words)
+}
+
+pub spec fn Extractor.overlaps_all(
+  self,
+  documents: [List<Text>],
+  phrase: Phrase,
+  words: [Text],
+) -> Bool {
+  opaque
+
+  every place: Place {
+    if @occurs_at(documents, words, place) {
+      fragments.overlaps_one(phrase.occurrences, phrase.words.size, place, words.size)
+    }
+  }
+}
+
+// Every word of every occurrence of the words lies in an occurrence of the phrase.
+pub spec fn Extractor.covers_all(
+  self,
+  documents: [List<Text>],
+  phrase: Phrase,
+  words: [Text],
+) -> Bool {
+  opaque
+
+  every place: Place {
+    if @occurs_at(documents, words, place) {
+      every at in place.start..place.start + words.size {
+        fragments.has_token(phrase.occurrences, phrase.words.size, place.document, at)
       }
     }
+  }
+}
+
+// The words aren't a name, and wherever they occur they cut the same one, which qualifies.
+pub spec fn Extractor.cuts_a_name(
+  self,
+  documents: [List<Text>],
+  words: [Text],
+  min_count: Int,
+) -> Bool {
+  opaque
+
+  not @is_name(words) and any name: List<Text> {
+    @is_name(name)
+      and @qualifies(documents, name, min_count)
+      and @always_cuts(documents, words, name)
+  }
+}
+
+pub spec fn Extractor.always_cuts(
+  self,
+  documents: [List<Text>],
+  words: [Text],
+  name: [Text],
+) -> Bool {
+  opaque
+
+  every place: Place {
+    if @occurs_at(documents, words, place) {
+      any other: Place {
+        @occurs_at(documents, name, other) and fragments.cuts(place, words.size, other, name.size)
+      }
+    }
+  }
 }
 
 pub spec fn Extractor.times_in_all(self, documents: [List<Text>], words: [Text]) -> Int {

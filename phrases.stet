@@ -6,7 +6,7 @@ pub module
 must only panic explicitly
 must terminate
 
-part links, guarantees, core/proofs/phrases, core/proofs/links
+part links, guarantees, core/proofs/phrases, core/proofs/cuts, core/proofs/links
 
 import ./core/background { Background }
 import ./core/cohesion { Frequencies }
@@ -187,11 +187,13 @@ pub fn Extractor.extract(
     qualifying_exceeds_chance(self, documents, phrase.words, options.min_count)
   }
 
+  claim every phrase in result { not @cuts_a_name(documents, phrase.words, options.min_count) }
+
   // Nothing that qualifies is missed, unless the list is full.
   claim if result.size < options.limit {
     every words: List<Text> {
       if @qualifies(documents, words, options.min_count) {
-        any phrase in result { @accounts_for(documents, phrase, words) }
+        @is_listed_or_hidden(documents, result, words, options.min_count)
       }
     }
   }
@@ -214,7 +216,6 @@ pub fn Extractor.extract(
   (chosen, scores) = (selection.chosen, selection.scores)
   spec keys = selection.keys
   spec text = selection.text
-  spec proposed = selection.proposed
 
   // Equal scores stay in the order they were chosen in: longest, then commonest, then earliest.
   best = scoring.rank(scores).first_items(options.limit)
@@ -240,10 +241,16 @@ pub fn Extractor.extract(
 
   prove every words: List<Text> {
     if phrases.size < options.limit and @qualifies(documents, words, options.min_count) {
-      any phrase in phrases { @accounts_for(documents, phrase, words) }
+      @is_listed_or_hidden(documents, phrases, words, options.min_count)
     }
   } by {
-    none_is_missed(self, documents, keys, text, proposed, chosen, phrases, words, options.min_count)
+    none_is_missed(self, documents, selection, phrases, words, options.min_count)
+  }
+
+  prove every at, phrase in phrases {
+    not @cuts_a_name(documents, phrase.words, options.min_count)
+  } by {
+    cuts_agree(self, documents, selection, chosen[best[at]].run, phrase.words, options.min_count)
   }
 
   prove every j in 0..phrases.size {
@@ -277,16 +284,18 @@ data Selection {
   scores: List<F64>,
   // The key of each term.
   keys: List<Text>,
-  // The documents' encoding, and the runs that were chosen from.
+  // The documents' encoding, the runs that were chosen from, and the terms of those that are names.
   text: ProofOnly<List<List<Term?>>>,
   proposed: ProofOnly<List<Run>>,
+  named: ProofOnly<Set<List<Term>>>,
 }
 
 // Does all the work that doesn't depend on the limit.
 fn Extractor.select(self, documents: [List<Text>], min_count: Positive) -> Selection {
   claim @encodes(documents, result.keys, result.text) and result.keys.size <= Size.max_items()
   claim @are_candidates(result.keys, result.text, size_of(documents), result.proposed, min_count)
-  claim fragments.are_chosen_from(result.proposed, result.chosen)
+  claim @names.are_among(result.keys, result.proposed, result.named)
+  claim fragments.are_chosen_from(result.proposed, result.named, result.chosen)
   claim result.scores.size == result.chosen.size
   claim every choice in result.chosen { runs.fits(documents, choice.run) }
 
@@ -312,6 +321,7 @@ fn Extractor.select(self, documents: [List<Text>], min_count: Positive) -> Selec
     keys: vocabulary.keys,
     text: proof_only(text),
     proposed: proof_only(proposed),
+    named: proof_only(named),
   }
 }
 

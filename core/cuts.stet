@@ -4,34 +4,105 @@ part of fragments
 
 // Drops each run that isn't a name, and cuts the same name wherever it occurs.
 fn drop_cutting(text: [List<Term?>], edit candidates: List<Run>, names: Set<List<Term>>) {
+  proved require are_found_in(text, candidates)
+
+  claim are_found_in(text, candidates)
+  claim every run in candidates {
+    (old candidates).has(run) and not cuts_a_name(old candidates, names, run)
+  }
+
+  claim every run in old candidates {
+    candidates.has(run) or cuts_a_name(old candidates, names, run)
+  }
+
   if names.is_empty() { return }
 
   named = candidates.filter(run => names.has(run.terms))
-  var cover = empty_cover(text)
-  for index, name in named { mark(edit cover, name, index) }
-
+  cover = cover_of(text, named)
   candidates.retain(run => names.has(run.terms) or not cuts_any(cover, named, run))
 }
 
-// The cover has the names' marks. Only those at the run's first occurrence have to be tried.
+fn cover_of(text: [List<Term?>], named: [Run]) -> Cover {
+  proved require every name in named { runs.fits(text, name) }
+
+  claim has_same_shape(text, result) and marks_each(result, named)
+
+  var cover = empty_cover(text)
+  for index, name in named {
+    invariant has_same_shape(text, cover) and marks_each(cover, named[..index])
+
+    mark(edit cover, name, index)
+  }
+
+  cover
+}
+
+// Only the names that overlap the run's first occurrence have to be tried.
 fn cuts_any(cover: Cover, named: [Run], run: Run) -> Bool {
-  list_touched(cover, run.places[0], run.terms.size).any(index => {
-    run.places.all(place => cuts_at(place, run.terms.size, named[index]))
-  })
+  proved require marks_each(cover, named), run.places.size >= 1, runs.fits(cover, run)
+  proved require every name in named { runs.in_reading_order(name.places) }
+
+  claim result == any name in named { always_cuts(run, name) }
+
+  touched = list_touched(cover, run.places[0], run.terms.size)
+  prove every index, name in named {
+    if always_cuts(run, name) { touched.has(index) }
+  } by {
+    cut_name_is_touched(cover, run, name, index)
+  }
+
+  touched.any(index => cuts_everywhere(run, named[index]))
+}
+
+fn cuts_everywhere(run: Run, name: Run) -> Bool {
+  proved require runs.in_reading_order(name.places)
+
+  claim result == always_cuts(run, name)
+
+  run.places.all(place => cuts_at(place, run.terms.size, name))
 }
 
 // A run cuts a name that begins inside it and ends after it, or begins before it and ends inside.
 fn cuts_at(place: Place, words: Size, name: Run) -> Bool {
+  proved require runs.in_reading_order(name.places)
+
+  claim result == any other in name.places { cuts(place, words, other, name.terms.size) }
+
   (start, end, size) = (place.start, place.start + words, name.terms.size)
-  begins_between(name, place.document, max(start, end - size), end)
-    or begins_between(name, place.document, start - size, min(start, end - size))
+  begins_between(name.places, place.document, max(start, end - size), end)
+    or begins_between(name.places, place.document, start - size, min(start, end - size))
 }
 
-// Says whether an occurrence begins after one token of a document and before another.
-fn begins_between(run: Run, document: Size, after: Int, before: Int) -> Bool {
-  next = run.places.partition_point(place => {
+// Says whether one of the places is after one token of a document, and before another.
+fn begins_between(places: [Place], document: Size, after: Int, before: Int) -> Bool {
+  proved require runs.in_reading_order(places)
+
+  claim result
+    == any place in places { place.document == document and after < place.start < before }
+
+  next = places.partition_point(place => {
     place.document < document or place.document == document and place.start <= after
   })
 
-  run.places.get(next) is some(place) and place.document == document and place.start < before
+  places.get(next) is some(place) and place.document == document and place.start < before
+}
+
+// The run isn't a name, and cuts the same one wherever it occurs.
+pub spec fn cuts_a_name(candidates: [Run], names: Set<List<Term>>, run: Run) -> Bool {
+  not names.has(run.terms)
+    and any name in candidates { names.has(name.terms) and always_cuts(run, name) }
+}
+
+pub spec fn always_cuts(run: Run, name: Run) -> Bool {
+  opaque
+
+  every place in run.places {
+    any other in name.places { cuts(place, run.terms.size, other, name.terms.size) }
+  }
+}
+
+// An occurrence of a phrase has some but not all of the words of a name's, and a word outside it.
+pub spec fn cuts(place: Place, words: Int, name: Place, name_words: Int) -> Bool {
+  shared = min(place.start + words, name.start + name_words) - max(place.start, name.start)
+  place.document == name.document and 0 < shared < name_words and shared < words
 }

@@ -19,8 +19,7 @@ pub data Choice { run: Run, standalone: i128 }
 // Returns the share of the run's words that are left after the discount.
 pub fn Choice.share(self) -> F64 { F64(@standalone) / F64(word_count(@run)) }
 
-// For each token of each document, the index of each choice (or name) that has an occurrence over
-// it.
+// For each token of each document, the index of each marked run that has an occurrence over it.
 type Cover = List<List<List<Int>>>
 
 // `names` has the terms of the candidates that are names.
@@ -29,11 +28,10 @@ pub fn choose(
   take candidates: List<Run>,
   names: Set<List<Term>>,
 ) -> List<Choice> {
-  proved require every run in candidates { run.terms.size >= 1 and run.places.size >= 1 }
-  proved require every run in candidates { runs.fits(text, run) }
-  proved require candidates.all_distinct(run => run.terms)
+  proved require are_found_in(text, candidates)
 
-  claim are_chosen_from(old candidates, result)
+  claim are_chosen_from(old candidates, names, result)
+  claim are_discounted(result)
 
   drop_cutting(text, edit candidates, names)
   candidates.sort_by(run => (-run.terms.size, -run.places.size, run.places[0]))
@@ -49,26 +47,23 @@ pub fn choose(
       }
     }
 
+    invariant every choice in chosen { sorted.has(choice.run) }
     invariant every done in sorted[..at] { is_accounted_for(done, chosen) }
-    invariant has_only_true_marks(cover, chosen) and has_same_shape(text, cover)
-
-    invariant every index, choice in chosen {
-      if choice.run.terms.size > 1 { is_marked(cover, choice.run, index) }
+    invariant every done in sorted[..at] {
+      if names.has(done.terms) { is_kept_whole(done, chosen) }
     }
+
+    invariant marks_choices(cover, chosen) and has_same_shape(text, cover) and has_no_repeats(cover)
+    invariant are_discounted(chosen)
 
     if not names.has(run.terms) and is_overlapped(cover, run) {
       proof marks_account_for_run(cover, chosen, run)
       continue
     }
 
-    // A fragment would have had every occurrence overlapped, so it can't have got this far.
-    prove every index, other in chosen {
-      if is_fragment(run.places, run.terms.size, other.run.places, other.run.terms.size) {
-        every place in run.places { is_covered(cover, place.document, place.start, index) }
-      }
-    }
-
     standalone = word_count(run) - most_covered(cover, run)
+    proof marks_give_the_discount(text, cover, chosen, run, standalone)
+    proof discount_tells_what_is_covered(chosen, run, standalone)
     if standalone == 0 { continue }
 
     // Only single words come after a single word, and those can't overlap it.
@@ -76,6 +71,7 @@ pub fn choose(
 
     // A run that's chosen accounts for itself.
     prove overlaps_all(run.places, run.terms.size, run.places, run.terms.size)
+    prove covers_all(run, run)
     chosen.push(Choice { run, standalone })
   }
 
@@ -129,16 +125,50 @@ fn list_touched(cover: Cover, place: Place, words: Size) -> List<Int> {
 
 // Returns the most words of a run, over all its occurrences, that any one choice covers.
 fn most_covered(cover: Cover, run: Run) -> i128 {
-  proved require runs.fits(cover, run)
+  proved require runs.fits(cover, run), has_no_repeats(cover)
+
+  claim 0 <= result <= run.places.size * run.terms.size
+  claim is_most_marked(cover, run, result)
 
   var covered = Map<Int, i128>()
-  for place in run.places {
-    for choices in cover[place.document][place.start..place.start + run.terms.size] {
-      for choice in choices { covered.get_or_insert(choice, 0) += 1 }
+  for done, place in run.places {
+    invariant every choice: Int {
+      (covered.get(choice) else 0)
+          == words_marked(cover, run.places[..done], run.terms.size, choice)
+        and 0 <= (covered.get(choice) else 0) <= done * run.terms.size
+    }
+
+    spec before = covered
+    for at in place.start..place.start + run.terms.size {
+      invariant every choice: Int {
+        (covered.get(choice) else 0)
+          == (before.get(choice) else 0)
+            + marked_between(cover, place.document, place.start, at, choice)
+      }
+
+      count_each(edit covered, cover[place.document][at])
     }
   }
 
+  prove every choice, count in covered { (covered.get(choice) else 0) == count }
   covered.values().max() else 0
+}
+
+fn count_each(edit counts: Map<Int, i128>, choices: [Int]) {
+  proved require choices.all_distinct(choice => choice)
+  proved require every choice: Int { 0 <= (counts.get(choice) else 0) < 1 << 120 }
+
+  claim every choice: Int {
+    (counts.get(choice) else 0) == ((old counts).get(choice) else 0) + Int(choices.has(choice))
+  }
+
+  for n, choice in choices {
+    invariant every other: Int {
+      (counts.get(other) else 0) == ((old counts).get(other) else 0) + Int(choices[..n].has(other))
+    }
+
+    counts.get_or_insert(choice, 0) += 1
+  }
 }
 
 fn empty_cover(text: [List<Term?>]) -> Cover {
@@ -151,6 +181,7 @@ fn mark(edit cover: Cover, run: Run, choice: Int) {
   claim has_same_shape(old cover, cover)
   claim is_marked(cover, run, choice) and keeps_marks(old cover, cover)
   claim adds_only(old cover, cover, run, choice)
+  claim if has_no_repeats(old cover) { has_no_repeats(cover) }
 
   for place in run.places {
     for at in place.start..place.start + run.terms.size {
@@ -159,11 +190,28 @@ fn mark(edit cover: Cover, run: Run, choice: Int) {
   }
 }
 
+// The runs are different ones that occur in the text, each with its exact places.
+pub spec fn are_found_in(text: [List<Term?>], found: [Run]) -> Bool {
+  found.all_distinct(run => run.terms) and every run in found {
+    run.terms.size >= 1
+      and run.places.size >= 1
+      and runs.is_exact(text, run)
+      and runs.fits(text, run)
+  }
+}
+
 // Each choice is a different candidate, and no fragment of another. They're in order of priority,
-// and account for every candidate.
-pub spec fn are_chosen_from(candidates: [Run], chosen: [Choice]) -> Bool {
-  (every choice in chosen { candidates.has(choice.run) })
-    and (every run in candidates { is_accounted_for(run, chosen) })
+// and account for every candidate but those that cut a name.
+pub spec fn are_chosen_from(candidates: [Run], names: Set<List<Term>>, chosen: [Choice]) -> Bool {
+  (every choice in chosen {
+    candidates.has(choice.run) and not cuts_a_name(candidates, names, choice.run)
+  })
+    and (every run in candidates {
+      is_accounted_for(run, chosen) or cuts_a_name(candidates, names, run)
+    })
+    and (every run in candidates {
+      if names.has(run.terms) { is_kept_whole(run, chosen) }
+    })
     and chosen.all_distinct(choice => choice.run.terms)
     and chosen.sorted((a, b) => goes_first(a.run, b.run))
     and every choice in chosen {
@@ -178,6 +226,55 @@ pub spec fn are_chosen_from(candidates: [Run], chosen: [Choice]) -> Bool {
 // The run was chosen, or else each of its occurrences overlaps one choice that went before it.
 pub spec fn is_accounted_for(run: Run, chosen: [Choice]) -> Bool {
   any choice in chosen { hides(choice.run, run) }
+}
+
+// The run was chosen, or else one choice covers all of it.
+pub spec fn is_kept_whole(run: Run, chosen: [Choice]) -> Bool {
+  any choice in chosen { covers_all(choice.run, run) }
+}
+
+// Each word of each occurrence of another run lies in an occurrence of this one.
+pub spec fn covers_all(run: Run, other: Run) -> Bool {
+  opaque
+
+  every place in other.places {
+    every at in place.start..place.start + other.terms.size { lies_over(run, place.document, at) }
+  }
+}
+
+pub spec fn lies_over(run: Run, document: Int, at: Int) -> Bool {
+  has_token(run.places, run.terms.size, document, at)
+}
+
+// One of a phrase's occurrences has the token at this index of a document.
+pub spec fn has_token(places: [Place], words: Int, document: Int, at: Int) -> Bool {
+  any place in places {
+    place.document == document and place.start <= at < place.start + words
+  }
+}
+
+// Each choice has words left, and has lost just as many as one before it covers, whichever covers
+// most.
+spec fn are_discounted(chosen: [Choice]) -> Bool {
+  every index, choice in chosen {
+    choice.standalone > 0 and is_left_by(chosen[..index], choice.run, choice.standalone)
+  }
+}
+
+spec fn is_left_by(earlier: [Choice], run: Run, standalone: Int) -> Bool {
+  opaque
+
+  lost = run.places.size * run.terms.size - standalone
+  (every other in earlier { words_covered(other.run, run.places, run.terms.size) <= lost })
+    and (lost == 0
+      or any other in earlier { words_covered(other.run, run.places, run.terms.size) == lost })
+}
+
+// How many words of a phrase, over all its occurrences, lie in occurrences of the run.
+spec fn words_covered(run: Run, places: [Place], words: Int) -> Int {
+  places.sum(place => {
+    range_list(place.start, place.start + words).count(at => lies_over(run, place.document, at))
+  })
 }
 
 pub spec fn hides(run: Run, other: Run) -> Bool {

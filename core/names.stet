@@ -85,8 +85,13 @@ pub fn Names.among(self, known: [Text], found: [Run]) -> Set<List<Term>> {
     not run.terms.is_empty() and lexicon.are_known(known, run.terms)
   }
 
+  claim @are_among(known, found, result)
+
   var named = Set<List<Term>>()
-  for run in found {
+  for at, run in found {
+    invariant @are_among(known, found[..at], named)
+    invariant every terms in named { @is_name(known, terms) }
+
     if @includes(known, run.terms) { named.add(run.terms) }
   }
 
@@ -312,6 +317,11 @@ pub spec fn Names.is_name(self, known: [Text], terms: [Term]) -> Bool {
   claim if result { 1 <= terms.size <= @longest }
 
   lexicon.are_known(known, terms) and @has(lexicon.spell(known, terms))
+}
+
+// The set has a run's terms just when they're a name.
+pub spec fn Names.are_among(self, known: [Text], found: [Run], named: Set<List<Term>>) -> Bool {
+  every run in found { named.has(run.terms) == @is_name(known, run.terms) }
 }
 
 // These are all the names of `shortest` to `longest` words that are common enough, once each.

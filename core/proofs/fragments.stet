@@ -26,12 +26,6 @@ spec fn touches(cover: Cover, place: Place, words: Int, choice: Int) -> Bool {
   any at in place.start..place.start + words { is_covered(cover, place.document, at, choice) }
 }
 
-spec fn lies_over(run: Run, document: Int, at: Int) -> Bool {
-  any place in run.places {
-    place.document == document and place.start <= at < place.start + run.terms.size
-  }
-}
-
 spec fn adds_only(before: Cover, after: Cover, run: Run, choice: Int) -> Bool {
   every document in 0..after.size {
     every at in 0..after[document].size {
@@ -66,4 +60,242 @@ proof fn marks_account_for_run(cover: Cover, chosen: [Choice], run: Run) {
 spec fn has_same_shape<T: Exact>(text: [List<T>], cover: Cover) -> Bool {
   cover.size == text.size
     and every document in 0..text.size { cover[document].size == text[document].size }
+}
+
+spec fn has_no_repeats(cover: Cover) -> Bool {
+  every document in 0..cover.size {
+    every at in 0..cover[document].size { cover[document][at].all_distinct(choice => choice) }
+  }
+}
+
+// Each choice of several words is marked, and every mark is true.
+spec fn marks_choices(cover: Cover, chosen: [Choice]) -> Bool {
+  has_only_true_marks(cover, chosen) and every index, choice in chosen {
+    if choice.run.terms.size > 1 { is_marked(cover, choice.run, index) }
+  }
+}
+
+// Each run is marked with its index, and there are no other indexes.
+spec fn marks_each(cover: Cover, marked: [Run]) -> Bool {
+  (every index, run in marked { is_marked(cover, run, index) })
+    and every document in 0..cover.size {
+      every at in 0..cover[document].size {
+        every index in cover[document][at] { 0 <= index < marked.size }
+      }
+    }
+}
+
+proof fn cut_name_is_touched(cover: Cover, run: Run, name: Run, index: Int) {
+  require is_marked(cover, name, index), run.places.size >= 1, always_cuts(run, name)
+
+  claim touches(cover, run.places[0], run.terms.size, index)
+
+  place = run.places[0]
+  prove every other in name.places {
+    if cuts(place, run.terms.size, other, name.terms.size) {
+      is_covered(cover, place.document, max(place.start, other.start), index)
+    }
+  }
+}
+
+spec fn marked_between(cover: Cover, document: Int, from: Int, to: Int, choice: Int) -> Int {
+  range_list(from, to).count(at => is_covered(cover, document, at, choice))
+}
+
+spec fn words_marked(cover: Cover, places: [Place], words: Int, choice: Int) -> Int {
+  places.sum(
+    place => marked_between(cover, place.document, place.start, place.start + words, choice)
+  )
+}
+
+spec fn is_most_marked(cover: Cover, run: Run, most: Int) -> Bool {
+  opaque
+
+  (every choice: Int {
+    words_marked(cover, run.places, run.terms.size, choice) <= most
+  })
+    and (most == 0 or any choice: Int {
+      words_marked(cover, run.places, run.terms.size, choice) == most
+    })
+}
+
+proof fn marks_give_the_discount(
+  text: [List<Term?>],
+  cover: Cover,
+  chosen: [Choice],
+  run: Run,
+  standalone: Int,
+) {
+  spec words = run.terms.size
+
+  require marks_choices(cover, chosen),
+    runs.is_exact(text, run),
+    words >= 1,
+    chosen.size <= Size.max_items()
+  require every choice in chosen {
+    runs.is_exact(text, choice.run)
+      and choice.run.terms.size >= words
+      and choice.run.terms != run.terms
+  }
+
+  require is_most_marked(cover, run, run.places.size * words - standalone)
+
+  claim is_left_by(chosen, run, standalone)
+
+  prove every index, choice in chosen {
+    words_marked(cover, run.places, words, index) == words_covered(choice.run, run.places, words)
+  } by {
+    if choice.run.terms.size == 1 { single_words_are_apart(text, choice.run, run) }
+    marks_are_counted(cover, index, choice.run, run.places, words)
+  }
+
+  prove every index: Int {
+    if not 0 <= index < chosen.size { words_marked(cover, run.places, words, index) == 0 }
+  } by {
+    nothing_is_marked(cover, index, run.places, words)
+  }
+}
+
+proof fn single_words_are_apart(text: [List<Term?>], a: Run, b: Run) {
+  require runs.is_exact(text, a), runs.is_exact(text, b)
+  require a.terms.size == 1, b.terms.size == 1, a.terms != b.terms
+
+  claim every place in b.places { not lies_over(a, place.document, place.start) }
+}
+
+proof fn marks_are_counted(cover: Cover, index: Int, run: Run, places: [Place], words: Int) {
+  require every place in places {
+    every at in place.start..place.start + words {
+      is_covered(cover, place.document, at, index) == lies_over(run, place.document, at)
+    }
+  }
+
+  claim words_marked(cover, places, words, index) == words_covered(run, places, words)
+
+  prove every place in places {
+    marked_between(cover, place.document, place.start, place.start + words, index)
+      == range_list(place.start, place.start + words)
+        .count(at => lies_over(run, place.document, at))
+  }
+}
+
+proof fn nothing_is_marked(cover: Cover, index: Int, places: [Place], words: Int) {
+  require every place in places { not touches(cover, place, words, index) }
+
+  claim words_marked(cover, places, words, index) == 0
+
+  prove every place in places {
+    marked_between(cover, place.document, place.start, place.start + words, index) == 0
+  }
+}
+
+// A run has no words left just when a choice covers all of it, as one does that it's a fragment of.
+proof fn discount_tells_what_is_covered(chosen: [Choice], run: Run, standalone: Int) {
+  require is_left_by(chosen, run, standalone), run.places.size >= 1, run.terms.size >= 1
+  require every choice in chosen { not goes_first(run, choice.run) }
+
+  claim if standalone == 0 { is_kept_whole(run, chosen) and is_accounted_for(run, chosen) }
+  claim if standalone > 0 {
+    every other in chosen {
+      not is_fragment(run.places, run.terms.size, other.run.places, other.run.terms.size)
+    }
+  }
+
+  prove every other in chosen {
+    covers_all(other.run, run)
+      == (words_covered(other.run, run.places, run.terms.size) == run.places.size * run.terms.size)
+  } by {
+    covered_words_are_bounded(other.run, run.places, run.terms.size)
+  }
+
+  prove every other in chosen {
+    if covers_all(other.run, run) { hides(other.run, run) }
+  } by {
+    prove every place in run.places { lies_over(other.run, place.document, place.start) }
+  }
+
+  prove every other in chosen {
+    if is_fragment(run.places, run.terms.size, other.run.places, other.run.terms.size) {
+      covers_all(other.run, run)
+    }
+  }
+}
+
+spec fn covers_one(run: Run, place: Place, words: Int) -> Bool {
+  opaque
+
+  every at in place.start..place.start + words { lies_over(run, place.document, at) }
+}
+
+proof fn covered_words_are_bounded(run: Run, places: [Place], words: Int) {
+  require words >= 0
+  decreases places.size
+
+  claim words_covered(run, places, words) <= places.size * words
+  claim (words_covered(run, places, words) == places.size * words)
+    == every place in places { covers_one(run, place, words) }
+
+  if places.size > 0 {
+    (others, last) = (places[..places.size - 1], places[places.size - 1])
+    covered_words_are_bounded(run, others, words)
+    one_is_counted(run, last, words)
+    prove words_covered(run, places, words)
+      == words_covered(run, others, words) + words_covered(run, [last], words)
+  }
+}
+
+proof fn one_is_counted(run: Run, place: Place, words: Int) {
+  require words >= 0
+
+  claim words_covered(run, [place], words) <= words
+  claim (words_covered(run, [place], words) == words) == covers_one(run, place, words)
+
+  tokens = range_list(place.start, place.start + words)
+  prove every at in place.start..place.start + words { tokens[at - place.start] == at }
+  prove (tokens.count(at => lies_over(run, place.document, at)) == words)
+    == every at in tokens { lies_over(run, place.document, at) }
+}
+
+pub spec fn has_overlap(run: Run, chosen: [Choice]) -> Bool {
+  any choice in chosen {
+    overlaps_all(choice.run.places, choice.run.terms.size, run.places, run.terms.size)
+  }
+}
+
+// Even a run that cuts a name is overlapped everywhere, by the choice that covers that name.
+pub proof fn each_is_overlapped(
+  candidates: [Run],
+  names: Set<List<Term>>,
+  chosen: [Choice],
+  run: Run,
+) {
+  require are_chosen_from(candidates, names, chosen), candidates.has(run)
+
+  claim has_overlap(run, chosen)
+
+  prove every name in candidates {
+    if names.has(name.terms) and always_cuts(run, name) { has_overlap(run, chosen) }
+  } by {
+    prove every choice in chosen {
+      if covers_all(choice.run, name) {
+        overlaps_all(choice.run.places, choice.run.terms.size, run.places, run.terms.size)
+      }
+    } by {
+      cover_overlaps_cut(choice.run, name, run)
+    }
+  }
+}
+
+proof fn cover_overlaps_cut(outer: Run, name: Run, run: Run) {
+  require covers_all(outer, name), always_cuts(run, name)
+
+  claim overlaps_all(outer.places, outer.terms.size, run.places, run.terms.size)
+
+  prove every place in run.places {
+    every other in name.places {
+      if cuts(place, run.terms.size, other, name.terms.size) {
+        lies_over(outer, place.document, max(place.start, other.start))
+      }
+    }
+  }
 }

@@ -330,71 +330,146 @@ spec fn Extractor.terms_of(self, keys: [Text], words: [Text]) -> [Term] {
   @keys_of(words).map(key => Term(min(keys.find(key) else 0, 1 << 56)))
 }
 
-proof fn none_is_missed(
+// This is what `select` claims of its candidates and choices.
+spec fn Extractor.has_selected(
+  self,
+  documents: [List<Text>],
+  selection: Selection,
+  min_count: Int,
+) -> Bool {
+  (keys, text) = (selection.keys, selection.text)
+  min_count >= 1
+    and @encodes(documents, keys, text)
+    and keys.size <= Size.max_items()
+    and @are_candidates(keys, text, size_of(documents), selection.proposed, min_count)
+    and @names.are_among(keys, selection.proposed, selection.named)
+    and fragments.are_chosen_from(selection.proposed, selection.named, selection.chosen)
+}
+
+// The words qualify, and have the run's size and places. They're a name just when it is.
+spec fn Extractor.matches(
+  self,
+  documents: [List<Text>],
+  selection: Selection,
+  run: Run,
+  words: [Text],
+  min_count: Int,
+) -> Bool {
+  words.size == run.terms.size
+    and words.size >= 1
+    and @qualifies(documents, words, min_count)
+    and @times_in_all(documents, words) == run.places.size
+    and @has_exact_places(documents, words, run.places)
+    and @is_name(words) == selection.named.has(run.terms)
+}
+
+proof fn spelling_matches(
+  extractor: Extractor,
+  documents: [List<Text>],
+  selection: Selection,
+  run: Run,
+  words: [Text],
+  min_count: Int,
+) {
+  spec keys = selection.keys
+
+  require extractor.has_selected(documents, selection, min_count), selection.proposed.has(run)
+  require extractor.spells(keys, run.terms, words)
+
+  claim extractor.matches(documents, selection, run, words, min_count)
+
+  candidate_qualifies(extractor, documents, keys, selection.text, run.terms, words, min_count)
+  places_agree(extractor, documents, keys, selection.text, run, words)
+  prove extractor.keys_of(words) == lexicon.spell(keys, run.terms)
+}
+
+proof fn places_agree(
   extractor: Extractor,
   documents: [List<Text>],
   keys: [Text],
   text: [List<Term?>],
-  proposed: [Run],
-  chosen: [Choice],
+  run: Run,
+  words: [Text],
+) {
+  require extractor.encodes(documents, keys, text), extractor.spells(keys, run.terms, words)
+  require words.size >= 1, runs.is_exact(text, run)
+
+  claim extractor.has_exact_places(documents, words, run.places)
+}
+
+proof fn qualifying_words_were_proposed(
+  extractor: Extractor,
+  documents: [List<Text>],
+  selection: Selection,
+  words: [Text],
+  min_count: Int,
+) {
+  spec keys = selection.keys
+
+  require extractor.has_selected(documents, selection, min_count)
+  require words.size <= Size.max_items(), extractor.qualifies(documents, words, min_count)
+
+  claim any run in selection.proposed { extractor.spells(keys, run.terms, words) }
+
+  terms = extractor.terms_of(keys, words)
+  words_have_terms(extractor, documents, keys, selection.text, words)
+  candidate_qualifies(extractor, documents, keys, selection.text, terms, words, min_count)
+  prove runs.lists(selection.proposed, terms)
+}
+
+proof fn none_is_missed(
+  extractor: Extractor,
+  documents: [List<Text>],
+  selection: Selection,
   phrases: [Phrase],
   words: [Text],
   min_count: Int,
 ) {
-  require extractor.encodes(documents, keys, text)
-  require words.size <= Size.max_items(), keys.size <= Size.max_items()
-  require min_count >= 1, extractor.qualifies(documents, words, min_count)
-  require every terms: List<Term> {
-    if extractor.is_candidate(keys, text, size_of(documents), terms, min_count) {
-      runs.lists(proposed, terms)
-    }
-  }
-
-  require every run in proposed {
-    runs.is_exact(text, run)
-      and run.places.size == runs.times(text, run.terms)
-      and fragments.is_accounted_for(run, chosen)
-  }
-
-  require every choice in chosen {
+  require extractor.has_selected(documents, selection, min_count)
+  require words.size <= Size.max_items(), extractor.qualifies(documents, words, min_count)
+  require every choice in selection.chosen {
     any phrase in phrases { shows(documents, phrase, choice.run) }
   }
 
-  claim any phrase in phrases { extractor.accounts_for(documents, phrase, words) }
+  claim extractor.is_listed_or_hidden(documents, phrases, words, min_count)
 
-  terms = extractor.terms_of(keys, words)
-  words_have_terms(extractor, documents, keys, text, words)
-  candidate_qualifies(extractor, documents, keys, text, terms, words, min_count)
-  prove every run in proposed {
-    if run.terms == terms {
-      any phrase in phrases { extractor.accounts_for(documents, phrase, words) }
+  qualifying_words_were_proposed(extractor, documents, selection, words, min_count)
+  prove every run in selection.proposed {
+    if extractor.spells(selection.keys, run.terms, words) {
+      extractor.is_listed_or_hidden(documents, phrases, words, min_count)
     }
   } by {
-    words_are_accounted_for(extractor, documents, keys, text, run, chosen, phrases, words)
+    spelling_matches(extractor, documents, selection, run, words, min_count)
+    cuts_agree(extractor, documents, selection, run, words, min_count)
+    fragments.each_is_overlapped(selection.proposed, selection.named, selection.chosen, run)
+    words_are_accounted_for(extractor, documents, run, selection.chosen, phrases, words)
   }
 }
 
 proof fn words_are_accounted_for(
   extractor: Extractor,
   documents: [List<Text>],
-  keys: [Text],
-  text: [List<Term?>],
   run: Run,
   chosen: [Choice],
   phrases: [Phrase],
   words: [Text],
 ) {
-  require extractor.encodes(documents, keys, text), extractor.spells(keys, run.terms, words)
-  require words.size >= 1, runs.is_exact(text, run), fragments.is_accounted_for(run, chosen)
+  require words.size == run.terms.size, extractor.has_exact_places(documents, words, run.places)
   require run.places.size == extractor.times_in_all(documents, words)
   require every choice in chosen {
     any phrase in phrases { shows(documents, phrase, choice.run) }
   }
 
-  claim any phrase in phrases { extractor.accounts_for(documents, phrase, words) }
+  claim if fragments.is_accounted_for(run, chosen) {
+    any phrase in phrases { extractor.accounts_for(documents, phrase, words) }
+  }
 
-  prove every place: Place {
-    if extractor.occurs_at(documents, words, place) { run.places.has(place) }
+  claim if fragments.is_kept_whole(run, chosen) {
+    any phrase in phrases { extractor.covers_all(documents, phrase, words) }
+  }
+
+  claim if fragments.has_overlap(run, chosen) {
+    any phrase in phrases { extractor.overlaps_all(documents, phrase, words) }
   }
 }
 
