@@ -167,7 +167,9 @@ fn count_each(edit counts: Map<Int, i128>, choices: [Int]) {
       (counts.get(other) else 0) == ((old counts).get(other) else 0) + Int(choices[..n].has(other))
     }
 
-    counts.get_or_insert(choice, 0) += 1
+    // With `+= 1`, the guard would be taken for a counter's, and left unproved.
+    edit count = counts.get_or_insert(choice, 0)
+    count = count.checked_add(1) else never
   }
 }
 
