@@ -100,6 +100,19 @@ test "a name is split into tokens as a file is, so punctuation makes it ignored"
     == printed_for_licenses([])
 }
 
+test "a dash or a Markdown link doesn't hide a name" {
+  name = "GNU Lesser General Public License"
+  expect printed(
+    ["a", "b", "--name", name],
+    [("a", "{name}—the best"), ("b", "[{name}](https://x.example/l)")],
+  ) == "    2.00  {name} (2 times)\n"
+}
+
+test "a straight apostrophe matches a curly one" {
+  expect printed(["a", "b"], [("a", "O'Reilly books"), ("b", "O’Reilly books")])
+    == "    2.00  O'Reilly books (2 times)\n"
+}
+
 expect tokenize("(A well-kept\n user's) guide... —")
   == ["(", "A", "well-kept", "user's", ")", "guide", "...", "—"]
 
