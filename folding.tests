@@ -100,3 +100,10 @@ test "a final e or a hyphen can make a different word" {
 test "folding plurals never erases a token" (token: Text) {
   expect english_plurals(token).is_empty() == ignore_case(token).is_empty()
 }
+
+test "wherever a word has apostrophes, it doesn't matter which kind" (parts: List<Text>) {
+  ending = each("", "s", "es", "ies")
+  straight = english_plurals(parts.join("'") + ending)
+  expect english_plurals(parts.join("’") + ending) == straight
+  expect english_plurals(parts.chunks(2).map(pair => pair.join("’")).join("'") + ending) == straight
+}

@@ -125,3 +125,23 @@ test "tokens keep all of a text but its whitespace, control codes and byte-order
     expect tokenize(text).join("") == if is_dropped { "ab" } else { text }
   }
 }
+
+const punctuation = `!"#$%&'()*+,-./:;<=>?@[\]^_{|}~—–’“…`
+
+// Returns every run of one to three of those marks.
+fn punctuation_runs() -> List<Text> {
+  ones = punctuation.char_list().map(c => "{c}")
+  twos = ones.flat_map(a => ones.map(b => a + b))
+  ones + twos + twos.flat_map(a => ones.map(b => a + b))
+}
+
+test "punctuation splits a word just when it has an em dash, two hyphens or a bracket" {
+  for run in punctuation_runs() {
+    splits = run.contains("--") or run.chars.any(c => `—()[]{}`.contains("{c}"))
+    expected: List<Text> = if splits { ["é1", run, "b.2"] } else { ["é1{run}b.2"] }
+    expect tokenize("é1{run}b.2") == expected
+    expect tokenize("{run}é1{run}b.2{run}") == [run] + expected + [run]
+  }
+}
+
+expect tokenize("well-kept user's Node.js") == ["well-kept", "user's", "Node.js"]
