@@ -47,7 +47,7 @@ A table has to be complete in two ways, or a phrase that's commoner in the backg
 - **Give all of a collection's lines in one call.** Each call adds `token_count` more tokens, so adding its single words and its pairs separately halves every rate.
 - **List a phrase's parts along with it.** What a table doesn't list is taken not to occur. With a line for "last year" alone, "last" and "year" look very unusual.
 
-`folding.english_plurals` goes by spelling, apart from a few common words. It misses irregular plurals, those of two-letter words ("ads"), and most of those of nouns that end in -u or a single s ("emus", "irises"), though not in -us ("viruses").
+`folding.english_plurals` goes by spelling, apart from a few common words. It misses irregular plurals, those of two-letter words ("ads"), and most of those of nouns that end in -u or a single s ("emus", "irises"), though not in -us ("viruses"). It takes the apostrophes ' and ’ for the same, anywhere in a word, which `folding.ignore_case` doesn't.
 
 ## How phrases are picked
 1. **Proposing.** A single word or a run of words has to occur `min_count` times, and at a higher rate than in the background. Unless it's a name, it can't be longer than `max_words`, and wherever it's cut in two, its halves have to meet more often than chance suggests (Dunning's likelihood ratio, at the 5% level).
@@ -131,11 +131,13 @@ demo/main.stet compares English text files, and has a tokenizer and stop words t
     stet build demo/main.stet -o tmp/demo
     tmp/demo README.md --background NOTES.md --limit 5
 
+It splits a text at whitespace, and makes a token of the punctuation at either end of a word. Inside a word, it does so if a run of punctuation has an em dash, two hyphens together, or a round, square or curly bracket. So "well-kept", "user's" and "Node.js" stay whole.
+
 With `--query TEXT`, each file is a result, and it prints each related search and how many of the results it leads to, as in `heat pump grants (2 of 5)`.
 
     tmp/demo README.md NOTES.md SPEC.md --query "background counts"
 
-Each `--name TEXT` gives a name, with or without `--query`. It's split into tokens as a file is, so it's ignored if it has a stop word, a number, or punctuation at either end of a word.
+Each `--name TEXT` gives a name, with or without `--query`. It's split into tokens as a file is, so it's ignored if it has a stop word, a number, or punctuation that becomes a token.
 
     tmp/demo README.md --name "GNU Lesser General Public License"
 

@@ -8,11 +8,11 @@ import unicode
 // Ignores case, whitespace at either end, and whether an accent was typed as its own character.
 pub fn ignore_case(token: Str) -> Text { unicode.name_key(token) }
 
-// Also ignores regular English plurals and possessives. Apart from a few common words, it goes by
-// spelling alone. So it misses "mice", "ads", "emus" and "irises", and takes "goods" for the plural
-// of "good". A key needn't be a real word.
+// Also ignores regular English plurals and possessives, and whether an apostrophe is straight or
+// curly. Apart from a few common words, it goes by spelling alone. So it misses "mice", "ads",
+// "emus" and "irises", and takes "goods" for the plural of "good". A key needn't be a real word.
 pub fn english_plurals(token: Str) -> Text {
-  key = ignore_case(token)
+  key = ignore_case(token).replace("’", "'")
   word = without_possessive(key)
   if known_singular(word) is some(singular) { return singular }
   without_silent_ending(without_plural_s(word))
@@ -38,7 +38,7 @@ table known_singular(word: Str) -> Str? {
 }
 
 fn without_possessive(word: Str) -> Str {
-  for ending in ["'s", "’s", "'", "’"] {
+  for ending in ["'s", "'"] {
     if word.strip_suffix(ending) is some(owner) and not owner.is_empty() { return owner }
   }
 

@@ -30,19 +30,33 @@ Arguments is cli.Cli {
   names as "--name"
 }
 
-// Splits at whitespace. Punctuation at either end of a word becomes a token of its own, so that it
-// can end a phrase.
+// Splits at whitespace. Punctuation becomes a token of its own, so that it can end a phrase, unless
+// it joins two parts of a word.
 fn tokenize(text: Str) -> List<Text> {
   var tokens = List<Text>()
   for piece in unicode.split_where(text, is_gap) {
-    (opening, rest) = unicode.split_prefix_where(piece, unicode.is_punctuation_or_symbol)
-    (word, closing) = unicode.split_suffix_where(rest, unicode.is_punctuation_or_symbol)
-    for token in [opening, word, closing] {
-      if not token.is_empty() { tokens.push(token) }
+    var word = "", rest = piece
+    while not rest.is_empty() {
+      (part, after) = unicode.split_prefix_where(rest, c => not unicode.is_punctuation_or_symbol(c))
+      (marks, next) = unicode.split_prefix_where(after, unicode.is_punctuation_or_symbol)
+      word.add(part)
+      rest = next
+      if not word.is_empty() and not rest.is_empty() and not separates_words(marks) {
+        word.add(marks)
+        continue
+      }
+
+      if not word.is_empty() { tokens.push(replace(edit word, "")) }
+      if not marks.is_empty() { tokens.push(marks) }
     }
   }
 
   tokens
+}
+
+// Other punctuation may be inside a word, as in "well-kept", "user's" and "Node.js".
+fn separates_words(marks: Str) -> Bool {
+  marks.contains("--") or marks.chars.any(c => c is '—' | '(' | ')' | '[' | ']' | '{' | '}')
 }
 
 // A control code or a byte-order mark counts as whitespace, since it's no part of a word.
