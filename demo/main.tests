@@ -113,6 +113,23 @@ test "a straight apostrophe matches a curly one" {
     == "    2.00  O'Reilly books (2 times)\n"
 }
 
+test "C, C++ and C# are different words" {
+  expect printed(tokenize("a b c d e"), [
+    ("a", "C++ is fast."),
+    ("b", "I like C++."),
+    ("c", "C# is managed."),
+    ("d", "C# on .NET."),
+    ("e", "C is old."),
+  ]) == "    2.00  C++ (2 times)\n    2.00  C# (2 times)\n"
+}
+
+test "HTTPS isn't the plural of HTTP" {
+  expect printed(
+    ["a", "b", "c"],
+    [("a", "Use HTTPS."), ("b", "HTTPS is safe."), ("c", "HTTP is unsafe.")],
+  ) == "    2.00  HTTPS (2 times)\n"
+}
+
 expect tokenize("(A well-kept\n user's) guide... —")
   == ["(", "A", "well-kept", "user's", ")", "guide", "...", "—"]
 
