@@ -80,6 +80,8 @@ test "words that only look like plurals are kept apart" {
     ("she", "sh"),
     ("news", "new"),
     ("lens", "Len"),
+    ("HTTPS", "HTTP"),
+    ("https's", "http's"),
   )
   expect english_plurals(word) != english_plurals(other)
 }

@@ -161,4 +161,26 @@ test "punctuation splits a word just when it has an em dash, two hyphens or a br
   }
 }
 
+test "a word keeps a ++ or # after its last letter, whatever punctuation is around it" {
+  // The last of these has an accent that's typed as its own character.
+  word = each("C", "Notepad", "Visual-J", "Ж", "e\u{301}") + each("++", "#")
+  expect tokenize(word) == [word]
+  for run in punctuation_runs().filter(run => run.char_count() <= 2) {
+    expect tokenize("{run}{word}{run}") == [run, word, run]
+    expect tokenize("{word}{run}—{word}") == [word, "{run}—", word]
+  }
+}
+
+expect tokenize("C+ x1++ 5# ++i #tag C.#") == tokenize("C + x1 ++ 5 # ++ i # tag C .#")
+expect tokenize("C++11 C#'s C++/CLI") == ["C++11", "C#'s", "C++/CLI"]
+
+test "a name and a query keep a ++ or # too" {
+  term = each("C++", "C#")
+  name = "Microsoft Visual Studio Express {term}"
+  files = [("a", name[..]), ("b", name[..]), ("c", "C")]
+  expect printed(["a", "b", "--name", name], files) == "    2.00  {name} (2 times)\n"
+  expect printed(["a", "b", "c", "--name", name, "--query", "{term} C"], files)
+    == "C {name} (2 of 3)\n"
+}
+
 expect tokenize("well-kept user's Node.js") == ["well-kept", "user's", "Node.js"]
