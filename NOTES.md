@@ -40,6 +40,7 @@ The *ordinary list* is what `extract` gives. A *link* is a related search. A *na
 - A table's lines for the same phrase or its variants are added up, and may not exceed the table's token count. A line with a boundary or with no words is ignored, unless its count is negative.
 - The demo takes control codes and byte-order marks for whitespace.
 - The demo takes symbols for punctuation. Only ASCII hyphens and brackets split a word, and an en dash doesn't.
+- In the demo, a word keeps just one `++` or `#`, and none after a digit. An accent that's typed as its own character is part of its letter.
 - A table is refused if it would take the background past 2^56 tokens.
 
 ### Names

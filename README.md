@@ -47,7 +47,7 @@ A table has to be complete in two ways, or a phrase that's commoner in the backg
 - **Give all of a collection's lines in one call.** Each call adds `token_count` more tokens, so adding its single words and its pairs separately halves every rate.
 - **List a phrase's parts along with it.** What a table doesn't list is taken not to occur. With a line for "last year" alone, "last" and "year" look very unusual.
 
-`folding.english_plurals` goes by spelling, apart from a few common words. It misses irregular plurals, those of two-letter words ("ads"), and most of those of nouns that end in -u or a single s ("emus", "irises"), though not in -us ("viruses"). It takes the apostrophes ' and ’ for the same, anywhere in a word, which `folding.ignore_case` doesn't.
+`folding.english_plurals` goes by spelling, apart from a few common words. It misses irregular plurals, those of two-letter words ("ads"), and most of those of nouns that end in -u or a single s ("emus", "irises"), though not in -us ("viruses"). It also merges some different words, such as "Julie" and "July", or "FTPS" and "FTP", though it keeps "HTTPS" and "HTTP" apart. If that matters, give a `fold` of your own. `english_plurals` takes the apostrophes ' and ’ for the same, anywhere in a word, which `folding.ignore_case` doesn't.
 
 ## How phrases are picked
 1. **Proposing.** A single word or a run of words has to occur `min_count` times, and at a higher rate than in the background. Unless it's a name, it can't be longer than `max_words`, and wherever it's cut in two, its halves have to meet more often than chance suggests (Dunning's likelihood ratio, at the 5% level).
@@ -131,7 +131,7 @@ demo/main.stet compares English text files, and has a tokenizer and stop words t
     stet build demo/main.stet -o tmp/demo
     tmp/demo README.md --background NOTES.md --limit 5
 
-It splits a text at whitespace, and makes a token of the punctuation at either end of a word. Inside a word, it does so if a run of punctuation has an em dash, two hyphens together, or a round, square or curly bracket. So "well-kept", "user's" and "Node.js" stay whole.
+It splits a text at whitespace, and makes a token of the punctuation at either end of a word. Inside a word, it does so if a run of punctuation has an em dash, two hyphens together, or a round, square or curly bracket. So "well-kept", "user's" and "Node.js" stay whole. A word keeps a `++` or `#` that directly follows its last letter, as "C++" and "C#" do, in files, names and queries alike.
 
 With `--query TEXT`, each file is a result, and it prints each related search and how many of the results it leads to, as in `heat pump grants (2 of 5)`.
 

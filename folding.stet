@@ -25,6 +25,7 @@ table known_singular(word: Str) -> Str? {
   "bias" or "biases"     => "bias"
   "canvas" or "canvases" => "canvas"
   "gases"                => "gas"
+  "https"                => "https"
   "lens" or "lenses"     => "lens"
   "news"                 => "news"
   "bureaus"              => "bureau"

@@ -31,7 +31,7 @@ Arguments is cli.Cli {
 }
 
 // Splits at whitespace. Punctuation becomes a token of its own, so that it can end a phrase, unless
-// it joins two parts of a word.
+// it joins two parts of a word or ends one such as "C++".
 fn tokenize(text: Str) -> List<Text> {
   var tokens = List<Text>()
   for piece in unicode.split_where(text, is_gap) {
@@ -46,8 +46,12 @@ fn tokenize(text: Str) -> List<Text> {
         continue
       }
 
-      if not word.is_empty() { tokens.push(replace(edit word, "")) }
-      if not marks.is_empty() { tokens.push(marks) }
+      ending = kept_ending(part, marks)
+      for token in [word + ending, Text(marks.trim_prefix(ending))] {
+        if not token.is_empty() { tokens.push(token) }
+      }
+
+      word.clear()
     }
   }
 
@@ -58,6 +62,19 @@ fn tokenize(text: Str) -> List<Text> {
 fn separates_words(marks: Str) -> Bool {
   marks.contains("--") or marks.chars.any(c => c is '—' | '(' | ')' | '[' | ']' | '{' | '}')
 }
+
+// Returns the "++" or "#" that the marks begin with, if it directly follows a letter, or else "".
+fn kept_ending(word: Str, marks: Str) -> Str {
+  ending = if marks.starts_with("#") { "#" } else { "++" }
+  if not marks.starts_with(ending) { return "" }
+
+  (_, after_letter) = unicode.split_suffix_where(word, c => not unicode.is_letter(c))
+  is_last = after_letter.size < word.size and after_letter.chars.all(c => is_accent(c))
+  if is_last { ending } else { "" }
+}
+
+// An accent that's typed as its own character belongs to the letter before it.
+fn is_accent(c: Char) -> Bool { unicode.category(c) is :nonspacing_mark | :spacing_mark }
 
 // A control code or a byte-order mark counts as whitespace, since it's no part of a word.
 fn is_gap(c: Char) -> Bool { c.is_space() or c.is_unsafe_to_print() or c == '\u{feff}' }
