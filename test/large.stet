@@ -51,6 +51,7 @@ fn main() {
 
   check_links(extractor, edit rng)
   check_names(edit rng)
+  check_cuts()
 }
 
 // Ten links should take at most about twice as long as the ten phrases that are timed before them.
@@ -105,6 +106,24 @@ fn check_names(edit rng: random.Rng) {
 
   // No one name accounts for the words that they all begin with.
   check("the names' beginning", found.any(phrase => phrase.text() == "w1 w1"))
+}
+
+// A repeated passage has no boundaries, so runs cut each name in it.
+fn check_cuts() {
+  passage: List<Text> = List.filled_by(4_000, at => "w{at}")
+  copies = List.filled(250, passage)
+  _ = timed("copies of a passage", () => Extractor.new([], max_words: 3).extract(copies))
+
+  // The names either stand a word apart, or each share all but one word with the next.
+  for (size, step) in [(3, 4), (5, 1)] {
+    names = List.filled_by(1_000, n => copy passage[n * step + 1..][..size])
+    extractor = Extractor.new([], max_words: 3, names: names)
+    found = timed("with a thousand names of {size} words in it", () => {
+      extractor.extract(copies, Options { limit: 1 << 40 })
+    })
+
+    check("the whole names", names.all(name => found.any(phrase => phrase.words == name)))
+  }
 }
 
 // Returns the phrases of more than four words, sorted. Each has to occur `count` times.
