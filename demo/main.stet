@@ -35,23 +35,20 @@ Arguments is cli.Cli {
 fn tokenize(text: Str) -> List<Text> {
   var tokens = List<Text>()
   for piece in unicode.split_where(text, is_gap) {
-    var word = "", rest = piece
+    var start = 0, rest = piece
     while not rest.is_empty() {
       (part, after) = unicode.split_prefix_where(rest, c => not unicode.is_punctuation_or_symbol(c))
       (marks, next) = unicode.split_prefix_where(after, unicode.is_punctuation_or_symbol)
-      word.add(part)
       rest = next
-      if not word.is_empty() and not rest.is_empty() and not separates_words(marks) {
-        word.add(marks)
-        continue
-      }
+      if not part.is_empty() and not rest.is_empty() and not separates_words(marks) { continue }
 
-      ending = kept_ending(part, marks)
-      for token in [word + ending, Text(marks.trim_prefix(ending))] {
+      word_end = piece.size - after.size + kept_ending(part, marks).size
+      marks_end = piece.size - rest.size
+      for token in [piece[start..word_end], piece[word_end..marks_end]] {
         if not token.is_empty() { tokens.push(token) }
       }
 
-      word.clear()
+      start = marks_end
     }
   }
 
