@@ -87,7 +87,7 @@ GNU Lesser General Public License
 - **It gets no bonus.** It has to occur `min_count` times, and at a higher rate than in the background. It's discounted, scored and ranked like any other phrase of its length, and can be a related search. Background documents are searched for each name, but a table has to list it.
 - **A name with no words, or with a boundary in it, is ignored,** with no error. So if "of" is a boundary, "Bank of England" is ignored.
 
-A thousand names add little to the time for a million tokens of ordinary text. A text that's made of nothing but names took up to 1.7 times as long as with none given, or 2 to 5 times with a `max_words` of 1, and adding it to the background took a few times as long. Time also grows with a name's length if it overlaps itself, as "la la la" does, and with the square of its length in any case: one of 100,000 words adds about a second.
+A thousand names add little to the time for a million tokens of ordinary text. A text that's made of nothing but names took up to 3 times as long as with none given, or 2 to 5 times with a `max_words` of 1, and adding it to the background took a few times as long. Names that overlap each other cost more: where each of a thousand 20-word names shared 19 words with the next, it took 17 times as long, or 1.6 s. Time also grows with a name's length if it overlaps itself, as "la la la" does, and with the square of its length in any case: one of 100,000 words adds about a second.
 
 ## Related searches
 The list above makes poor links, since the query itself comes first and many phrases lead to the same results. Give `related_searches` the results, one document each, and the query's tokens.
@@ -184,4 +184,4 @@ These are tested by examples, and against a plain model on random texts:
 - Which form is shown, of several that are equally common.
 - The order that links are picked in, and that a smaller `limit` gives the start of the same links.
 
-Plurals are tested with every pair of last letters. The rest of folding, the defaults, the error that a refused table gives and the demo are tested by examples. test/large.stet runs a million tokens against a background of five million, for phrases and for links, and another million with a thousand names. It prints the times without checking them. slow/importer.sh adds the package to a new program, and runs each example above. It proves and releases those on an empty cache, and a program for each call too.
+Plurals are tested with every pair of last letters. The rest of folding, the defaults, the error that a refused table gives and the demo are tested by examples. test/large.stet runs a million tokens against a background of five million, for phrases and for links, and other millions with a thousand names. It prints the times without checking them. slow/importer.sh adds the package to a new program, and runs each example above. It proves and releases those on an empty cache, and a program for each call too.

@@ -236,6 +236,7 @@ pub fn Extractor.extract(
       any phrase in phrases { shows(documents, phrase, choice.run) }
     }
   } by {
+    // There are as many different indexes as choices.
     all_are_shown(documents, chosen, best, phrases)
   }
 

@@ -45,12 +45,6 @@ fn cuts_any(cover: Cover, named: [Run], run: Run) -> Bool {
   claim result == any name in named { always_cuts(run, name) }
 
   touched = list_touched(cover, run.places[0], run.terms.size)
-  prove every index, name in named {
-    if always_cuts(run, name) { touched.has(index) }
-  } by {
-    cut_name_is_touched(cover, run, name, index)
-  }
-
   touched.any(index => cuts_everywhere(run, named[index]))
 }
 

@@ -54,6 +54,8 @@ pub fn choose(
     }
 
     invariant marks_choices(cover, chosen) and has_same_shape(text, cover) and has_no_repeats(cover)
+
+    // A choice's discount depends only on those before it.
     invariant are_discounted(chosen)
 
     if not names.has(run.terms) and is_overlapped(cover, run) {
@@ -71,6 +73,8 @@ pub fn choose(
 
     // A run that's chosen accounts for itself.
     prove overlaps_all(run.places, run.terms.size, run.places, run.terms.size)
+
+    // It covers itself too, so a name that's chosen is kept whole.
     prove covers_all(run, run)
     chosen.push(Choice { run, standalone })
   }
@@ -150,6 +154,7 @@ fn most_covered(cover: Cover, run: Run) -> i128 {
     }
   }
 
+  // The invariants are about lookups, and the result is about the map's values.
   prove every choice, count in covered { (covered.get(choice) else 0) == count }
   covered.values().max() else 0
 }

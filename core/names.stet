@@ -88,8 +88,7 @@ pub fn Names.among(self, known: [Text], found: [Run]) -> Set<List<Term>> {
   claim @are_among(known, found, result)
 
   var named = Set<List<Term>>()
-  for at, run in found {
-    invariant @are_among(known, found[..at], named)
+  for run in found {
     invariant every terms in named { @is_name(known, terms) }
 
     if @includes(known, run.terms) { named.add(run.terms) }

@@ -19,7 +19,7 @@ proof fn cuts_agree(
 
   spelling_matches(extractor, documents, selection, run, words, min_count)
 
-  // A name that the run cuts is spelled by its keys' tokens at its first place.
+  // A name that the run cuts is spelled by the tokens at its first place.
   prove every name in selection.proposed {
     if not selection.named.has(run.terms)
         and selection.named.has(name.terms)
@@ -68,8 +68,6 @@ proof fn first_form_spells(
   require extractor.encodes(documents, keys, text), runs.is_exact(text, run), run.places.size >= 1
 
   claim extractor.spells(keys, run.terms, first_form(documents, run))
-
-  prove runs.occurs_at(text, run.terms, run.places[0])
 }
 
 proof fn always_cuts_agrees(

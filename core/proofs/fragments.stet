@@ -85,19 +85,6 @@ spec fn marks_each(cover: Cover, marked: [Run]) -> Bool {
     }
 }
 
-proof fn cut_name_is_touched(cover: Cover, run: Run, name: Run, index: Int) {
-  require is_marked(cover, name, index), run.places.size >= 1, always_cuts(run, name)
-
-  claim touches(cover, run.places[0], run.terms.size, index)
-
-  place = run.places[0]
-  prove every other in name.places {
-    if cuts(place, run.terms.size, other, name.terms.size) {
-      is_covered(cover, place.document, max(place.start, other.start), index)
-    }
-  }
-}
-
 spec fn marked_between(cover: Cover, document: Int, from: Int, to: Int, choice: Int) -> Int {
   range_list(from, to).count(at => is_covered(cover, document, at, choice))
 }
@@ -145,7 +132,6 @@ proof fn marks_give_the_discount(
   prove every index, choice in chosen {
     words_marked(cover, run.places, words, index) == words_covered(choice.run, run.places, words)
   } by {
-    if choice.run.terms.size == 1 { single_words_are_apart(text, choice.run, run) }
     marks_are_counted(cover, index, choice.run, run.places, words)
   }
 
@@ -156,13 +142,6 @@ proof fn marks_give_the_discount(
   }
 }
 
-proof fn single_words_are_apart(text: [List<Term?>], a: Run, b: Run) {
-  require runs.is_exact(text, a), runs.is_exact(text, b)
-  require a.terms.size == 1, b.terms.size == 1, a.terms != b.terms
-
-  claim every place in b.places { not lies_over(a, place.document, place.start) }
-}
-
 proof fn marks_are_counted(cover: Cover, index: Int, run: Run, places: [Place], words: Int) {
   require every place in places {
     every at in place.start..place.start + words {
@@ -171,22 +150,12 @@ proof fn marks_are_counted(cover: Cover, index: Int, run: Run, places: [Place], 
   }
 
   claim words_marked(cover, places, words, index) == words_covered(run, places, words)
-
-  prove every place in places {
-    marked_between(cover, place.document, place.start, place.start + words, index)
-      == range_list(place.start, place.start + words)
-        .count(at => lies_over(run, place.document, at))
-  }
 }
 
 proof fn nothing_is_marked(cover: Cover, index: Int, places: [Place], words: Int) {
   require every place in places { not touches(cover, place, words, index) }
 
   claim words_marked(cover, places, words, index) == 0
-
-  prove every place in places {
-    marked_between(cover, place.document, place.start, place.start + words, index) == 0
-  }
 }
 
 // A run has no words left just when a choice covers all of it, as one does that it's a fragment of.
@@ -213,12 +182,6 @@ proof fn discount_tells_what_is_covered(chosen: [Choice], run: Run, standalone: 
   } by {
     prove every place in run.places { lies_over(other.run, place.document, place.start) }
   }
-
-  prove every other in chosen {
-    if is_fragment(run.places, run.terms.size, other.run.places, other.run.terms.size) {
-      covers_all(other.run, run)
-    }
-  }
 }
 
 spec fn covers_one(run: Run, place: Place, words: Int) -> Bool {
@@ -239,8 +202,6 @@ proof fn covered_words_are_bounded(run: Run, places: [Place], words: Int) {
     (others, last) = (places[..places.size - 1], places[places.size - 1])
     covered_words_are_bounded(run, others, words)
     one_is_counted(run, last, words)
-    prove words_covered(run, places, words)
-      == words_covered(run, others, words) + words_covered(run, [last], words)
   }
 }
 
@@ -252,8 +213,6 @@ proof fn one_is_counted(run: Run, place: Place, words: Int) {
 
   tokens = range_list(place.start, place.start + words)
   prove every at in place.start..place.start + words { tokens[at - place.start] == at }
-  prove (tokens.count(at => lies_over(run, place.document, at)) == words)
-    == every at in tokens { lies_over(run, place.document, at) }
 }
 
 pub spec fn has_overlap(run: Run, chosen: [Choice]) -> Bool {
@@ -290,12 +249,4 @@ proof fn cover_overlaps_cut(outer: Run, name: Run, run: Run) {
   require covers_all(outer, name), always_cuts(run, name)
 
   claim overlaps_all(outer.places, outer.terms.size, run.places, run.terms.size)
-
-  prove every place in run.places {
-    every other in name.places {
-      if cuts(place, run.terms.size, other, name.terms.size) {
-        lies_over(outer, place.document, max(place.start, other.start))
-      }
-    }
-  }
 }

@@ -268,6 +268,7 @@ proof fn candidate_is_offered(
       link.results == candidate.results or extractor.add_the_same(query, link.phrase.words, words)
     }
   } by {
+    // Each candidate describes its own words.
     repeats_match(
       extractor,
       documents,

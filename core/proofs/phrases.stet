@@ -414,7 +414,6 @@ proof fn qualifying_words_were_proposed(
   terms = extractor.terms_of(keys, words)
   words_have_terms(extractor, documents, keys, selection.text, words)
   candidate_qualifies(extractor, documents, keys, selection.text, terms, words, min_count)
-  prove runs.lists(selection.proposed, terms)
 }
 
 proof fn none_is_missed(
