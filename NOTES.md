@@ -1,7 +1,7 @@
 # Notes
 
 ## Open questions about the spec
-None.
+- Should "about twice as long" for a thousand names also hold for a text of nothing but names that overlap each other? Each such name is now kept and discounted word by word, which can take far longer. README.md has the times.
 
 ## Rules that must always hold
 The *ordinary list* is what `extract` gives. A *link* is a related search. A *name* is a phrase that I gave when I made the extractor, in any variant.

@@ -174,7 +174,7 @@ The test against chance is only partly proved. Wherever a run that passes it is 
 
 **Of the package's code:** every loop ends, and no index or arithmetic can fail, with one exception. The background's count of tokens is checked at run time, and would overflow at 2^63, after centuries of adding documents. That's the one unproved guard that `stet add` reports. This doesn't cover running out of memory, Stet's own libraries, or a `fold` of yours that panics or never returns. The package has no call of `panic`, but no proof would stop one from being added.
 
-The claims are proved here with the package's own folds. Your program's `stet prove` proves again those that rule out panics, with your fold, which takes about 20 s the first time. It needs nothing from the cache that `stet add` used, and nor does `stet release`.
+The claims are proved here with the package's own folds. Your program's `stet prove` proves again those that rule out panics, with your fold, which takes about 30 s the first time. It needs nothing from the cache that `stet add` used, and nor does `stet release`.
 
 ## What's only tested
 These are tested by examples, and against a plain model on random texts:
@@ -184,4 +184,4 @@ These are tested by examples, and against a plain model on random texts:
 - Which form is shown, of several that are equally common.
 - The order that links are picked in, and that a smaller `limit` gives the start of the same links.
 
-Plurals are tested with every pair of last letters. The rest of folding, the defaults, the error that a refused table gives and the demo are tested by examples. test/large.stet runs a million tokens against a background of five million, for phrases and for links, and other millions with a thousand names. It prints the times without checking them. slow/importer.sh adds the package to a new program, and runs each example above. It proves and releases those on an empty cache, and a program for each call too.
+Plurals are tested with every pair of last letters, apostrophes with random words, and the demo's tokens with every short run of common punctuation. The rest of folding and of the demo, the defaults and the error that a refused table gives are tested by examples. test/large.stet runs a million tokens against a background of five million, for phrases and for links, and other millions with a thousand names. It prints the times without checking them. slow/importer.sh adds the package to a new program, and runs each example above. It proves and releases those on an empty cache, and a program for each call too.

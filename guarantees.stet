@@ -125,8 +125,8 @@ pub spec fn Extractor.exceeds_chance(self, documents: [List<Text>], words: [Text
   }
 }
 
-// One of the phrases overlaps every occurrence of the words, or covers them all if they're a name.
-// Unless the words cut a name, one that does so is also no shorter or rarer.
+// One of the phrases overlaps every occurrence of the words. If they're a name, one covers them
+// all. Unless they cut a name, one accounts for them.
 pub spec fn Extractor.is_listed_or_hidden(
   self,
   documents: [List<Text>],
