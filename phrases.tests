@@ -135,6 +135,32 @@ test "in one document, a phrase that's all through it outranks one that's bunche
   ]) == ["tide", "sun"]
 }
 
+fn scored(extractor: Extractor, text: Str) -> List<Text> {
+  extractor.extract([tokens(text)]).map(phrase => "{phrase.text()} {phrase.score.to_fixed(3)}")
+}
+
+test "a document is a ring, so its two ends count as close" {
+  // The scores are √1.4 and √1.2.
+  expect scored(
+    Extractor.new(["."], folding.english_plurals),
+    "boiler . tent . tent . . . . boiler",
+  ) == ["tent 1.183", "boiler 1.095"]
+}
+
+test "each table is another collection, so splitting one lowers its rates" {
+  (sun, wind) = (Count { words: ["sun"], count: 30 }, Count { words: ["wind"], count: 5 })
+  text = "sun . sun . . . . . . ."
+
+  var one = Extractor.new(["."], folding.english_plurals)
+  one.add_background_counts([sun, wind], 100)
+  expect scored(one, text).is_empty()
+
+  var two = Extractor.new(["."], folding.english_plurals)
+  two.add_background_counts([sun], 100)
+  two.add_background_counts([wind], 100)
+  expect scored(two, text) == ["sun 0.336"]
+}
+
 test "with only single words in the background, a phrase of common words ranks lower" {
   var extractor = Extractor.new(stop_words)
   common = ["last", "year"].map(word => Count { words: [word], count: 5_000 })
@@ -175,6 +201,11 @@ test "by default, a list has ten phrases of up to four words, and only case is f
   expect listed(extractor, [eleven, eleven]) == tokens("a b c d e f g h i j")
   expect listed(extractor, ["a b c d e", "a b c d e"]) == ["a b c d", "e"]
   expect listed(extractor, ["Pump . pump . pumps . pumps"]) == ["Pump", "pumps"]
+}
+
+test "by default, a straight apostrophe doesn't match a curly one" {
+  found = Extractor.new(["."]).extract(documents(["O'Reilly books", "O’Reilly books"]))
+  expect found.map(phrase => (phrase.text(), phrase.count(), phrase.score)) == [("books", 2, 2.0)]
 }
 
 test "the largest settings work" {

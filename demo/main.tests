@@ -130,6 +130,34 @@ test "HTTPS isn't the plural of HTTP" {
   ) == "    2.00  HTTPS (2 times)\n"
 }
 
+test "plurals go by spelling, so Julie is counted as July" {
+  expect printed(
+    ["a", "b", "c"],
+    [("a", "Julie resigned."), ("b", "Sales fell in July."), ("c", "July was hot.")],
+  ) == "    3.00  July (3 times)\n"
+}
+
+test "a phrase runs across a blank line" {
+  text = "Installation\n\nDownload the file."
+  expect printed(["a", "b"], [("a", text), ("b", text)])
+    == "    2.00  Installation Download (2 times)\n    2.00  file (2 times)\n"
+}
+
+test "a name is ignored if one of its words folds with a stop word, as Doe does" {
+  name = "John Doe Memorial Hospital Trust"
+  files = [("a", name), ("b", name)]
+  expected = "    2.00  Memorial Hospital Trust (2 times)\n    2.00  John (2 times)\n"
+  expect printed(["a", "b"], files) == expected
+  expect printed(["a", "b", "--name", name], files) == expected
+}
+
+test "a search splits a query's operator from its word" {
+  expect printed(
+    ["a", "b", "c", "--query", "laptops -refurbished"],
+    [("a", "laptops sleeve"), ("b", "laptops sleeve"), ("c", "laptops")],
+  ) == "laptops - refurbished sleeve (2 of 3)\n"
+}
+
 expect tokenize("(A well-kept\n user's) guide... —")
   == ["(", "A", "well-kept", "user's", ")", "guide", "...", "—"]
 

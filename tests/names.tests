@@ -98,6 +98,26 @@ test "a long name is listed if only its parts are common in the background" {
   expect texts(extractor.extract(split(licenses))) == [lgpl]
 }
 
+test "a table that lists a long name's parts, but not the name, makes it look rare" {
+  words = tokens(lgpl)
+  var counts = List<Count>()
+  for size in 1..=4 {
+    for start in 0..=words.size - size {
+      counts.push(Count { words: words[start..start + size], count: 150 })
+    }
+  }
+
+  expect counts.size == 14
+
+  text = List.filled(2, words + List<Text>.filled(45, "."))
+  var plain = new_extractor([]), named = new_extractor([lgpl])
+  plain.add_background_counts(counts, 1_000)
+  named.add_background_counts(counts, 1_000)
+  expect plain.extract(text).is_empty()
+  expect named.extract(text).map(phrase => "{phrase.text()} {phrase.score.to_fixed(3)}")
+    == ["{lgpl} 7.152"]
+}
+
 test "a name's parts keep to max_words, unless they're names too" {
   text = "a b c d e f | a b c d e f | a b c d e | a b c d e"
   expect texts(found(text, ["a b c d e f"])) == ["a b c d e f", "a b c d", "e"]
@@ -117,6 +137,15 @@ test "a run that cuts a name wherever it occurs is left out" {
   text = "{yesterday} | {yesterday}"
   expect scores(found(text, [exchange])) == "{exchange} 2, Yesterday 2, closed 2"
   expect texts(found(text, [])) == ["Yesterday New York Stock", "Exchange closed"]
+}
+
+test "a related search doesn't cut a name either" {
+  results = split("{yesterday} | {yesterday} | boiler")
+  named = new_extractor([exchange]).related_searches(results, ["stock"])
+  expect named.map(link => "{link.search.join(" ")} {link.results}") == ["{exchange} [0, 1]"]
+
+  plain = new_extractor([]).related_searches(results, ["stock"])
+  expect plain.map(link => link.search.join(" ")) == ["Yesterday New York Stock"]
 }
 
 test "a run that only sometimes cuts a name is listed, and discounts it" {
