@@ -1,85 +1,0 @@
-// Shows that a run cuts a name just when its words do.
-
-part of phrases
-
-proof fn cuts_agree(
-  extractor: Extractor,
-  documents: [List<Text>],
-  selection: Selection,
-  run: Run,
-  words: [Text],
-  min_count: Int,
-) {
-  spec run_cuts = fragments.cuts_a_name(selection.proposed, selection.named, run)
-
-  require extractor.has_selected(documents, selection, min_count), selection.proposed.has(run)
-  require extractor.spells(selection.keys, run.terms, words)
-
-  claim extractor.cuts_a_name(documents, words, min_count) == run_cuts
-
-  spelling_matches(extractor, documents, selection, run, words, min_count)
-
-  // A name that the run cuts is spelled by the tokens at its first place.
-  prove every name in selection.proposed {
-    if not selection.named.has(run.terms)
-        and selection.named.has(name.terms)
-        and fragments.always_cuts(run, name) {
-      extractor.cuts_a_name(documents, words, min_count)
-    }
-  } by {
-    form = first_form(documents, name)
-    first_form_spells(extractor, documents, selection.keys, selection.text, name)
-    spelling_matches(extractor, documents, selection, name, form, min_count)
-    always_cuts_agrees(extractor, documents, run, words, name, form)
-  }
-
-  // A name that the words cut was proposed.
-  prove every form: List<Text> {
-    if not extractor.is_name(words)
-        and extractor.is_name(form)
-        and extractor.qualifies(documents, form, min_count)
-        and extractor.always_cuts(documents, words, form) {
-      run_cuts
-    }
-  } by {
-    qualifying_words_were_proposed(extractor, documents, selection, form, min_count)
-    prove every name in selection.proposed {
-      if extractor.spells(selection.keys, name.terms, form) { run_cuts }
-    } by {
-      spelling_matches(extractor, documents, selection, name, form, min_count)
-      always_cuts_agrees(extractor, documents, run, words, name, form)
-    }
-  }
-}
-
-spec fn first_form(documents: [List<Text>], run: Run) -> [Text] {
-  place = run.places.first() else return []
-  if not fits(documents, place, run.terms.size) { return [] }
-  documents[place.document][place.start..place.start + run.terms.size]
-}
-
-proof fn first_form_spells(
-  extractor: Extractor,
-  documents: [List<Text>],
-  keys: [Text],
-  text: [List<Term?>],
-  run: Run,
-) {
-  require extractor.encodes(documents, keys, text), runs.is_exact(text, run), run.places.size >= 1
-
-  claim extractor.spells(keys, run.terms, first_form(documents, run))
-}
-
-proof fn always_cuts_agrees(
-  extractor: Extractor,
-  documents: [List<Text>],
-  run: Run,
-  words: [Text],
-  name: Run,
-  form: [Text],
-) {
-  require words.size == run.terms.size, extractor.has_exact_places(documents, words, run.places)
-  require form.size == name.terms.size, extractor.has_exact_places(documents, form, name.places)
-
-  claim extractor.always_cuts(documents, words, form) == fragments.always_cuts(run, name)
-}
