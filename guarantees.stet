@@ -231,6 +231,17 @@ pub spec fn Extractor.times_in_all(self, documents: [List<Text>], words: [Text])
 
 pub spec fn size_of(documents: [List<Text>]) -> Int { documents.sum(tokens => tokens.size) }
 
+// No phrase appears only inside a longer one of the others.
+pub spec fn has_no_fragments(phrases: [Phrase]) -> Bool {
+  every phrase in phrases {
+    every other in phrases {
+      not fragments.is_fragment(
+        phrase.occurrences, phrase.words.size, other.occurrences, other.words.size,
+      )
+    }
+  }
+}
+
 // One phrase has the higher score, or else it's longer, or else commoner, or else earlier.
 pub spec fn is_better(a: Phrase, b: Phrase) -> Bool {
   if a.score != b.score { return a.score > b.score }

@@ -151,43 +151,41 @@ pub fn Extractor.extract(
   documents: [List<Text>],
   options: Options = Options {},
 ) -> List<Phrase> {
-  claim result.size <= options.limit
-  claim every phrase in result {
-    phrase.words.size >= 1 and phrase.count() >= options.min_count
-  }
-
-  claim every phrase in result { phrase.words.size <= @max_words or @is_name(phrase.words) }
-
+  // A phrase is in the text word for word, and has no boundary in it.
   claim every phrase in result { is_verbatim(documents, phrase.words, phrase.occurrences) }
-  claim every phrase in result { is_commonest(documents, phrase.words, phrase.occurrences) }
   claim every phrase in result {
     every word in phrase.words { not @is_boundary(word) }
   }
 
+  // Variants are listed once, under the form that's written most often.
+  claim result.all_distinct(phrase => @keys_of(phrase.words))
+  claim every phrase in result { is_commonest(documents, phrase.words, phrase.occurrences) }
+
+  // A phrase's positions and count are exact.
   claim every phrase in result {
     @has_exact_places(documents, phrase.words, phrase.occurrences)
   }
 
-  claim every phrase in result {
-    every other in result {
-      not fragments.is_fragment(
-        phrase.occurrences, phrase.words.size, other.occurrences, other.words.size,
-      )
-    }
-  }
+  claim every phrase in result { phrase.count() == @times_in_all(documents, phrase.words) }
 
+  // Each phrase qualifies. So it's common enough, and is rarer in the background.
+  claim every phrase in result { @qualifies(documents, phrase.words, options.min_count) }
   claim every phrase in result {
-    phrase.count() == @times_in_all(documents, phrase.words)
-      and @qualifies(documents, phrase.words, options.min_count)
+    phrase.words.size >= 1 and phrase.count() >= options.min_count
   }
 
   claim every phrase in result { @is_rarer_in_background(documents, phrase.words) }
+
+  // Only a name can be longer than max_words, or be listed without exceeding chance.
+  claim every phrase in result { phrase.words.size <= @max_words or @is_name(phrase.words) }
   claim every phrase in result {
     @is_name(phrase.words) or @exceeds_chance(documents, phrase.words)
   } by {
     qualifying_exceeds_chance(self, documents, phrase.words, options.min_count)
   }
 
+  // No phrase appears only inside a longer one, or always cuts a name.
+  claim has_no_fragments(result)
   claim every phrase in result { not @cuts_a_name(documents, phrase.words, options.min_count) }
 
   // Nothing that qualifies is missed, unless the list is full.
@@ -199,8 +197,9 @@ pub fn Extractor.extract(
     }
   }
 
-  claim result.all_distinct(phrase => @keys_of(phrase.words))
+  // The best phrases come first, and the list keeps to the limit.
   claim result.sorted((a, b) => is_better(a, b))
+  claim result.size <= options.limit
 
   // The limit has no part in choosing or ranking. limit_only_cuts_short follows from this.
   spec all = @select(documents, options.min_count)
@@ -213,54 +212,13 @@ pub fn Extractor.extract(
       and identical(phrase.score, all.scores[order[at]])
   }
 
-  selection = @select(documents, options.min_count)
-  (chosen, scores) = (selection.chosen, selection.scores)
-  spec keys = selection.keys
-  spec text = selection.text
-
   // Equal scores stay in the order they were chosen in: longest, then commonest, then earliest.
-  best = scoring.rank(scores).first_items(options.limit)
-  phrases = show(documents, chosen, scores, best)
-  prove every at, phrase in phrases {
-    @stands_for(documents, keys, phrase.words, chosen[best[at]].run)
-      and phrase.count() == @times_in_all(documents, phrase.words)
-      and @qualifies(documents, phrase.words, options.min_count)
-  } by {
-    run = chosen[best[at]].run
-    form_stands_for_its_run(self, documents, keys, text, run, phrase.words)
-    candidate_qualifies(self, documents, keys, text, run.terms, phrase.words, options.min_count)
-  }
+  selection = @select(documents, options.min_count)
+  best = scoring.rank(selection.scores).first_items(options.limit)
+  phrases = show(documents, selection.chosen, selection.scores, best)
 
-  // A list that isn't full shows every choice, which is why nothing is missed.
-  prove if phrases.size < options.limit {
-    every choice in chosen {
-      any phrase in phrases { shows(documents, phrase, choice.run) }
-    }
-  } by {
-    // There are as many different indexes as choices.
-    all_are_shown(documents, chosen, best, phrases)
-  }
-
-  prove every words: List<Text> {
-    if phrases.size < options.limit and @qualifies(documents, words, options.min_count) {
-      @is_listed_or_hidden(documents, phrases, words, options.min_count)
-    }
-  } by {
-    none_is_missed(self, documents, selection, phrases, words, options.min_count)
-  }
-
-  prove every at, phrase in phrases {
-    not @cuts_a_name(documents, phrase.words, options.min_count)
-  } by {
-    cuts_agree(self, documents, selection, chosen[best[at]].run, phrase.words, options.min_count)
-  }
-
-  prove every j in 0..phrases.size {
-    every i in 0..j { @keys_of(phrases[i].words) != @keys_of(phrases[j].words) }
-  } by {
-    lexicon.keys_tell_terms_apart(keys, chosen[best[i]].run.terms, chosen[best[j]].run.terms)
-  }
-
+  proof shown_phrases_are_fit(self, documents, selection, best, phrases, options.min_count)
+  proof whole_list_misses_none(self, documents, selection, best, phrases, options.min_count)
   phrases
 }
 

@@ -3,6 +3,38 @@
 
 part of phrases
 
+// A list that the limit didn't cut short shows every choice, which is why nothing is missed.
+proof fn whole_list_misses_none(
+  extractor: Extractor,
+  documents: [List<Text>],
+  selection: Selection,
+  best: [Int],
+  phrases: [Phrase],
+  min_count: Int,
+) {
+  require extractor.has_selected(documents, selection, min_count)
+  require show_choices(documents, phrases, selection.chosen, best)
+
+  claim if phrases.size == selection.chosen.size {
+    every words: List<Text> {
+      if extractor.qualifies(documents, words, min_count) {
+        extractor.is_listed_or_hidden(documents, phrases, words, min_count)
+      }
+    }
+  }
+
+  if phrases.size == selection.chosen.size {
+    all_are_shown(documents, selection.chosen, best, phrases)
+    prove every words: List<Text> {
+      if extractor.qualifies(documents, words, min_count) {
+        extractor.is_listed_or_hidden(documents, phrases, words, min_count)
+      }
+    } by {
+      none_is_missed(extractor, documents, selection, phrases, words, min_count)
+    }
+  }
+}
+
 proof fn none_is_missed(
   extractor: Extractor,
   documents: [List<Text>],
@@ -60,15 +92,13 @@ proof fn words_are_accounted_for(
 }
 
 proof fn all_are_shown(documents: [List<Text>], chosen: [Choice], best: [Int], phrases: [Phrase]) {
-  require best.size == chosen.size, phrases.size == best.size, best.all_distinct(index => index)
-  require every at, index in best {
-    0 <= index < chosen.size and shows(documents, phrases[at], chosen[index].run)
-  }
+  require show_choices(documents, phrases, chosen, best), best.size == chosen.size
 
   claim every choice in chosen {
     any phrase in phrases { shows(documents, phrase, choice.run) }
   }
 
+  // There are as many different indexes as choices.
   pigeonhole_in_range(best, index => index, 0, chosen.size)
 }
 

@@ -2,6 +2,118 @@
 
 part of phrases
 
+// Each phrase shows the choice at its index, and no two show the same one.
+spec fn show_choices(
+  documents: [List<Text>],
+  phrases: [Phrase],
+  chosen: [Choice],
+  indexes: [Int],
+) -> Bool {
+  phrases.size == indexes.size
+    and indexes.all_distinct(index => index)
+    and every at, index in indexes {
+      0 <= index < chosen.size and shows(documents, phrases[at], chosen[index].run)
+    }
+}
+
+// The words have the run's terms and places. They qualify, and don't always cut a name.
+spec fn Extractor.is_fit_to_list(
+  self,
+  documents: [List<Text>],
+  keys: [Text],
+  words: [Text],
+  run: Run,
+  min_count: Int,
+) -> Bool {
+  @stands_for(documents, keys, words, run)
+    and run.places.size == @times_in_all(documents, words)
+    and @qualifies(documents, words, min_count)
+    and not @cuts_a_name(documents, words, min_count)
+}
+
+// What's known of a chosen run holds for the words that are shown for it.
+proof fn shown_phrase_is_fit(
+  extractor: Extractor,
+  documents: [List<Text>],
+  selection: Selection,
+  run: Run,
+  phrase: Phrase,
+  min_count: Int,
+) {
+  require extractor.has_selected(documents, selection, min_count), shows(documents, phrase, run)
+  require any choice in selection.chosen { choice.run == run }
+
+  claim extractor.is_fit_to_list(documents, selection.keys, phrase.words, run, min_count)
+
+  form_stands_for_its_run(extractor, documents, selection.keys, selection.text, run, phrase.words)
+  spelling_matches(extractor, documents, selection, run, phrase.words, min_count)
+  cuts_agree(extractor, documents, selection, run, phrase.words, min_count)
+}
+
+// The words of each phrase are fit to list, and no two phrases are variants.
+spec fn Extractor.are_fit_to_list(
+  self,
+  documents: [List<Text>],
+  selection: Selection,
+  best: [Int],
+  phrases: [Phrase],
+  min_count: Int,
+) -> Bool {
+  phrases.size == best.size
+    and (every at, phrase in phrases {
+      0 <= best[at] < selection.chosen.size
+        and @is_fit_to_list(
+          documents,
+          selection.keys,
+          phrase.words,
+          selection.chosen[best[at]].run,
+          min_count,
+        )
+    })
+    and every j in 0..phrases.size {
+      every i in 0..j { @keys_of(phrases[i].words) != @keys_of(phrases[j].words) }
+    }
+}
+
+// This goes by induction, since a step about every phrase only covers the calls of `fold` that
+// return, and the next step couldn't use it.
+proof fn shown_phrases_are_fit(
+  extractor: Extractor,
+  documents: [List<Text>],
+  selection: Selection,
+  best: [Int],
+  phrases: [Phrase],
+  min_count: Int,
+) {
+  spec keys = selection.keys
+  spec chosen = selection.chosen
+
+  require extractor.has_selected(documents, selection, min_count)
+  require show_choices(documents, phrases, chosen, best)
+  decreases phrases.size
+
+  claim extractor.are_fit_to_list(documents, selection, best, phrases, min_count)
+
+  if phrases.size > 0 {
+    last = phrases.size - 1
+    shown_phrases_are_fit(extractor, documents, selection, best[..last], phrases[..last], min_count)
+    shown_phrase_is_fit(
+      extractor,
+      documents,
+      selection,
+      chosen[best[last]].run,
+      phrases[last],
+      min_count,
+    )
+    prove every at in 0..last {
+      lexicon.spell(keys, chosen[best[at]].run.terms)
+        != lexicon.spell(keys, chosen[best[last]].run.terms)
+    } by {
+      lexicon.keys_tell_terms_apart(keys, chosen[best[at]].run.terms, chosen[best[last]].run.terms)
+    }
+  }
+}
+
 spec fn Extractor.stands_for(
   self,
   documents: [List<Text>],
