@@ -48,13 +48,13 @@ pub fn Extractor.related_searches(
   selection = @select(results, options.min_count)
 
   // A program that imports the package needs this step, though `stet prove --prune` here doesn't.
-  prove @is_selected(results, selection) and selection.scores.size == selection.chosen.size
+  prove @has_selected(results, selection, options.min_count)
 
   in_query = @terms_in(selection.keys, query)
   var candidates = find_candidates(selection, in_query)
   spec found = candidates
   prove every candidate in found { picking.leads_within(candidate, results.size) } by {
-    candidate_leads_within(self, results, selection, in_query, candidate)
+    candidate_leads_within(self, results, selection, options.min_count, in_query, candidate)
   }
 
   candidates.retain(candidate => can_link(candidate, results.size, min_results))
@@ -66,12 +66,15 @@ pub fn Extractor.related_searches(
   // Finding a phrase's commonest form is slow, so it's left until the phrase has been picked.
   links = picked.map(candidate => @link_for(results, query, selection.run_of(candidate), candidate))
 
-  proof links_match_their_candidates(self, results, query, selection, in_query, picked, links)
+  proof links_match_their_candidates(
+    self, results, query, selection, options.min_count, in_query, picked, links,
+  )
   prove if links.size < options.limit {
     @misses_none(results, query, selection, min_results, links)
   } by {
     choices_are_offered(
-      self, results, query, selection, in_query, min_results, found, picked, links,
+      self, results, query, selection, options.min_count, in_query, min_results, found, picked,
+      links,
     )
   }
 

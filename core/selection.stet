@@ -17,12 +17,7 @@ data Selection {
 
 // Does all the work that doesn't depend on the limit.
 fn Extractor.select(self, documents: [List<Text>], min_count: Positive) -> Selection {
-  claim @encodes(documents, result.keys, result.text) and result.keys.size <= Size.max_items()
-  claim @are_candidates(result.keys, result.text, size_of(documents), result.proposed, min_count)
-  claim @names.are_among(result.keys, result.proposed, result.named)
-  claim fragments.are_chosen_from(result.proposed, result.named, result.chosen)
-  claim result.scores.size == result.chosen.size
-  claim every choice in result.chosen { runs.fits(documents, choice.run) }
+  claim @has_selected(documents, result, min_count)
 
   (vocabulary, text) = @lexicon.encode(documents)
 
@@ -63,20 +58,7 @@ fn Extractor.propose(
     runs.is_exact(text, empty),
     empty.terms.is_empty()
 
-  spec size = (old empty).places.size
-
-  claim result.all_distinct(run => run.terms)
-  claim every run in result {
-    runs.is_exact(text, run)
-      and lexicon.are_known(vocabulary.keys, run.terms)
-      and run.places.size == runs.times(text, run.terms)
-      and run.places.size >= min_count
-      and @is_candidate(vocabulary.keys, text, size, run.terms, min_count)
-  }
-
-  claim every terms: List<Term> {
-    if @is_candidate(vocabulary.keys, text, size, terms, min_count) { runs.lists(result, terms) }
-  }
+  claim @are_candidates(vocabulary.keys, text, (old empty).places.size, result, min_count)
 
   token_count = empty.places.size
   var found = @find_eligible(vocabulary.keys, text, empty, min_count)
@@ -103,7 +85,10 @@ fn Extractor.find_eligible(
 ) -> List<Run> {
   proved require runs.uses_only(keys, text), runs.is_exact(text, empty), empty.terms.is_empty()
 
-  claim @are_eligible(keys, text, (old empty).places.size, result, min_count)
+  claim are_counted(keys, text, result)
+  claim every terms: List<Term> {
+    runs.lists(result, terms) == @is_eligible(keys, text, (old empty).places.size, terms, min_count)
+  }
 
   token_count = empty.places.size
   var found = runs.find_runs(text, empty, @max_words, min_count)
@@ -195,4 +180,108 @@ fn commonest_form(documents: [List<Text>], run: Run) -> List<Text> {
 
   forms = counts.keys()
   forms.max_by(form => counts[form]) else never
+}
+
+// The runs that were proposed are all the candidates, and those that were chosen keep the rules of
+// core/fragments.stet. The proofs about phrases and links start from this.
+spec fn Extractor.has_selected(
+  self,
+  documents: [List<Text>],
+  selection: Selection,
+  min_count: Int,
+) -> Bool {
+  (keys, text) = (selection.keys, selection.text)
+  min_count >= 1
+    and @encodes(documents, keys, text)
+    and keys.size <= Size.max_items()
+    and @are_candidates(keys, text, size_of(documents), selection.proposed, min_count)
+    and @names.are_among(keys, selection.proposed, selection.named)
+    and fragments.are_chosen_from(selection.proposed, selection.named, selection.chosen)
+    and selection.scores.size == selection.chosen.size
+    and every choice in selection.chosen { runs.fits(documents, choice.run) }
+}
+
+// The runs are all the candidates, and no others.
+spec fn Extractor.are_candidates(
+  self,
+  keys: [Text],
+  text: [List<Term?>],
+  token_count: Int,
+  found: [Run],
+  min_count: Int,
+) -> Bool {
+  opaque
+
+  are_counted(keys, text, found)
+    and (every run in found { @is_candidate(keys, text, token_count, run.terms, min_count) })
+    and every terms: List<Term> {
+      if @is_candidate(keys, text, token_count, terms, min_count) { runs.lists(found, terms) }
+    }
+}
+
+// The runs are different ones, each with its exact places and count.
+spec fn are_counted(keys: [Text], text: [List<Term?>], found: [Run]) -> Bool {
+  found.all_distinct(run => run.terms) and every run in found {
+    runs.is_exact(text, run)
+      and lexicon.are_known(keys, run.terms)
+      and run.places.size == runs.times(text, run.terms)
+  }
+}
+
+// This is `qualifies`, for terms.
+spec fn Extractor.is_candidate(
+  self,
+  keys: [Text],
+  text: [List<Term?>],
+  token_count: Int,
+  terms: [Term],
+  min_count: Int,
+) -> Bool {
+  @is_eligible(keys, text, token_count, terms, min_count)
+    and @background.has_less(lexicon.spell(keys, terms), runs.times(text, terms), token_count)
+}
+
+// The terms are a candidate, unless the background rules them out.
+spec fn Extractor.is_eligible(
+  self,
+  keys: [Text],
+  text: [List<Term?>],
+  token_count: Int,
+  terms: [Term],
+  min_count: Int,
+) -> Bool {
+  terms.size >= 1
+    and runs.times(text, terms) >= min_count
+    and (@names.is_name(keys, terms)
+      or terms.size <= @max_words and is_cohesive(text, token_count, terms))
+}
+
+spec fn is_cohesive(text: [List<Term?>], token_count: Int, terms: [Term]) -> Bool {
+  opaque
+
+  every cut in 1..terms.size {
+    cohesion.beats_chance(
+      runs.times(text, terms),
+      runs.times(text, terms[..cut]),
+      runs.times(text, terms[cut..]),
+      token_count,
+    )
+  }
+}
+
+// The text is the documents' encoding, and `keys` has the key of each of its terms.
+spec fn Extractor.encodes(
+  self,
+  documents: [List<Text>],
+  keys: [Text],
+  text: [List<Term?>],
+) -> Bool {
+  lexicon.encodes_all(@lexicon, keys, documents, text) and lexicon.is_distinct(keys)
+}
+
+spec fn shows(documents: [List<Text>], phrase: Phrase, run: Run) -> Bool {
+  phrase.occurrences == run.places
+    and phrase.words.size == run.terms.size
+    and is_verbatim(documents, phrase.words, run.places)
+    and is_commonest(documents, phrase.words, run.places)
 }

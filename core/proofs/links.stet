@@ -96,26 +96,16 @@ spec fn Extractor.describes(
     }
 }
 
-// This is all that links need to know of a selection.
-spec fn Extractor.is_selected(self, documents: [List<Text>], selection: Selection) -> Bool {
-  opaque
-
-  @encodes(documents, selection.keys, selection.text) and every choice in selection.chosen {
-    runs.is_exact(selection.text, choice.run)
-      and runs.fits(documents, choice.run)
-      and choice.run.terms.size >= 1
-      and choice.run.places.size >= 1
-  }
-}
-
 proof fn candidate_leads_within(
   extractor: Extractor,
   documents: [List<Text>],
   selection: Selection,
+  min_count: Int,
   in_query: Set<Term>,
   candidate: Candidate,
 ) {
-  require extractor.is_selected(documents, selection), comes_from(selection, in_query, candidate)
+  require extractor.has_selected(documents, selection, min_count)
+  require comes_from(selection, in_query, candidate)
 
   claim picking.leads_within(candidate, documents.size)
 }
@@ -125,13 +115,14 @@ proof fn form_describes_candidate(
   documents: [List<Text>],
   query: [Text],
   selection: Selection,
+  min_count: Int,
   in_query: Set<Term>,
   candidate: Candidate,
   words: [Text],
 ) {
   spec keys = selection.keys
 
-  require extractor.is_selected(documents, selection)
+  require extractor.has_selected(documents, selection, min_count)
   require extractor.are_terms_in(keys, query, in_query), comes_from(selection, in_query, candidate)
   require is_form_of(documents, words, selection.chosen[candidate.index].run)
 
@@ -177,13 +168,15 @@ proof fn links_match_their_candidates(
   documents: [List<Text>],
   query: [Text],
   selection: Selection,
+  min_count: Int,
   in_query: Set<Term>,
   picked: [Candidate],
   links: [Link],
 ) {
   spec keys = selection.keys
 
-  require extractor.is_selected(documents, selection), extractor.are_terms_in(keys, query, in_query)
+  require extractor.has_selected(documents, selection, min_count)
+  require extractor.are_terms_in(keys, query, in_query)
   require links.size == picked.size, picking.has_no_repeats(picked)
   require every at, candidate in picked {
     comes_from(selection, in_query, candidate)
@@ -208,7 +201,16 @@ proof fn links_match_their_candidates(
       and extractor.adds_a_word(query, link.phrase.words)
   } by {
     words = link.phrase.words
-    form_describes_candidate(extractor, documents, query, selection, in_query, picked[at], words)
+    form_describes_candidate(
+      extractor,
+      documents,
+      query,
+      selection,
+      min_count,
+      in_query,
+      picked[at],
+      words,
+    )
     words_match_terms(extractor, documents, query, keys, words, picked[at])
   }
 
@@ -287,6 +289,7 @@ proof fn choices_are_offered(
   documents: [List<Text>],
   query: [Text],
   selection: Selection,
+  min_count: Int,
   in_query: Set<Term>,
   min_results: Positive,
   found: [Candidate],
@@ -295,7 +298,8 @@ proof fn choices_are_offered(
 ) {
   spec keys = selection.keys
 
-  require extractor.is_selected(documents, selection), extractor.are_terms_in(keys, query, in_query)
+  require extractor.has_selected(documents, selection, min_count)
+  require extractor.are_terms_in(keys, query, in_query)
   require are_all_candidates(selection, in_query, found), links.size == picked.size
   require every at, link in links {
     link.results == picked[at].results
@@ -317,7 +321,9 @@ proof fn choices_are_offered(
       }
     }
   } by {
-    form_describes_candidate(extractor, documents, query, selection, in_query, candidate, words)
+    form_describes_candidate(
+      extractor, documents, query, selection, min_count, in_query, candidate, words,
+    )
     candidate_is_offered(
       extractor, documents, query, keys, words, candidate, min_results, picked, links,
     )
