@@ -167,7 +167,7 @@ pub spec fn Extractor.overlaps_all(
 
   every place: Place {
     if @occurs_at(documents, words, place) {
-      fragments.overlaps_one(phrase.occurrences, phrase.words.size, place, words.size)
+      spans.overlaps_one(phrase.occurrences, phrase.words.size, place, words.size)
     }
   }
 }
@@ -184,7 +184,7 @@ pub spec fn Extractor.covers_all(
   every place: Place {
     if @occurs_at(documents, words, place) {
       every at in place.start..place.start + words.size {
-        fragments.has_token(phrase.occurrences, phrase.words.size, place.document, at)
+        spans.has_token(phrase.occurrences, phrase.words.size, place.document, at)
       }
     }
   }
@@ -235,7 +235,7 @@ pub spec fn size_of(documents: [List<Text>]) -> Int { documents.sum(tokens => to
 pub spec fn has_no_fragments(phrases: [Phrase]) -> Bool {
   every phrase in phrases {
     every other in phrases {
-      not fragments.is_fragment(
+      not spans.is_fragment(
         phrase.occurrences, phrase.words.size, other.occurrences, other.words.size,
       )
     }

@@ -17,6 +17,7 @@ import ./core/names { Names }
 import ./core/picking { Candidate }
 import ./core/runs { Run }
 import ./core/scoring
+import ./core/spans
 import ./folding
 
 pub type Positive = Int where it >= 1

@@ -12,6 +12,7 @@ part cuts, proofs/fragments
 
 import ./lexicon { Term }
 import ./runs { Place, Run }
+import ./spans { covers_all, is_fragment, lies_over, overlaps_all }
 
 // `standalone` is how many words of all the run's occurrences are left after the discount.
 pub data Choice { run: Run, standalone: i128 }
@@ -48,9 +49,9 @@ pub fn choose(
     }
 
     invariant every choice in chosen { sorted.has(choice.run) }
-    invariant every done in sorted[..at] { is_accounted_for(done, chosen) }
+    invariant every done in sorted[..at] { is_overlapped_by_earlier(done, chosen) }
     invariant every done in sorted[..at] {
-      if names.has(done.terms) { is_kept_whole(done, chosen) }
+      if names.has(done.terms) { is_covered(done, chosen) }
     }
 
     invariant marks_choices(cover, chosen) and has_same_shape(text, cover) and has_no_repeats(cover)
@@ -58,8 +59,8 @@ pub fn choose(
     // A choice's discount depends only on those before it.
     invariant are_discounted(chosen)
 
-    if not names.has(run.terms) and is_overlapped(cover, run) {
-      proof marks_account_for_run(cover, chosen, run)
+    if not names.has(run.terms) and is_touched_everywhere(cover, run) {
+      proof marks_show_the_overlap(cover, chosen, run)
       continue
     }
 
@@ -71,7 +72,7 @@ pub fn choose(
     // Only single words come after a single word, and those can't overlap it.
     if run.terms.size > 1 { mark(edit cover, run, chosen.size) }
 
-    // A run that's chosen accounts for itself.
+    // A run that's chosen overlaps itself.
     prove overlaps_all(run.places, run.terms.size, run.places, run.terms.size)
 
     // It covers itself too, so a name that's chosen is kept whole.
@@ -86,7 +87,7 @@ pub fn choose(
 fn word_count(run: Run) -> i128 { i128(run.places.size) * i128(run.terms.size) }
 
 // Says whether any one choice overlaps every occurrence of a run.
-fn is_overlapped(cover: Cover, run: Run) -> Bool {
+fn is_touched_everywhere(cover: Cover, run: Run) -> Bool {
   proved require run.places.size >= 1, runs.fits(cover, run)
 
   claim result == any choice: Int {
@@ -208,16 +209,16 @@ pub spec fn are_found_in(text: [List<Term?>], found: [Run]) -> Bool {
 }
 
 // Each choice is a different candidate, and no fragment of another. They're in order of priority,
-// and account for every candidate but those that cut a name.
+// and a candidate is only left out if it cuts a name, or one of them overlaps it everywhere.
 pub spec fn are_chosen_from(candidates: [Run], names: Set<List<Term>>, chosen: [Choice]) -> Bool {
   (every choice in chosen {
     candidates.has(choice.run) and not cuts_a_name(candidates, names, choice.run)
   })
     and (every run in candidates {
-      is_accounted_for(run, chosen) or cuts_a_name(candidates, names, run)
+      is_overlapped_by_earlier(run, chosen) or cuts_a_name(candidates, names, run)
     })
     and (every run in candidates {
-      if names.has(run.terms) { is_kept_whole(run, chosen) }
+      if names.has(run.terms) { is_covered(run, chosen) }
     })
     and chosen.all_distinct(choice => choice.run.terms)
     and chosen.sorted((a, b) => goes_first(a.run, b.run))
@@ -230,34 +231,26 @@ pub spec fn are_chosen_from(candidates: [Run], names: Set<List<Term>>, chosen: [
     }
 }
 
-// The run was chosen, or else each of its occurrences overlaps one choice that went before it.
-pub spec fn is_accounted_for(run: Run, chosen: [Choice]) -> Bool {
-  any choice in chosen { hides(choice.run, run) }
+// These three say what became of a run. Each holds for one that was chosen, by that choice itself.
+
+// One choice overlaps every occurrence of the run. This holds for every candidate.
+pub spec fn is_overlapped(run: Run, chosen: [Choice]) -> Bool {
+  any choice in chosen {
+    overlaps_all(choice.run.places, choice.run.terms.size, run.places, run.terms.size)
+  }
 }
 
-// The run was chosen, or else one choice covers all of it.
-pub spec fn is_kept_whole(run: Run, chosen: [Choice]) -> Bool {
+// One choice does so, and the run doesn't go before it. This holds unless the run cuts a name.
+pub spec fn is_overlapped_by_earlier(run: Run, chosen: [Choice]) -> Bool {
+  any choice in chosen {
+    not goes_first(run, choice.run)
+      and overlaps_all(choice.run.places, choice.run.terms.size, run.places, run.terms.size)
+  }
+}
+
+// One choice covers every word of every occurrence of the run. This holds for a name.
+pub spec fn is_covered(run: Run, chosen: [Choice]) -> Bool {
   any choice in chosen { covers_all(choice.run, run) }
-}
-
-// Each word of each occurrence of another run lies in an occurrence of this one.
-pub spec fn covers_all(run: Run, other: Run) -> Bool {
-  opaque
-
-  every place in other.places {
-    every at in place.start..place.start + other.terms.size { lies_over(run, place.document, at) }
-  }
-}
-
-pub spec fn lies_over(run: Run, document: Int, at: Int) -> Bool {
-  has_token(run.places, run.terms.size, document, at)
-}
-
-// One of a phrase's occurrences has the token at this index of a document.
-pub spec fn has_token(places: [Place], words: Int, document: Int, at: Int) -> Bool {
-  any place in places {
-    place.document == document and place.start <= at < place.start + words
-  }
 }
 
 // Each choice has words left, and has lost just as many as one before it covers, whichever covers
@@ -284,24 +277,6 @@ spec fn words_covered(run: Run, places: [Place], words: Int) -> Int {
   })
 }
 
-pub spec fn hides(run: Run, other: Run) -> Bool {
-  not goes_first(other, run)
-    and overlaps_all(run.places, run.terms.size, other.places, other.terms.size)
-}
-
-// Each occurrence of another phrase shares a token with an occurrence of this one.
-pub spec fn overlaps_all(places: [Place], words: Int, other: [Place], other_words: Int) -> Bool {
-  every place in other { overlaps_one(places, words, place, other_words) }
-}
-
-pub spec fn overlaps_one(places: [Place], words: Int, other: Place, other_words: Int) -> Bool {
-  any place in places {
-    place.document == other.document
-      and place.start < other.start + other_words
-      and other.start < place.start + words
-  }
-}
-
 pub spec fn goes_first(a: Run, b: Run) -> Bool {
   has_priority(a.places, a.terms.size, b.places, b.terms.size)
 }
@@ -311,15 +286,4 @@ pub spec fn has_priority(places: [Place], words: Int, other: [Place], other_word
   if words != other_words { return words > other_words }
   if places.size != other.size { return places.size > other.size }
   places.size > 0 and runs.comes_before(places[0], other[0])
-}
-
-// Every occurrence of a phrase of `words` words lies inside an occurrence of one that's longer.
-pub spec fn is_fragment(places: [Place], words: Int, longer: [Place], longer_words: Int) -> Bool {
-  words < longer_words and every place in places {
-    any outer in longer {
-      outer.document == place.document
-        and outer.start <= place.start
-        and place.start + words <= outer.start + longer_words
-    }
-  }
 }

@@ -2,14 +2,14 @@
 
 part of fragments
 
-spec fn is_covered(cover: Cover, document: Int, at: Int, choice: Int) -> Bool {
+spec fn has_mark(cover: Cover, document: Int, at: Int, choice: Int) -> Bool {
   0 <= document < cover.size and 0 <= at < cover[document].size and cover[document][at].has(choice)
 }
 
 spec fn is_marked(cover: Cover, run: Run, choice: Int) -> Bool {
   every place in run.places {
     every at in place.start..place.start + run.terms.size {
-      is_covered(cover, place.document, at, choice)
+      has_mark(cover, place.document, at, choice)
     }
   }
 }
@@ -17,21 +17,20 @@ spec fn is_marked(cover: Cover, run: Run, choice: Int) -> Bool {
 spec fn keeps_marks(before: Cover, after: Cover) -> Bool {
   every document in 0..before.size {
     every at in 0..before[document].size {
-      every choice in before[document][at] { is_covered(after, document, at, choice) }
+      every choice in before[document][at] { has_mark(after, document, at, choice) }
     }
   }
 }
 
 spec fn touches(cover: Cover, place: Place, words: Int, choice: Int) -> Bool {
-  any at in place.start..place.start + words { is_covered(cover, place.document, at, choice) }
+  any at in place.start..place.start + words { has_mark(cover, place.document, at, choice) }
 }
 
 spec fn adds_only(before: Cover, after: Cover, run: Run, choice: Int) -> Bool {
   every document in 0..after.size {
     every at in 0..after[document].size {
       every other in after[document][at] {
-        is_covered(before, document, at, other)
-          or (other == choice and lies_over(run, document, at))
+        has_mark(before, document, at, other) or (other == choice and lies_over(run, document, at))
       }
     }
   }
@@ -47,14 +46,14 @@ spec fn has_only_true_marks(cover: Cover, chosen: [Choice]) -> Bool {
   }
 }
 
-proof fn marks_account_for_run(cover: Cover, chosen: [Choice], run: Run) {
+proof fn marks_show_the_overlap(cover: Cover, chosen: [Choice], run: Run) {
   require has_only_true_marks(cover, chosen), run.places.size >= 1
   require every choice in chosen { not goes_first(run, choice.run) }
   require any index: Int {
     every place in run.places { touches(cover, place, run.terms.size, index) }
   }
 
-  claim is_accounted_for(run, chosen)
+  claim is_overlapped_by_earlier(run, chosen)
 }
 
 spec fn has_same_shape<T: Exact>(text: [List<T>], cover: Cover) -> Bool {
@@ -86,7 +85,7 @@ spec fn marks_each(cover: Cover, marked: [Run]) -> Bool {
 }
 
 spec fn marked_between(cover: Cover, document: Int, from: Int, to: Int, choice: Int) -> Int {
-  range_list(from, to).count(at => is_covered(cover, document, at, choice))
+  range_list(from, to).count(at => has_mark(cover, document, at, choice))
 }
 
 spec fn words_marked(cover: Cover, places: [Place], words: Int, choice: Int) -> Int {
@@ -145,7 +144,7 @@ proof fn marks_give_the_discount(
 proof fn marks_are_counted(cover: Cover, index: Int, run: Run, places: [Place], words: Int) {
   require every place in places {
     every at in place.start..place.start + words {
-      is_covered(cover, place.document, at, index) == lies_over(run, place.document, at)
+      has_mark(cover, place.document, at, index) == lies_over(run, place.document, at)
     }
   }
 
@@ -163,7 +162,10 @@ proof fn discount_tells_what_is_covered(chosen: [Choice], run: Run, standalone: 
   require is_left_by(chosen, run, standalone), run.places.size >= 1, run.terms.size >= 1
   require every choice in chosen { not goes_first(run, choice.run) }
 
-  claim if standalone == 0 { is_kept_whole(run, chosen) and is_accounted_for(run, chosen) }
+  claim if standalone == 0 {
+    is_covered(run, chosen) and is_overlapped_by_earlier(run, chosen)
+  }
+
   claim if standalone > 0 {
     every other in chosen {
       not is_fragment(run.places, run.terms.size, other.run.places, other.run.terms.size)
@@ -178,7 +180,9 @@ proof fn discount_tells_what_is_covered(chosen: [Choice], run: Run, standalone: 
   }
 
   prove every other in chosen {
-    if covers_all(other.run, run) { hides(other.run, run) }
+    if covers_all(other.run, run) {
+      overlaps_all(other.run.places, other.run.terms.size, run.places, run.terms.size)
+    }
   } by {
     prove every place in run.places { lies_over(other.run, place.document, place.start) }
   }
@@ -215,12 +219,6 @@ proof fn one_is_counted(run: Run, place: Place, words: Int) {
   prove every at in place.start..place.start + words { tokens[at - place.start] == at }
 }
 
-pub spec fn has_overlap(run: Run, chosen: [Choice]) -> Bool {
-  any choice in chosen {
-    overlaps_all(choice.run.places, choice.run.terms.size, run.places, run.terms.size)
-  }
-}
-
 // Even a run that cuts a name is overlapped everywhere, by the choice that covers that name.
 pub proof fn each_is_overlapped(
   candidates: [Run],
@@ -230,10 +228,10 @@ pub proof fn each_is_overlapped(
 ) {
   require are_chosen_from(candidates, names, chosen), candidates.has(run)
 
-  claim has_overlap(run, chosen)
+  claim is_overlapped(run, chosen)
 
   prove every name in candidates {
-    if names.has(name.terms) and always_cuts(run, name) { has_overlap(run, chosen) }
+    if names.has(name.terms) and always_cuts(run, name) { is_overlapped(run, chosen) }
   } by {
     prove every choice in chosen {
       if covers_all(choice.run, name) {

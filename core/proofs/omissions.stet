@@ -60,11 +60,11 @@ proof fn none_is_missed(
     spelling_matches(extractor, documents, selection, run, words, min_count)
     cuts_agree(extractor, documents, selection, run, words, min_count)
     fragments.each_is_overlapped(selection.proposed, selection.named, selection.chosen, run)
-    words_are_accounted_for(extractor, documents, run, selection.chosen, phrases, words)
+    overlaps_agree(extractor, documents, run, selection.chosen, phrases, words)
   }
 }
 
-proof fn words_are_accounted_for(
+proof fn overlaps_agree(
   extractor: Extractor,
   documents: [List<Text>],
   run: Run,
@@ -78,15 +78,15 @@ proof fn words_are_accounted_for(
     any phrase in phrases { shows(documents, phrase, choice.run) }
   }
 
-  claim if fragments.is_accounted_for(run, chosen) {
+  claim if fragments.is_overlapped_by_earlier(run, chosen) {
     any phrase in phrases { extractor.accounts_for(documents, phrase, words) }
   }
 
-  claim if fragments.is_kept_whole(run, chosen) {
+  claim if fragments.is_covered(run, chosen) {
     any phrase in phrases { extractor.covers_all(documents, phrase, words) }
   }
 
-  claim if fragments.has_overlap(run, chosen) {
+  claim if fragments.is_overlapped(run, chosen) {
     any phrase in phrases { extractor.overlaps_all(documents, phrase, words) }
   }
 }
