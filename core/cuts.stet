@@ -25,13 +25,13 @@ fn drop_cutting(text: [List<Term?>], edit candidates: List<Run>, names: Set<List
 fn cover_of(text: [List<Term?>], named: [Run]) -> Cover {
   proved require every name in named { runs.fits(text, name) }
 
-  claim has_same_shape(text, result) and marks_each(result, named)
+  claim result.has_shape_of(text) and marks_each(result, named)
 
-  var cover = empty_cover(text)
+  var cover = Cover.new(text)
   for index, name in named {
-    invariant has_same_shape(text, cover) and marks_each(cover, named[..index])
+    invariant cover.has_shape_of(text) and marks_each(cover, named[..index])
 
-    mark(edit cover, name, index)
+    cover.add(name, index)
   }
 
   cover
@@ -39,12 +39,12 @@ fn cover_of(text: [List<Term?>], named: [Run]) -> Cover {
 
 // Only the names that overlap the run's first occurrence have to be tried.
 fn cuts_any(cover: Cover, named: [Run], run: Run) -> Bool {
-  proved require marks_each(cover, named), run.places.size >= 1, runs.fits(cover, run)
+  proved require marks_each(cover, named), run.places.size >= 1, cover.fits(run)
   proved require every name in named { runs.in_reading_order(name.places) }
 
   claim result == any name in named { always_cuts(run, name) }
 
-  touched = list_touched(cover, run.places[0], run.terms.size)
+  touched = cover.marks_on(run.places[0], run.terms.size)
   touched.any(index => cuts_everywhere(run, named[index]))
 }
 
@@ -99,4 +99,15 @@ pub spec fn always_cuts(run: Run, name: Run) -> Bool {
 pub spec fn cuts(place: Place, words: Int, name: Place, name_words: Int) -> Bool {
   shared = min(place.start + words, name.start + name_words) - max(place.start, name.start)
   place.document == name.document and 0 < shared < name_words and shared < words
+}
+
+// Each run is marked with its index, and there are no other marks.
+spec fn marks_each(cover: Cover, marked: [Run]) -> Bool {
+  (every index, run in marked { cover.is_marked(run, index) }) and every document: Int {
+    every at: Int {
+      every mark: Int {
+        if cover.has_mark(document, at, mark) { 0 <= mark < marked.size }
+      }
+    }
+  }
 }

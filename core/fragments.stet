@@ -10,6 +10,7 @@
 
 part cuts, proofs/fragments
 
+import ./cover { Cover }
 import ./lexicon { Term }
 import ./runs { Place, Run }
 import ./spans { covers_all, is_fragment, lies_over, overlaps_all }
@@ -19,9 +20,6 @@ pub data Choice { run: Run, standalone: i128 }
 
 // Returns the share of the run's words that are left after the discount.
 pub fn Choice.share(self) -> F64 { F64(@standalone) / F64(word_count(@run)) }
-
-// For each token of each document, the index of each marked run that has an occurrence over it.
-type Cover = List<List<List<Int>>>
 
 // `names` has the terms of the candidates that are names.
 pub fn choose(
@@ -37,7 +35,7 @@ pub fn choose(
   drop_cutting(text, edit candidates, names)
   candidates.sort_by(run => (-run.terms.size, -run.places.size, run.places[0]))
 
-  var cover = empty_cover(text)
+  var cover = Cover.new(text)
   var chosen = List<Choice>()
   spec sorted = candidates
 
@@ -54,23 +52,23 @@ pub fn choose(
       if names.has(done.terms) { is_covered(done, chosen) }
     }
 
-    invariant marks_choices(cover, chosen) and has_same_shape(text, cover) and has_no_repeats(cover)
+    invariant marks_choices(cover, chosen) and cover.has_shape_of(text)
 
     // A choice's discount depends only on those before it.
     invariant are_discounted(chosen)
 
-    if not names.has(run.terms) and is_touched_everywhere(cover, run) {
+    if not names.has(run.terms) and cover.overlaps(run) {
       proof marks_show_the_overlap(cover, chosen, run)
       continue
     }
 
-    standalone = word_count(run) - most_covered(cover, run)
+    standalone = word_count(run) - cover.most_covered(run)
     proof marks_give_the_discount(text, cover, chosen, run, standalone)
     proof discount_tells_what_is_covered(chosen, run, standalone)
     if standalone == 0 { continue }
 
     // Only single words come after a single word, and those can't overlap it.
-    if run.terms.size > 1 { mark(edit cover, run, chosen.size) }
+    if run.terms.size > 1 { cover.add(run, chosen.size) }
 
     // A run that's chosen overlaps itself.
     prove overlaps_all(run.places, run.terms.size, run.places, run.terms.size)
@@ -85,118 +83,6 @@ pub fn choose(
 
 // Occurrences may overlap, so there can be more of these than the text has tokens.
 fn word_count(run: Run) -> i128 { i128(run.places.size) * i128(run.terms.size) }
-
-// Says whether any one choice overlaps every occurrence of a run.
-fn is_touched_everywhere(cover: Cover, run: Run) -> Bool {
-  proved require run.places.size >= 1, runs.fits(cover, run)
-
-  claim result == any choice: Int {
-    every place in run.places { touches(cover, place, run.terms.size, choice) }
-  }
-
-  list_touched(cover, run.places[0], run.terms.size).any(choice => {
-    run.places.all(place => is_touched(cover, place, run.terms.size, choice))
-  })
-}
-
-fn is_touched(cover: Cover, place: Place, words: Size, choice: Int) -> Bool {
-  proved require place.document < cover.size, place.start + words <= cover[place.document].size
-
-  claim result == touches(cover, place, words, choice)
-
-  cover[place.document][place.start..place.start + words].any(choices => choices.has(choice))
-}
-
-// Lists the choices that overlap one occurrence.
-fn list_touched(cover: Cover, place: Place, words: Size) -> List<Int> {
-  proved require place.document < cover.size, place.start + words <= cover[place.document].size
-
-  claim every choice: Int { result.has(choice) == touches(cover, place, words, choice) }
-
-  var touched = List<Int>()
-  for choices in cover[place.document][place.start..place.start + words] {
-    spec before = touched
-    for n, choice in choices {
-      invariant every other: Int {
-        touched.has(other) == (before.has(other) or choices[..n].has(other))
-      }
-
-      touched.push_unique(choice)
-    }
-  }
-
-  touched
-}
-
-// Returns the most words of a run, over all its occurrences, that any one choice covers.
-fn most_covered(cover: Cover, run: Run) -> i128 {
-  proved require runs.fits(cover, run), has_no_repeats(cover)
-
-  claim 0 <= result <= run.places.size * run.terms.size
-  claim is_most_marked(cover, run, result)
-
-  var covered = Map<Int, i128>()
-  for done, place in run.places {
-    invariant every choice: Int {
-      (covered.get(choice) else 0)
-          == words_marked(cover, run.places[..done], run.terms.size, choice)
-        and 0 <= (covered.get(choice) else 0) <= done * run.terms.size
-    }
-
-    spec before = covered
-    for at in place.start..place.start + run.terms.size {
-      invariant every choice: Int {
-        (covered.get(choice) else 0)
-          == (before.get(choice) else 0)
-            + marked_between(cover, place.document, place.start, at, choice)
-      }
-
-      count_each(edit covered, cover[place.document][at])
-    }
-  }
-
-  // The invariants are about lookups, and the result is about the map's values.
-  prove every choice, count in covered { (covered.get(choice) else 0) == count }
-  covered.values().max() else 0
-}
-
-fn count_each(edit counts: Map<Int, i128>, choices: [Int]) {
-  proved require choices.all_distinct(choice => choice)
-  proved require every choice: Int { 0 <= (counts.get(choice) else 0) < 1 << 120 }
-
-  claim every choice: Int {
-    (counts.get(choice) else 0) == ((old counts).get(choice) else 0) + Int(choices.has(choice))
-  }
-
-  for n, choice in choices {
-    invariant every other: Int {
-      (counts.get(other) else 0) == ((old counts).get(other) else 0) + Int(choices[..n].has(other))
-    }
-
-    // With `+= 1`, the guard would be taken for a counter's, and left unproved.
-    edit count = counts.get_or_insert(choice, 0)
-    count = count.checked_add(1) else never
-  }
-}
-
-fn empty_cover(text: [List<Term?>]) -> Cover {
-  text.map(terms => List.filled(terms.size, List<Int>()))
-}
-
-fn mark(edit cover: Cover, run: Run, choice: Int) {
-  proved require runs.fits(cover, run)
-
-  claim has_same_shape(old cover, cover)
-  claim is_marked(cover, run, choice) and keeps_marks(old cover, cover)
-  claim adds_only(old cover, cover, run, choice)
-  claim if has_no_repeats(old cover) { has_no_repeats(cover) }
-
-  for place in run.places {
-    for at in place.start..place.start + run.terms.size {
-      cover[place.document][at].push_unique(choice)
-    }
-  }
-}
 
 // The runs are different ones that occur in the text, each with its exact places.
 pub spec fn are_found_in(text: [List<Term?>], found: [Run]) -> Bool {

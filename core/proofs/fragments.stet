@@ -2,45 +2,13 @@
 
 part of fragments
 
-spec fn has_mark(cover: Cover, document: Int, at: Int, choice: Int) -> Bool {
-  0 <= document < cover.size and 0 <= at < cover[document].size and cover[document][at].has(choice)
-}
-
-spec fn is_marked(cover: Cover, run: Run, choice: Int) -> Bool {
-  every place in run.places {
-    every at in place.start..place.start + run.terms.size {
-      has_mark(cover, place.document, at, choice)
-    }
-  }
-}
-
-spec fn keeps_marks(before: Cover, after: Cover) -> Bool {
-  every document in 0..before.size {
-    every at in 0..before[document].size {
-      every choice in before[document][at] { has_mark(after, document, at, choice) }
-    }
-  }
-}
-
-spec fn touches(cover: Cover, place: Place, words: Int, choice: Int) -> Bool {
-  any at in place.start..place.start + words { has_mark(cover, place.document, at, choice) }
-}
-
-spec fn adds_only(before: Cover, after: Cover, run: Run, choice: Int) -> Bool {
-  every document in 0..after.size {
-    every at in 0..after[document].size {
-      every other in after[document][at] {
-        has_mark(before, document, at, other) or (other == choice and lies_over(run, document, at))
-      }
-    }
-  }
-}
-
 spec fn has_only_true_marks(cover: Cover, chosen: [Choice]) -> Bool {
-  every document in 0..cover.size {
-    every at in 0..cover[document].size {
-      every index in cover[document][at] {
-        0 <= index < chosen.size and lies_over(chosen[index].run, document, at)
+  every document: Int {
+    every at: Int {
+      every index: Int {
+        if cover.has_mark(document, at, index) {
+          0 <= index < chosen.size and lies_over(chosen[index].run, document, at)
+        }
       }
     }
   }
@@ -50,59 +18,17 @@ proof fn marks_show_the_overlap(cover: Cover, chosen: [Choice], run: Run) {
   require has_only_true_marks(cover, chosen), run.places.size >= 1
   require every choice in chosen { not goes_first(run, choice.run) }
   require any index: Int {
-    every place in run.places { touches(cover, place, run.terms.size, index) }
+    every place in run.places { cover.touches(place, run.terms.size, index) }
   }
 
   claim is_overlapped_by_earlier(run, chosen)
 }
 
-spec fn has_same_shape<T: Exact>(text: [List<T>], cover: Cover) -> Bool {
-  cover.size == text.size
-    and every document in 0..text.size { cover[document].size == text[document].size }
-}
-
-spec fn has_no_repeats(cover: Cover) -> Bool {
-  every document in 0..cover.size {
-    every at in 0..cover[document].size { cover[document][at].all_distinct(choice => choice) }
-  }
-}
-
 // Each choice of several words is marked, and every mark is true.
 spec fn marks_choices(cover: Cover, chosen: [Choice]) -> Bool {
   has_only_true_marks(cover, chosen) and every index, choice in chosen {
-    if choice.run.terms.size > 1 { is_marked(cover, choice.run, index) }
+    if choice.run.terms.size > 1 { cover.is_marked(choice.run, index) }
   }
-}
-
-// Each run is marked with its index, and there are no other indexes.
-spec fn marks_each(cover: Cover, marked: [Run]) -> Bool {
-  (every index, run in marked { is_marked(cover, run, index) })
-    and every document in 0..cover.size {
-      every at in 0..cover[document].size {
-        every index in cover[document][at] { 0 <= index < marked.size }
-      }
-    }
-}
-
-spec fn marked_between(cover: Cover, document: Int, from: Int, to: Int, choice: Int) -> Int {
-  range_list(from, to).count(at => has_mark(cover, document, at, choice))
-}
-
-spec fn words_marked(cover: Cover, places: [Place], words: Int, choice: Int) -> Int {
-  places.sum(
-    place => marked_between(cover, place.document, place.start, place.start + words, choice)
-  )
-}
-
-spec fn is_most_marked(cover: Cover, run: Run, most: Int) -> Bool {
-  opaque
-
-  (every choice: Int {
-    words_marked(cover, run.places, run.terms.size, choice) <= most
-  })
-    and (most == 0 or any choice: Int {
-      words_marked(cover, run.places, run.terms.size, choice) == most
-    })
 }
 
 proof fn marks_give_the_discount(
@@ -124,18 +50,18 @@ proof fn marks_give_the_discount(
       and choice.run.terms != run.terms
   }
 
-  require is_most_marked(cover, run, run.places.size * words - standalone)
+  require cover.is_most_marked(run, run.places.size * words - standalone)
 
   claim is_left_by(chosen, run, standalone)
 
   prove every index, choice in chosen {
-    words_marked(cover, run.places, words, index) == words_covered(choice.run, run.places, words)
+    cover.words_marked(run.places, words, index) == words_covered(choice.run, run.places, words)
   } by {
     marks_are_counted(cover, index, choice.run, run.places, words)
   }
 
   prove every index: Int {
-    if not 0 <= index < chosen.size { words_marked(cover, run.places, words, index) == 0 }
+    if not 0 <= index < chosen.size { cover.words_marked(run.places, words, index) == 0 }
   } by {
     nothing_is_marked(cover, index, run.places, words)
   }
@@ -144,17 +70,17 @@ proof fn marks_give_the_discount(
 proof fn marks_are_counted(cover: Cover, index: Int, run: Run, places: [Place], words: Int) {
   require every place in places {
     every at in place.start..place.start + words {
-      has_mark(cover, place.document, at, index) == lies_over(run, place.document, at)
+      cover.has_mark(place.document, at, index) == lies_over(run, place.document, at)
     }
   }
 
-  claim words_marked(cover, places, words, index) == words_covered(run, places, words)
+  claim cover.words_marked(places, words, index) == words_covered(run, places, words)
 }
 
 proof fn nothing_is_marked(cover: Cover, index: Int, places: [Place], words: Int) {
-  require every place in places { not touches(cover, place, words, index) }
+  require every place in places { not cover.touches(place, words, index) }
 
-  claim words_marked(cover, places, words, index) == 0
+  claim cover.words_marked(places, words, index) == 0
 }
 
 // A run has no words left just when a choice covers all of it, as one does that it's a fragment of.
