@@ -153,7 +153,7 @@ The claims are in phrases.stet and links.stet, and the terms that they use are i
 - Unless it's a name, no phrase cuts the same qualifying name everywhere it occurs.
 - If the list is shorter than `limit`, a run of words that qualifies is only left out when one listed phrase overlaps every occurrence of it. One shared word is an overlap. That phrase is longer, or as long and at least as common, unless the run always cuts a qualifying name.
 - If the list is shorter than `limit`, a name that qualifies is only left out when one listed phrase covers every word of every occurrence of it.
-- A phrase's discount is just the words that one phrase chosen before it covers, whichever covers the most, and is never all of them. That claim is in core/fragments.stet. Turning the discount into a score is only tested.
+- A phrase's discount is just the words that one phrase chosen before it covers, whichever covers the most, and is never all of them. That claim is in core/fragments.stet, and its terms are in core/discounts.stet. Turning the discount into a score is only tested.
 - The list keeps to `limit`, and no phrase has a higher score than one before it. Equal scores are listed longest first, then commonest, then earliest. The scores themselves are only tested.
 - A smaller `limit` gives the start of the same list, so a full list has the best phrases of all.
 

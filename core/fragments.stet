@@ -1,14 +1,11 @@
-// Drops the runs that are only fragments of another, and says how much the rest stand alone.
-//
-// A run is discounted by the one chosen run that covers most of its words, and not by all of them
-// together. In a long text, nearly every "solar panel" is part of some longer run that's repeated
-// once or twice, and those mustn't add up to hide it.
+// Chooses among the candidates, and drops the runs that are only fragments of another. cuts.stet
+// first leaves out those that cut a name, and discounts.stet says how much of each stands alone.
 //
 // A run is dropped if it shares so much as a token with one chosen run wherever it occurs. That way
 // a repeated passage of more than max_words words is listed in pieces that lie end to end, and not
 // once for each word. A name is only dropped if one chosen run covers all of it.
 
-part cuts, proofs/fragments
+part cuts, discounts, proofs/fragments, proofs/discounts
 
 import ./cover { Cover }
 import ./lexicon { Term }
@@ -18,10 +15,8 @@ import ./spans { covers_all, is_fragment, lies_over, overlaps_all }
 // `standalone` is how many words of all the run's occurrences are left after the discount.
 pub data Choice { run: Run, standalone: i128 }
 
-// Returns the share of the run's words that are left after the discount.
-pub fn Choice.share(self) -> F64 { F64(@standalone) / F64(word_count(@run)) }
-
-// `names` has the terms of the candidates that are names.
+// Goes through the candidates longest first, then commonest, then earliest. `names` has the terms
+// of those that are names.
 pub fn choose(
   text: [List<Term?>],
   take candidates: List<Run>,
@@ -62,7 +57,7 @@ pub fn choose(
       continue
     }
 
-    standalone = word_count(run) - cover.most_covered(run)
+    standalone = standalone_words(cover, run)
     proof marks_give_the_discount(text, cover, chosen, run, standalone)
     proof discount_tells_what_is_covered(chosen, run, standalone)
     if standalone == 0 { continue }
@@ -80,9 +75,6 @@ pub fn choose(
 
   chosen
 }
-
-// Occurrences may overlap, so there can be more of these than the text has tokens.
-fn word_count(run: Run) -> i128 { i128(run.places.size) * i128(run.terms.size) }
 
 // The runs are different ones that occur in the text, each with its exact places.
 pub spec fn are_found_in(text: [List<Term?>], found: [Run]) -> Bool {
@@ -137,30 +129,6 @@ pub spec fn is_overlapped_by_earlier(run: Run, chosen: [Choice]) -> Bool {
 // One choice covers every word of every occurrence of the run. This holds for a name.
 pub spec fn is_covered(run: Run, chosen: [Choice]) -> Bool {
   any choice in chosen { covers_all(choice.run, run) }
-}
-
-// Each choice has words left, and has lost just as many as one before it covers, whichever covers
-// most.
-spec fn are_discounted(chosen: [Choice]) -> Bool {
-  every index, choice in chosen {
-    choice.standalone > 0 and is_left_by(chosen[..index], choice.run, choice.standalone)
-  }
-}
-
-spec fn is_left_by(earlier: [Choice], run: Run, standalone: Int) -> Bool {
-  opaque
-
-  lost = run.places.size * run.terms.size - standalone
-  (every other in earlier { words_covered(other.run, run.places, run.terms.size) <= lost })
-    and (lost == 0
-      or any other in earlier { words_covered(other.run, run.places, run.terms.size) == lost })
-}
-
-// How many words of a phrase, over all its occurrences, lie in occurrences of the run.
-spec fn words_covered(run: Run, places: [Place], words: Int) -> Int {
-  places.sum(place => {
-    range_list(place.start, place.start + words).count(at => lies_over(run, place.document, at))
-  })
 }
 
 pub spec fn goes_first(a: Run, b: Run) -> Bool {
