@@ -4,18 +4,19 @@ part proofs/background
 
 import ./lexicon { Lexicon, Term, Vocabulary, begins_with }
 import ./names { Names }
+import ./trie { Trie, beginning_has_an_entry, last_key, root }
 
-// The counts are a trie, so that a phrase takes one small entry however long it is. An entry's key
-// is the position of the entry for all but its last word, and then that word.
 pub type Background {
   pub readonly token_count: Int = 0,
   vocabulary: Vocabulary = Vocabulary.new(),
-  counts: Map<(Int, Term), Int> = Map(),
-  // The keys of each entry's phrase.
-  phrases: ProofOnly<List<List<Text>>> = proof_only([]),
+  counts: Trie<Term, Int> = Trie.new(),
 }
-  claim is_trie(@counts, @vocabulary.keys, @phrases)
-  claim @token_count >= 0 and every _, count in @counts { 0 <= count <= @token_count }
+  claim every entry, line in @counts.entries.entry_list() {
+    line.key.1 < @vocabulary.keys.size
+      and @vocabulary.keys[line.key.1] == last_key(@counts.phrases[entry])
+  }
+
+  claim @token_count >= 0 and every _, count in @counts.entries { 0 <= count <= @token_count }
 
 // A line of a frequency table: a word or a phrase, as tokens, and how often it occurs.
 pub data Count { words: List<Text>, count: Int }
@@ -32,9 +33,6 @@ CountError is Shown {
     }
   }
 }
-
-// What stands before a phrase's first word.
-const root = -1
 
 pub fn Background.new() -> Background {
   claim result.token_count == 0 and every keys: List<Text> { result.times(keys) == 0 }
@@ -114,8 +112,8 @@ fn Background.add_token(edit self, slots: [Term?]) {
   @token_count += 1
   var entry = root
   for at, slot in slots {
-    invariant root <= entry < @phrases.size and phrase_at(@phrases, entry).size == at
-    invariant at == 0 or begins_with(@vocabulary.keys, slots, phrase_at(@phrases, entry))
+    invariant @counts.is_entry(entry) and @counts.phrase(entry).size == at
+    invariant at == 0 or begins_with(@vocabulary.keys, slots, @counts.phrase(entry))
     invariant every keys: List<Text> {
       @times(keys)
         == (old self).times(keys)
@@ -123,36 +121,34 @@ fn Background.add_token(edit self, slots: [Term?]) {
     }
 
     term = slot else break
-    entry = @entry_after(entry, term)
-
+    entry = @add_next(entry, term)
     @add_to(entry, 1)
   }
 }
 
 // Returns the entry for another's phrase and one more word, which it adds if it's new.
-fn Background.entry_after(edit self, entry: Int, term: Term) -> Int {
-  proved require root <= entry < @phrases.size, term < @vocabulary.keys.size
+fn Background.add_next(edit self, entry: Int, term: Term) -> Int {
+  proved require @counts.is_entry(entry), term < @vocabulary.keys.size
 
   claim identical(@vocabulary, old @vocabulary) and @token_count == old @token_count
-  claim 0 <= result < @phrases.size
-  claim @phrases[result] == phrase_at(old @phrases, entry) + [@vocabulary.keys[term]]
+  claim 0 <= result < @counts.phrases.size
+  claim @counts.phrases[result] == (old @counts).phrase(entry) + [@vocabulary.keys[term]]
   claim every keys: List<Text> { @times(keys) == (old self).times(keys) }
 
-  spec phrase = phrase_at(@phrases, entry) + [@vocabulary.keys[term]]
-  next = @counts.position_or_insert((entry, term), 0)
-  @phrases = proof_only(if next < @phrases.size { @phrases } else { @phrases + [phrase] })
-  next
+  @counts.add_next(entry, term, proof_only(@vocabulary.keys[term]), 0)
 }
 
 fn Background.add_to(edit self, entry: Int, count: Int) {
-  proved require 0 <= entry < @phrases.size, 0 <= count <= @token_count - @times(@phrases[entry])
+  proved require 0 <= entry < @counts.phrases.size,
+    0 <= count <= @token_count - @times(@counts.phrases[entry])
 
   claim identical(self, Background { ..old self, counts: @counts })
+  claim @counts.phrases == old @counts.phrases
   claim every keys: List<Text> {
-    @times(keys) == (old self).times(keys) + if keys == @phrases[entry] { count } else { 0 }
+    @times(keys) == (old self).times(keys) + if keys == @counts.phrases[entry] { count } else { 0 }
   }
 
-  @counts.value_at(entry) += count
+  @counts.set_value_at(entry, @counts.entries.value_at(entry) + count)
 }
 
 // Adds a table of counts that was made from token_count tokens.
@@ -199,11 +195,11 @@ fn Background.add_phrase(edit self, keys: [Text], count: Int) {
 
   var entry = root
   for at, key in keys {
-    invariant root <= entry < @phrases.size and phrase_at(@phrases, entry) == keys[..at]
+    invariant @counts.is_entry_of(entry, keys[..at])
     invariant every other: List<Text> { @times(other) == (old self).times(other) }
 
     term = @vocabulary.add_key(key)
-    entry = @entry_after(entry, term)
+    entry = @add_next(entry, term)
   }
 
   @add_to(entry, count)
@@ -250,15 +246,14 @@ pub fn Background.count(self, keys: [Text]) -> Int {
 
   var entry = root
   for at, key in keys {
-    invariant root <= entry < @phrases.size and phrase_at(@phrases, entry) == keys[..at]
+    invariant @counts.is_entry_of(entry, keys[..at])
 
-    proof beginning_has_an_entry(self, keys, at + 1)
-    proof key_is_found(self, entry, key)
+    proof beginning_has_an_entry(@counts, keys, at + 1)
     term = @vocabulary.find(key) else return 0
-    entry = @counts.position((entry, term)) else return 0
+    entry = @counts.find_next(entry, term, proof_only(key)) else return 0
   }
 
-  @counts.value_at(entry)
+  @counts.entries.value_at(entry)
 }
 
 // Says whether a phrase that occurs `count` times in a text of token_count tokens is rarer here.
@@ -285,9 +280,7 @@ pub spec fn is_counted(keys: [Text], max_words: Int, names: Names) -> Bool {
 }
 
 // How often the phrase with these keys has been counted.
-pub spec fn Background.times(self, keys: [Text]) -> Int {
-  if @phrases.find(keys) is some(entry) { @counts.entry_list()[entry].value } else { 0 }
-}
+pub spec fn Background.times(self, keys: [Text]) -> Int { @counts.get(keys, 0) }
 
 pub spec fn Background.follows(self, lexicon: Lexicon) -> Bool { @vocabulary.follows(lexicon) }
 

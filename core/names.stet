@@ -6,25 +6,21 @@ part proofs/names
 
 import ./lexicon { Lexicon, Term, begins_with }
 import ./runs { Run }
+import ./trie { Trie, beginning_has_an_entry, last_key, root }
 
-// The names are a trie, so that neither their number nor their length slows a step through it. Each
-// beginning of a name has an entry, whose key is the position of the entry for all but its last
-// word, and then that word's key. Its value says whether it's a whole name.
 pub type Names {
-  entries: Map<(Int, Text), Bool> = Map(),
+  // Each beginning of a name has an entry, whose value says whether it's a whole name.
+  trie: Trie<Text, Bool> = Trie.new(),
   // How many words the longest name has.
   pub readonly longest: Size = 0,
-  // The keys of each entry's words.
-  phrases: ProofOnly<List<List<Text>>> = proof_only([]),
 }
-  claim is_trie(@entries, @phrases)
-  claim every phrase in @phrases { phrase.size <= @longest }
+  claim every entry, line in @trie.entries.entry_list() {
+    line.key.1 == last_key(@trie.phrases[entry])
+  }
+  claim every keys in @trie.phrases { keys.size <= @longest }
 
 // A run that's a name or the beginning of one, and its entry.
 data Beginning { run: Run, entry: Int }
-
-// What stands before a name's first word.
-const root = -1
 
 // Leaves out the names that no phrase could match, since they have no words or have a boundary.
 pub fn Names.new(lexicon: Lexicon, given: [List<Text>]) -> Names {
@@ -48,26 +44,23 @@ fn Names.add(edit self, keys: [Text]) {
   @longest = max(@longest, keys.size)
   var entry = root
   for at, key in keys {
-    invariant @is_entry_of(entry, keys[..at]) and keys.size <= @longest
+    invariant @trie.is_entry_of(entry, keys[..at]) and keys.size <= @longest
     invariant every other: List<Text> { @has(other) == (old self).has(other) }
 
-    entry = @add_entry(entry, key)
+    entry = @add_next(entry, key)
   }
 
-  @entries.value_at(entry) = true
+  @trie.set_value_at(entry, true)
 }
 
 // Returns the entry for another's words and one more, which it adds if it's new.
-fn Names.add_entry(edit self, entry: Int, key: Text) -> Int {
-  proved require root <= entry < @phrases.size, phrase_at(@phrases, entry).size < @longest
+fn Names.add_next(edit self, entry: Int, key: Text) -> Int {
+  proved require @trie.is_entry(entry), @trie.phrase(entry).size < @longest
 
-  claim @is_entry_of(result, phrase_at(old @phrases, entry) + [key]) and @longest == old @longest
+  claim @trie.is_entry_of(result, (old @trie).phrase(entry) + [key]) and @longest == old @longest
   claim every keys: List<Text> { @has(keys) == (old self).has(keys) }
 
-  spec phrase = phrase_at(@phrases, entry) + [key]
-  next = @entries.position_or_insert((entry, key), false)
-  @phrases = proof_only(if next < @phrases.size { @phrases } else { @phrases + [phrase] })
-  next
+  @trie.add_next(entry, key, proof_only(key), false)
 }
 
 // Says whether the terms are a name.
@@ -76,7 +69,7 @@ pub fn Names.includes(self, known: [Text], terms: [Term]) -> Bool {
 
   claim result == @is_name(known, terms)
 
-  @entry_of(known, terms) is some(entry) and @entries.value_at(entry)
+  @entry_of(known, terms) is some(entry) and @trie.entries.value_at(entry)
 }
 
 // Returns the terms of the runs that are names.
@@ -109,8 +102,8 @@ pub fn Names.reach(self, known: [Text], slots: [Term?]) -> Size {
 
   var entry = root
   for at, slot in slots {
-    invariant root <= entry < @phrases.size and phrase_at(@phrases, entry).size == at
-    invariant at == 0 or begins_with(known, slots, phrase_at(@phrases, entry))
+    invariant @trie.is_entry(entry) and @trie.phrase(entry).size == at
+    invariant at == 0 or begins_with(known, slots, @trie.phrase(entry))
     invariant every keys: List<Text> {
       if begins_with(known, slots, keys) and keys.size <= at { @has_beginning(keys) }
     }
@@ -118,13 +111,13 @@ pub fn Names.reach(self, known: [Text], slots: [Term?]) -> Size {
     term = slot else return at
     prove every keys: List<Text> {
       if begins_with(known, slots, keys) and keys.size > at and @has_beginning(keys) {
-        @has_beginning(phrase_at(@phrases, entry) + [known[term]])
+        @has_beginning(@trie.phrase(entry) + [known[term]])
       }
     } by {
-      beginning_has_an_entry(self, keys, at + 1)
+      beginning_has_an_entry(@trie, keys, at + 1)
     }
 
-    entry = @entry_after(entry, known[term]) else return at
+    entry = @find_next(entry, known[term]) else return at
   }
 
   slots.size
@@ -193,12 +186,14 @@ fn Names.beginnings_among(
 
 // Returns the beginnings that are whole names.
 fn Names.names_among(self, beginnings: [Beginning]) -> List<Run> {
-  proved require every beginning in beginnings { 0 <= beginning.entry < @phrases.size }
+  proved require every beginning in beginnings { 0 <= beginning.entry < @trie.phrases.size }
   proved require beginnings.all_distinct(beginning => beginning.run.terms)
 
   claim @are_whole_ones(beginnings, result)
 
-  beginnings.filter(beginning => @entries.value_at(beginning.entry)).map(beginning => beginning.run)
+  beginnings
+    .filter(beginning => @trie.entries.value_at(beginning.entry))
+    .map(beginning => beginning.run)
 }
 
 // Given the beginnings of one size, returns those of the next.
@@ -263,7 +258,7 @@ fn Names.extensions(
     proof runs.terms_are_known(known, text, run)
     key = known[run.terms[beginning.run.terms.size]]
     prove lexicon.spell(known, run.terms) == lexicon.spell(known, terms) + [key]
-    if @entry_after(beginning.entry, key) is some(entry) { longer.push(Beginning { run, entry }) }
+    if @find_next(beginning.entry, key) is some(entry) { longer.push(Beginning { run, entry }) }
   }
 
   longer
@@ -275,39 +270,41 @@ fn Names.entry_of(self, known: [Text], terms: [Term]) -> Int? {
 
   spec keys = lexicon.spell(known, terms)
 
-  claim if result is some(entry) { @is_entry_of(entry, keys) } else { not @has_beginning(keys) }
+  claim if result is some(entry) {
+    @trie.is_entry_of(entry, keys)
+  } else {
+    not @has_beginning(keys)
+  }
 
   var entry = root
   for at, term in terms {
-    invariant @is_entry_of(entry, keys[..at])
+    invariant @trie.is_entry_of(entry, keys[..at])
 
-    proof beginning_has_an_entry(self, keys, at + 1)
-    entry = try @entry_after(entry, known[term])
+    proof beginning_has_an_entry(@trie, keys, at + 1)
+    entry = try @find_next(entry, known[term])
   }
 
   entry
 }
 
 // Returns the entry for another's words and one more, or none if no name goes on that way.
-fn Names.entry_after(self, entry: Int, key: Text) -> Int? {
-  proved require root <= entry < @phrases.size
+fn Names.find_next(self, entry: Int, key: Text) -> Int? {
+  proved require @trie.is_entry(entry)
 
-  spec keys = phrase_at(@phrases, entry) + [key]
-  claim if result is some(next) { @is_entry_of(next, keys) } else { not @has_beginning(keys) }
+  spec keys = @trie.phrase(entry) + [key]
+  claim if result is some(next) { @trie.is_entry_of(next, keys) } else { not @has_beginning(keys) }
 
-  @entries.position((entry, key))
+  @trie.find_next(entry, key, proof_only(key))
 }
 
 // The phrase with these keys is a name.
-pub spec fn Names.has(self, keys: [Text]) -> Bool {
-  @phrases.find(keys) is some(entry) and @is_whole(entry)
-}
+pub spec fn Names.has(self, keys: [Text]) -> Bool { @trie.get(keys, false) }
 
 // The phrase with these keys is a name or the beginning of one.
 pub spec fn Names.has_beginning(self, keys: [Text]) -> Bool {
   claim if result { keys.size <= @longest }
 
-  @phrases.has(keys)
+  @trie.has(keys)
 }
 
 pub spec fn Names.is_name(self, known: [Text], terms: [Term]) -> Bool {

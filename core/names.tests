@@ -18,11 +18,12 @@ test "a name's parts aren't names, unless they're given too" {
 
 test "a name that's given twice, or in two variants, is held once" {
   names = names_of(["Red Sea", "RED SEA", "Red Sea"])
-  expect names.includes(["sea", "red"], [1, 0]) and names.entries == names_of(["red sea"]).entries
+  expect names.includes(["sea", "red"], [1, 0])
+    and names.trie.entries == names_of(["red sea"]).trie.entries
 }
 
 test "a name with no words or with a boundary is ignored" {
-  expect names_of(["", ".", ". 1 2", "1 . 2", "1 2 ."]).entries.is_empty()
+  expect names_of(["", ".", ". 1 2", "1 . 2", "1 2 ."]).trie.entries.is_empty()
 }
 
 test "a name's beginning reaches as far as a boundary, another word or the end" {

@@ -2,32 +2,6 @@
 
 part of names
 
-// Each entry has a phrase of its own, which is that of an earlier entry and one more word.
-spec fn is_trie(entries: Map<(Int, Text), Bool>, phrases: [List<Text>]) -> Bool {
-  phrases.size == entries.size
-    and phrases.all_distinct(phrase => phrase)
-    and every entry, line in entries.entry_list() {
-      root <= line.key.0 < entry and phrases[entry] == phrase_at(phrases, line.key.0) + [line.key.1]
-    }
-}
-
-spec fn phrase_at(phrases: [List<Text>], entry: Int) -> [Text] {
-  if 0 <= entry < phrases.size { phrases[entry] } else { [] }
-}
-
-spec fn Names.is_entry_of(self, entry: Int, keys: [Text]) -> Bool {
-  root <= entry < @phrases.size and phrase_at(@phrases, entry) == keys
-}
-
-proof fn beginning_has_an_entry(names: Names, keys: [Text], size: Int) {
-  require 1 <= size <= keys.size
-  decreases keys.size - size
-
-  claim if names.has_beginning(keys) { names.has_beginning(keys[..size]) }
-
-  if size < keys.size { beginning_has_an_entry(names, keys, size + 1) }
-}
-
 spec fn Names.begins_name(self, known: [Text], terms: [Term]) -> Bool {
   opaque
 
@@ -40,7 +14,7 @@ spec fn Names.is_beginning(self, known: [Text], text: [List<Term?>], beginning: 
   runs.is_exact(text, beginning.run)
     and lexicon.are_known(known, beginning.run.terms)
     and beginning.entry != root
-    and @is_entry_of(beginning.entry, lexicon.spell(known, beginning.run.terms))
+    and @trie.is_entry_of(beginning.entry, lexicon.spell(known, beginning.run.terms))
 }
 
 spec fn Names.are_some_beginnings(
@@ -124,7 +98,7 @@ proof fn extensions_are_all(
 }
 
 spec fn Names.is_whole(self, entry: Int) -> Bool {
-  0 <= entry < @entries.size and @entries.entry_list()[entry].value
+  0 <= entry < @trie.entries.size and @trie.entries.entry_list()[entry].value
 }
 
 spec fn Names.are_whole_ones(self, beginnings: [Beginning], whole: [Run]) -> Bool {
