@@ -50,7 +50,7 @@ pub fn Extractor.related_searches(
   // A program that imports the package needs this step, though `stet prove --prune` here doesn't.
   prove @has_selected(results, selection, options.min_count)
 
-  in_query = @terms_in(selection.keys, query)
+  in_query = @terms_in(selection.known, query)
   var candidates = find_candidates(selection, in_query)
   spec found = candidates
   prove every candidate in found { picking.leads_within(candidate, results.size) } by {
@@ -180,8 +180,8 @@ fn Extractor.link_for(
 }
 
 // Returns the terms that the tokens stand for, given the key of each term.
-fn Extractor.terms_in(self, keys: [Text], tokens: [Text]) -> Set<Term> {
-  claim @are_terms_in(keys, tokens, result)
+fn Extractor.terms_in(self, known: [Text], tokens: [Text]) -> Set<Term> {
+  claim @are_terms_in(known, tokens, result)
 
   wanted = Set.of(tokens.filter_map(token => @lexicon.key(token)))
 
@@ -189,9 +189,9 @@ fn Extractor.terms_in(self, keys: [Text], tokens: [Text]) -> Set<Term> {
   prove every key: Text { wanted.has(key) == @has_key(tokens, key) }
 
   var terms = Set<Term>()
-  for term, key in keys {
+  for term, key in known {
     invariant every other: Term {
-      terms.has(other) == (other < term and wanted.has(keys[other]))
+      terms.has(other) == (other < term and wanted.has(known[other]))
     }
 
     if wanted.has(key) { terms.add(term) }

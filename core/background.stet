@@ -12,8 +12,8 @@ pub type Background {
   counts: Trie<Term, Int> = Trie.new(),
 }
   claim every entry, line in @counts.entries.entry_list() {
-    line.key.1 < @vocabulary.keys.size
-      and @vocabulary.keys[line.key.1] == last_key(@counts.phrases[entry])
+    line.key.1 < @vocabulary.known.size
+      and @vocabulary.known[line.key.1] == last_key(@counts.phrases[entry])
   }
 
   claim @token_count >= 0 and every _, count in @counts.entries { 0 <= count <= @token_count }
@@ -60,10 +60,10 @@ pub fn Background.add_document(
   }
 
   terms = @vocabulary.encode(lexicon, tokens)
-  spec known = @vocabulary.keys
+  spec known = @vocabulary.known
 
   for start in 0..terms.size {
-    invariant @follows(lexicon) and @vocabulary.keys == known
+    invariant @follows(lexicon) and @vocabulary.known == known
     invariant @token_count == old @token_count + start
     invariant every keys: List<Text> {
       @times(keys)
@@ -76,7 +76,7 @@ pub fn Background.add_document(
     }
 
     reach = if names.longest > max_words {
-      names.reach(@vocabulary.keys, terms[start..])
+      names.reach(@vocabulary.known, terms[start..])
     } else {
       0
     }
@@ -101,23 +101,23 @@ pub fn Background.add_document(
 // Counts the first slot's token, and each phrase that begins there.
 fn Background.add_token(edit self, slots: [Term?]) {
   proved require every slot in slots {
-    if slot is some(term) { term < @vocabulary.keys.size }
+    if slot is some(term) { term < @vocabulary.known.size }
   }
 
   claim identical(@vocabulary, old @vocabulary) and @token_count == old @token_count + 1
   claim every keys: List<Text> {
-    @times(keys) == (old self).times(keys) + Int(begins_with(@vocabulary.keys, slots, keys))
+    @times(keys) == (old self).times(keys) + Int(begins_with(@vocabulary.known, slots, keys))
   }
 
   @token_count += 1
   var entry = root
   for at, slot in slots {
     invariant @counts.is_entry(entry) and @counts.phrase(entry).size == at
-    invariant at == 0 or begins_with(@vocabulary.keys, slots, @counts.phrase(entry))
+    invariant at == 0 or begins_with(@vocabulary.known, slots, @counts.phrase(entry))
     invariant every keys: List<Text> {
       @times(keys)
         == (old self).times(keys)
-          + Int(keys.size <= at and begins_with(@vocabulary.keys, slots, keys))
+          + Int(keys.size <= at and begins_with(@vocabulary.known, slots, keys))
     }
 
     term = slot else break
@@ -128,14 +128,14 @@ fn Background.add_token(edit self, slots: [Term?]) {
 
 // Returns the entry for another's phrase and one more word, which it adds if it's new.
 fn Background.add_next(edit self, entry: Int, term: Term) -> Int {
-  proved require @counts.is_entry(entry), term < @vocabulary.keys.size
+  proved require @counts.is_entry(entry), term < @vocabulary.known.size
 
   claim identical(@vocabulary, old @vocabulary) and @token_count == old @token_count
   claim 0 <= result < @counts.phrases.size
-  claim @counts.phrases[result] == (old @counts).phrase(entry) + [@vocabulary.keys[term]]
+  claim @counts.phrases[result] == (old @counts).phrase(entry) + [@vocabulary.known[term]]
   claim every keys: List<Text> { @times(keys) == (old self).times(keys) }
 
-  @counts.add_next(entry, term, proof_only(@vocabulary.keys[term]), 0)
+  @counts.add_next(entry, term, proof_only(@vocabulary.known[term]), 0)
 }
 
 fn Background.add_to(edit self, entry: Int, count: Int) {

@@ -12,8 +12,8 @@ pub fn Lexicon.new(boundaries: [Text], take fold: fn(Str) -> Text) -> Lexicon {
     }
   }
 
-  keys = Set.of(boundaries.map(word => fold(word)))
-  Lexicon { fold, boundaries: keys }
+  folded = Set.of(boundaries.map(word => fold(word)))
+  Lexicon { fold, boundaries: folded }
 }
 
 // Returns what a token has in common with its variants, or none if it's a boundary.
@@ -44,13 +44,13 @@ pub type Term = Size
 // Numbers words in the order they're met. Use it with only one Lexicon.
 pub type Vocabulary {
   // The key of each term.
-  pub readonly keys: List<Text> = [],
+  pub readonly known: List<Text> = [],
   by_key: Map<Text, Term> = Map(),
   // Folding is slow, so each spelling is only folded once.
   by_spelling: Map<Text, Term?> = Map(),
 }
-  claim every term, key in @keys { @by_key.get(key) == term }
-  claim every key, term in @by_key { term < @keys.size and @keys[term] == key }
+  claim every term, key in @known { @by_key.get(key) == term }
+  claim every key, term in @by_key { term < @known.size and @known[term] == key }
 
 pub fn Vocabulary.new() -> Vocabulary {
   claim every lexicon: Lexicon { result.follows(lexicon) }
@@ -59,33 +59,33 @@ pub fn Vocabulary.new() -> Vocabulary {
 }
 
 pub fn Vocabulary.find(self, key: Str) -> Term? {
-  claim if result is some(term) { term < @keys.size and @keys[term] == key }
-  claim every term, known in @keys {
-    if known == key { result == term }
+  claim if result is some(term) { term < @known.size and @known[term] == key }
+  claim every term, other in @known {
+    if other == key { result == term }
   }
 
   try @by_key.get(key)
 }
 
 pub fn Vocabulary.keys_of(self, terms: [Term]) -> List<Text> {
-  proved require are_known(@keys, terms)
+  proved require are_known(@known, terms)
 
-  claim result == spell(@keys, terms)
+  claim result == spell(@known, terms)
 
-  terms.map(term => @keys[term])
+  terms.map(term => @known[term])
 }
 
 // Returns each token's term, or none for a boundary.
 pub fn Vocabulary.encode(edit self, lexicon: Lexicon, tokens: [Text]) -> List<Term?> {
-  claim (old @keys).is_prefix_of(@keys)
+  claim (old @known).is_prefix_of(@known)
   claim if (old self).follows(lexicon) {
-    @follows(lexicon) and encodes(lexicon, @keys, tokens, result)
+    @follows(lexicon) and encodes(lexicon, @known, tokens, result)
   }
 
   var terms = List<Term?>()
   for at, token in tokens {
     invariant if (old self).follows(lexicon) {
-      @follows(lexicon) and encodes(lexicon, @keys, tokens[..at], terms)
+      @follows(lexicon) and encodes(lexicon, @known, tokens[..at], terms)
     }
 
     terms.push(@add_token(lexicon, token))
@@ -96,11 +96,12 @@ pub fn Vocabulary.encode(edit self, lexicon: Lexicon, tokens: [Text]) -> List<Te
 
 // Encodes each document, with a vocabulary of just their words.
 pub fn Lexicon.encode(self, documents: [List<Text>]) -> (Vocabulary, List<List<Term?>>) {
-  claim encodes_all(self, result.0.keys, documents, result.1) and is_distinct(result.0.keys)
+  claim encodes_all(self, result.0.known, documents, result.1) and is_distinct(result.0.known)
 
   var vocabulary = Vocabulary.new(), text = List<List<Term?>>()
   for at, tokens in documents {
-    invariant vocabulary.follows(self) and encodes_all(self, vocabulary.keys, documents[..at], text)
+    invariant vocabulary.follows(self)
+      and encodes_all(self, vocabulary.known, documents[..at], text)
 
     text.push(vocabulary.encode(self, tokens))
   }
@@ -109,21 +110,21 @@ pub fn Lexicon.encode(self, documents: [List<Text>]) -> (Vocabulary, List<List<T
 }
 
 fn Vocabulary.add_token(edit self, lexicon: Lexicon, token: Str) -> Term? {
-  claim (old @keys).is_prefix_of(@keys)
+  claim (old @known).is_prefix_of(@known)
   claim if (old self).follows(lexicon) {
-    @follows(lexicon) and stands_for(lexicon, @keys, token, result)
+    @follows(lexicon) and stands_for(lexicon, @known, token, result)
   }
 
-  if @by_spelling.get(token) is some(known) { return known }
+  if @by_spelling.get(token) is some(slot) { return slot }
   term: Term? = if lexicon.key(token) is some(key) { @add_key(key) } else { none }
   @by_spelling[token] = term
   term
 }
 
 pub fn Vocabulary.add_key(edit self, key: Str) -> Term {
-  if @find(key) is some(known) { return known }
-  term = @keys.size
-  @keys.push(key)
+  if @find(key) is some(found) { return found }
+  term = @known.size
+  @known.push(key)
   @by_key[key] = term
   term
 }
@@ -149,41 +150,41 @@ pub spec fn Lexicon.is_phrase(self, words: [Text], keys: [Text]) -> Bool {
 
 // Each spelling that's remembered has the term that this lexicon would give it.
 pub spec fn Vocabulary.follows(self, lexicon: Lexicon) -> Bool {
-  every token, term in @by_spelling { stands_for(lexicon, @keys, token, term) }
+  every token, term in @by_spelling { stands_for(lexicon, @known, token, term) }
 }
 
-pub spec fn is_distinct(keys: [Text]) -> Bool {
-  every j in 0..keys.size {
-    every i in 0..j { keys[i] != keys[j] }
+pub spec fn is_distinct(known: [Text]) -> Bool {
+  every j in 0..known.size {
+    every i in 0..j { known[i] != known[j] }
   }
 }
 
 pub spec fn encodes_all(
   lexicon: Lexicon,
-  keys: [Text],
+  known: [Text],
   documents: [List<Text>],
   text: [List<Term?>],
 ) -> Bool {
   text.size == documents.size
-    and every at in 0..text.size { encodes(lexicon, keys, documents[at], text[at]) }
+    and every at in 0..text.size { encodes(lexicon, known, documents[at], text[at]) }
 }
 
-pub spec fn encodes(lexicon: Lexicon, keys: [Text], tokens: [Text], terms: [Term?]) -> Bool {
+pub spec fn encodes(lexicon: Lexicon, known: [Text], tokens: [Text], terms: [Term?]) -> Bool {
   terms.size == tokens.size
-    and every at in 0..tokens.size { stands_for(lexicon, keys, tokens[at], terms[at]) }
+    and every at in 0..tokens.size { stands_for(lexicon, known, tokens[at], terms[at]) }
 }
 
-pub spec fn stands_for(lexicon: Lexicon, keys: [Text], token: Str, slot: Term?) -> Bool {
+pub spec fn stands_for(lexicon: Lexicon, known: [Text], token: Str, slot: Term?) -> Bool {
   if slot is some(term) {
-    term < keys.size and lexicon.key(token) == keys[term]
+    term < known.size and lexicon.key(token) == known[term]
   } else {
     lexicon.key(token) is none
   }
 }
 
-// The key of each term.
-pub spec fn spell(keys: [Text], terms: [Term]) -> [Text] {
-  terms.map(term => keys.get(term) else "")
+// The keys of the phrase that has these terms.
+pub spec fn spell(known: [Text], terms: [Term]) -> [Text] {
+  terms.map(term => known.get(term) else "")
 }
 
 // The slots begin with the phrase that has these keys.
@@ -193,12 +194,12 @@ pub spec fn begins_with(known: [Text], slots: [Term?], keys: [Text]) -> Bool {
   }
 }
 
-pub spec fn are_known(keys: [Text], terms: [Term]) -> Bool {
-  every term in terms { term < keys.size }
+pub spec fn are_known(known: [Text], terms: [Term]) -> Bool {
+  every term in terms { term < known.size }
 }
 
-pub proof fn keys_tell_terms_apart(keys: [Text], a: [Term], b: [Term]) {
-  require is_distinct(keys), are_known(keys, a), are_known(keys, b), a != b
+pub proof fn keys_tell_terms_apart(known: [Text], a: [Term], b: [Term]) {
+  require is_distinct(known), are_known(known, a), are_known(known, b), a != b
 
-  claim spell(keys, a) != spell(keys, b)
+  claim spell(known, a) != spell(known, b)
 }

@@ -5,7 +5,7 @@ test "variants share a term, in one document and the next" {
   var vocabulary = Vocabulary.new()
   expect vocabulary.encode(lexicon, ["Solar", "panels", "solar", "Solar"]) == [0, 1, 0, 0]
   expect vocabulary.encode(lexicon, ["wind", "Panel"]) == [2, 1]
-  expect vocabulary.keys == ["solar", "panel", "wind"]
+  expect vocabulary.known == ["solar", "panel", "wind"]
   expect vocabulary.find("panel") == 1 and vocabulary.find("tide") is none
 }
 

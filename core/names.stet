@@ -1,6 +1,4 @@
 // Holds the names that the caller vouches for, and finds the long ones in a text.
-//
-// Wherever there are terms, `known` has the key of each.
 
 part proofs/names
 

@@ -8,7 +8,7 @@ data Selection {
   chosen: List<Choice>,
   scores: List<F64>,
   // The key of each term.
-  keys: List<Text>,
+  known: List<Text>,
   // The documents' encoding, the runs that were chosen from, and the terms of those that are names.
   text: ProofOnly<List<List<Term?>>>,
   proposed: ProofOnly<List<Run>>,
@@ -24,12 +24,12 @@ fn Extractor.select(self, documents: [List<Text>], min_count: Positive) -> Selec
   // The empty run has a place for each token, so unlike a sum, this count plainly can't overflow.
   empty = runs.empty_run(text)
   token_count = empty.places.size
-  proof sizes_agree(self, documents, vocabulary.keys, text)
+  proof sizes_agree(self, documents, vocabulary.known, text)
 
   candidates = @propose(vocabulary, text, empty, min_count)
   spec proposed = candidates
 
-  named = @names.among(vocabulary.keys, candidates)
+  named = @names.among(vocabulary.known, candidates)
   chosen = fragments.choose(text, candidates, named)
   scores = scoring.level_ties(chosen.map(choice => {
     @score(documents, token_count, choice, vocabulary.keys_of(choice.run.terms))
@@ -38,7 +38,7 @@ fn Extractor.select(self, documents: [List<Text>], min_count: Positive) -> Selec
   Selection {
     chosen,
     scores,
-    keys: vocabulary.keys,
+    known: vocabulary.known,
     text: proof_only(text),
     proposed: proof_only(proposed),
     named: proof_only(named),
@@ -54,14 +54,14 @@ fn Extractor.propose(
   take empty: Run,
   min_count: Positive,
 ) -> List<Run> {
-  proved require runs.uses_only(vocabulary.keys, text),
+  proved require runs.uses_only(vocabulary.known, text),
     runs.is_exact(text, empty),
     empty.terms.is_empty()
 
-  claim @are_candidates(vocabulary.keys, text, (old empty).places.size, result, min_count)
+  claim @are_candidates(vocabulary.known, text, (old empty).places.size, result, min_count)
 
   token_count = empty.places.size
-  var found = @find_eligible(vocabulary.keys, text, empty, min_count)
+  var found = @find_eligible(vocabulary.known, text, empty, min_count)
   spec eligible = found
 
   found.retain(run => {
@@ -69,7 +69,7 @@ fn Extractor.propose(
   })
 
   prove every run in eligible {
-    if @is_candidate(vocabulary.keys, text, token_count, run.terms, min_count) { found.has(run) }
+    if @is_candidate(vocabulary.known, text, token_count, run.terms, min_count) { found.has(run) }
   }
 
   found
@@ -78,16 +78,17 @@ fn Extractor.propose(
 // Returns the runs that are common enough, and are either names or short and hold together.
 fn Extractor.find_eligible(
   self,
-  keys: [Text],
+  known: [Text],
   text: [List<Term?>],
   take empty: Run,
   min_count: Positive,
 ) -> List<Run> {
-  proved require runs.uses_only(keys, text), runs.is_exact(text, empty), empty.terms.is_empty()
+  proved require runs.uses_only(known, text), runs.is_exact(text, empty), empty.terms.is_empty()
 
-  claim are_counted(keys, text, result)
+  claim are_counted(known, text, result)
   claim every terms: List<Term> {
-    runs.lists(result, terms) == @is_eligible(keys, text, (old empty).places.size, terms, min_count)
+    runs.lists(result, terms)
+      == @is_eligible(known, text, (old empty).places.size, terms, min_count)
   }
 
   token_count = empty.places.size
@@ -105,18 +106,18 @@ fn Extractor.find_eligible(
     parts_are_counted(text, found, frequencies, run.terms, min_count, @max_words)
   }
 
-  prove every run in found { lexicon.are_known(keys, run.terms) } by {
-    runs.terms_are_known(keys, text, run)
+  prove every run in found { lexicon.are_known(known, run.terms) } by {
+    runs.terms_are_known(known, text, run)
   }
 
   spec repeated = found
 
-  long = @names.find_long(keys, text, found, @max_words, min_count)
+  long = @names.find_long(known, text, found, @max_words, min_count)
   found.retain(run => {
-    frequencies.holds_together(run.terms) or @names.includes(keys, run.terms)
+    frequencies.holds_together(run.terms) or @names.includes(known, run.terms)
   })
 
-  proof short_and_long_are_all(self, keys, text, token_count, repeated, found, long, min_count)
+  proof short_and_long_are_all(self, known, text, token_count, repeated, found, long, min_count)
   found.append(long)
   found
 }
@@ -190,12 +191,12 @@ spec fn Extractor.has_selected(
   selection: Selection,
   min_count: Int,
 ) -> Bool {
-  (keys, text) = (selection.keys, selection.text)
+  (known, text) = (selection.known, selection.text)
   min_count >= 1
-    and @encodes(documents, keys, text)
-    and keys.size <= Size.max_items()
-    and @are_candidates(keys, text, size_of(documents), selection.proposed, min_count)
-    and @names.are_among(keys, selection.proposed, selection.named)
+    and @encodes(documents, known, text)
+    and known.size <= Size.max_items()
+    and @are_candidates(known, text, size_of(documents), selection.proposed, min_count)
+    and @names.are_among(known, selection.proposed, selection.named)
     and fragments.are_chosen_from(selection.proposed, selection.named, selection.chosen)
     and selection.scores.size == selection.chosen.size
     and every choice in selection.chosen { runs.fits(documents, choice.run) }
@@ -204,7 +205,7 @@ spec fn Extractor.has_selected(
 // The runs are all the candidates, and no others.
 spec fn Extractor.are_candidates(
   self,
-  keys: [Text],
+  known: [Text],
   text: [List<Term?>],
   token_count: Int,
   found: [Run],
@@ -212,18 +213,20 @@ spec fn Extractor.are_candidates(
 ) -> Bool {
   opaque
 
-  are_counted(keys, text, found)
-    and (every run in found { @is_candidate(keys, text, token_count, run.terms, min_count) })
+  are_counted(known, text, found)
+    and (every run in found {
+      @is_candidate(known, text, token_count, run.terms, min_count)
+    })
     and every terms: List<Term> {
-      if @is_candidate(keys, text, token_count, terms, min_count) { runs.lists(found, terms) }
+      if @is_candidate(known, text, token_count, terms, min_count) { runs.lists(found, terms) }
     }
 }
 
 // The runs are different ones, each with its exact places and count.
-spec fn are_counted(keys: [Text], text: [List<Term?>], found: [Run]) -> Bool {
+spec fn are_counted(known: [Text], text: [List<Term?>], found: [Run]) -> Bool {
   found.all_distinct(run => run.terms) and every run in found {
     runs.is_exact(text, run)
-      and lexicon.are_known(keys, run.terms)
+      and lexicon.are_known(known, run.terms)
       and run.places.size == runs.times(text, run.terms)
   }
 }
@@ -231,20 +234,20 @@ spec fn are_counted(keys: [Text], text: [List<Term?>], found: [Run]) -> Bool {
 // This is `qualifies`, for terms.
 spec fn Extractor.is_candidate(
   self,
-  keys: [Text],
+  known: [Text],
   text: [List<Term?>],
   token_count: Int,
   terms: [Term],
   min_count: Int,
 ) -> Bool {
-  @is_eligible(keys, text, token_count, terms, min_count)
-    and @background.has_less(lexicon.spell(keys, terms), runs.times(text, terms), token_count)
+  @is_eligible(known, text, token_count, terms, min_count)
+    and @background.has_less(lexicon.spell(known, terms), runs.times(text, terms), token_count)
 }
 
 // The terms are a candidate, unless the background rules them out.
 spec fn Extractor.is_eligible(
   self,
-  keys: [Text],
+  known: [Text],
   text: [List<Term?>],
   token_count: Int,
   terms: [Term],
@@ -252,7 +255,7 @@ spec fn Extractor.is_eligible(
 ) -> Bool {
   terms.size >= 1
     and runs.times(text, terms) >= min_count
-    and (@names.is_name(keys, terms)
+    and (@names.is_name(known, terms)
       or terms.size <= @max_words and is_cohesive(text, token_count, terms))
 }
 
@@ -269,14 +272,14 @@ spec fn is_cohesive(text: [List<Term?>], token_count: Int, terms: [Term]) -> Boo
   }
 }
 
-// The text is the documents' encoding, and `keys` has the key of each of its terms.
+// The text is the documents' encoding, and `known` has the key of each of its terms.
 spec fn Extractor.encodes(
   self,
   documents: [List<Text>],
-  keys: [Text],
+  known: [Text],
   text: [List<Term?>],
 ) -> Bool {
-  lexicon.encodes_all(@lexicon, keys, documents, text) and lexicon.is_distinct(keys)
+  lexicon.encodes_all(@lexicon, known, documents, text) and lexicon.is_distinct(known)
 }
 
 spec fn shows(documents: [List<Text>], phrase: Phrase, run: Run) -> Bool {

@@ -12,9 +12,9 @@ spec fn Extractor.has_key(self, tokens: [Text], key: Text) -> Bool {
   any token in tokens { @lexicon.key(token) == key }
 }
 
-spec fn Extractor.are_terms_in(self, keys: [Text], tokens: [Text], terms: Set<Term>) -> Bool {
+spec fn Extractor.are_terms_in(self, known: [Text], tokens: [Text], terms: Set<Term>) -> Bool {
   every term: Term {
-    if term < keys.size { terms.has(term) == @has_key(tokens, keys[term]) }
+    if term < known.size { terms.has(term) == @has_key(tokens, known[term]) }
   }
 }
 
@@ -80,7 +80,7 @@ spec fn Extractor.describes(
   self,
   documents: [List<Text>],
   query: [Text],
-  keys: [Text],
+  known: [Text],
   words: [Text],
   candidate: Candidate,
 ) -> Bool {
@@ -88,11 +88,11 @@ spec fn Extractor.describes(
 
   @are_results_of(documents, words, candidate.results)
     and (every word in words {
-      any term: Term { term < keys.size and @lexicon.key(word) == keys[term] }
+      any term: Term { term < known.size and @lexicon.key(word) == known[term] }
     })
     and every term: Term {
       candidate.added.has(term)
-        == (term < keys.size and @has_key(words, keys[term]) and not @has_key(query, keys[term]))
+        == (term < known.size and @has_key(words, known[term]) and not @has_key(query, known[term]))
     }
 }
 
@@ -120,27 +120,27 @@ proof fn form_describes_candidate(
   candidate: Candidate,
   words: [Text],
 ) {
-  spec keys = selection.keys
+  spec known = selection.known
 
   require extractor.has_selected(documents, selection, min_count)
-  require extractor.are_terms_in(keys, query, in_query), comes_from(selection, in_query, candidate)
+  require extractor.are_terms_in(known, query, in_query), comes_from(selection, in_query, candidate)
   require is_form_of(documents, words, selection.chosen[candidate.index].run)
 
-  claim extractor.describes(documents, query, keys, words, candidate)
+  claim extractor.describes(documents, query, known, words, candidate)
 
   run = selection.chosen[candidate.index].run
-  form_stands_for_its_run(extractor, documents, keys, selection.text, run, words)
+  form_stands_for_its_run(extractor, documents, known, selection.text, run, words)
 }
 
 proof fn words_match_terms(
   extractor: Extractor,
   documents: [List<Text>],
   query: [Text],
-  keys: [Text],
+  known: [Text],
   words: [Text],
   candidate: Candidate,
 ) {
-  require extractor.describes(documents, query, keys, words, candidate)
+  require extractor.describes(documents, query, known, words, candidate)
 
   claim extractor.are_results_of(documents, words, candidate.results)
   claim extractor.adds_a_word(query, words) == not candidate.added.is_empty()
@@ -150,14 +150,14 @@ proof fn repeats_match(
   extractor: Extractor,
   documents: [List<Text>],
   query: [Text],
-  keys: [Text],
+  known: [Text],
   words: [Text],
   candidate: Candidate,
   other_words: [Text],
   other: Candidate,
 ) {
-  require extractor.describes(documents, query, keys, words, candidate)
-  require extractor.describes(documents, query, keys, other_words, other)
+  require extractor.describes(documents, query, known, words, candidate)
+  require extractor.describes(documents, query, known, other_words, other)
 
   claim picking.repeats(other, candidate)
     == (candidate.results == other.results or extractor.add_the_same(query, words, other_words))
@@ -173,10 +173,10 @@ proof fn links_match_their_candidates(
   picked: [Candidate],
   links: [Link],
 ) {
-  spec keys = selection.keys
+  spec known = selection.known
 
   require extractor.has_selected(documents, selection, min_count)
-  require extractor.are_terms_in(keys, query, in_query)
+  require extractor.are_terms_in(known, query, in_query)
   require links.size == picked.size, picking.has_no_repeats(picked)
   require every at, candidate in picked {
     comes_from(selection, in_query, candidate)
@@ -185,7 +185,7 @@ proof fn links_match_their_candidates(
   }
 
   claim every at, link in links {
-    extractor.describes(documents, query, keys, link.phrase.words, picked[at])
+    extractor.describes(documents, query, known, link.phrase.words, picked[at])
   }
 
   claim every link in links {
@@ -196,7 +196,7 @@ proof fn links_match_their_candidates(
   claim extractor.all_differ(query, links)
 
   prove every at, link in links {
-    extractor.describes(documents, query, keys, link.phrase.words, picked[at])
+    extractor.describes(documents, query, known, link.phrase.words, picked[at])
       and extractor.are_results_of(documents, link.phrase.words, link.results)
       and extractor.adds_a_word(query, link.phrase.words)
   } by {
@@ -211,7 +211,7 @@ proof fn links_match_their_candidates(
       picked[at],
       words,
     )
-    words_match_terms(extractor, documents, query, keys, words, picked[at])
+    words_match_terms(extractor, documents, query, known, words, picked[at])
   }
 
   prove every j in 0..links.size {
@@ -220,7 +220,7 @@ proof fn links_match_their_candidates(
     }
   } by {
     (a, b) = (links[i].phrase.words, links[j].phrase.words)
-    repeats_match(extractor, documents, query, keys, a, picked[i], b, picked[j])
+    repeats_match(extractor, documents, query, known, a, picked[i], b, picked[j])
   }
 }
 
@@ -238,17 +238,17 @@ proof fn candidate_is_offered(
   extractor: Extractor,
   documents: [List<Text>],
   query: [Text],
-  keys: [Text],
+  known: [Text],
   words: [Text],
   candidate: Candidate,
   min_results: Positive,
   picked: [Candidate],
   links: [Link],
 ) {
-  require extractor.describes(documents, query, keys, words, candidate), links.size == picked.size
+  require extractor.describes(documents, query, known, words, candidate), links.size == picked.size
   require every at, link in links {
     link.results == picked[at].results
-      and extractor.describes(documents, query, keys, link.phrase.words, picked[at])
+      and extractor.describes(documents, query, known, link.phrase.words, picked[at])
   }
 
   require if min_results <= candidate.results.size < documents.size
@@ -275,7 +275,7 @@ proof fn candidate_is_offered(
       extractor,
       documents,
       query,
-      keys,
+      known,
       link.phrase.words,
       picked[at],
       words,
@@ -296,14 +296,14 @@ proof fn choices_are_offered(
   picked: [Candidate],
   links: [Link],
 ) {
-  spec keys = selection.keys
+  spec known = selection.known
 
   require extractor.has_selected(documents, selection, min_count)
-  require extractor.are_terms_in(keys, query, in_query)
+  require extractor.are_terms_in(known, query, in_query)
   require are_all_candidates(selection, in_query, found), links.size == picked.size
   require every at, link in links {
     link.results == picked[at].results
-      and extractor.describes(documents, query, keys, link.phrase.words, picked[at])
+      and extractor.describes(documents, query, known, link.phrase.words, picked[at])
   }
 
   require every candidate in found {
@@ -325,7 +325,7 @@ proof fn choices_are_offered(
       extractor, documents, query, selection, min_count, in_query, candidate, words,
     )
     candidate_is_offered(
-      extractor, documents, query, keys, words, candidate, min_results, picked, links,
+      extractor, documents, query, known, words, candidate, min_results, picked, links,
     )
   }
 }

@@ -53,7 +53,7 @@ proof fn none_is_missed(
 
   qualifying_words_were_proposed(extractor, documents, selection, words, min_count)
   prove every run in selection.proposed {
-    if extractor.spells(selection.keys, run.terms, words) {
+    if extractor.spells(selection.known, run.terms, words) {
       extractor.is_listed_or_hidden(documents, phrases, words, min_count)
     }
   } by {
@@ -109,16 +109,16 @@ proof fn qualifying_words_were_proposed(
   words: [Text],
   min_count: Int,
 ) {
-  spec keys = selection.keys
+  spec known = selection.known
 
   require extractor.has_selected(documents, selection, min_count)
   require words.size <= Size.max_items(), extractor.qualifies(documents, words, min_count)
 
-  claim any run in selection.proposed { extractor.spells(keys, run.terms, words) }
+  claim any run in selection.proposed { extractor.spells(known, run.terms, words) }
 
-  terms = extractor.terms_of(keys, words)
-  words_have_terms(extractor, documents, keys, selection.text, words)
-  candidate_qualifies(extractor, documents, keys, selection.text, terms, words, min_count)
+  terms = extractor.terms_of(known, words)
+  words_have_terms(extractor, documents, known, selection.text, words)
+  candidate_qualifies(extractor, documents, known, selection.text, terms, words, min_count)
 }
 
 proof fn cuts_agree(
@@ -132,7 +132,7 @@ proof fn cuts_agree(
   spec run_cuts = fragments.cuts_a_name(selection.proposed, selection.named, run)
 
   require extractor.has_selected(documents, selection, min_count), selection.proposed.has(run)
-  require extractor.spells(selection.keys, run.terms, words)
+  require extractor.spells(selection.known, run.terms, words)
 
   claim extractor.cuts_a_name(documents, words, min_count) == run_cuts
 
@@ -147,7 +147,7 @@ proof fn cuts_agree(
     }
   } by {
     form = first_form(documents, name)
-    first_form_spells(extractor, documents, selection.keys, selection.text, name)
+    first_form_spells(extractor, documents, selection.known, selection.text, name)
     spelling_matches(extractor, documents, selection, name, form, min_count)
     always_cuts_agrees(extractor, documents, run, words, name, form)
   }
@@ -163,7 +163,7 @@ proof fn cuts_agree(
   } by {
     qualifying_words_were_proposed(extractor, documents, selection, form, min_count)
     prove every name in selection.proposed {
-      if extractor.spells(selection.keys, name.terms, form) { run_cuts }
+      if extractor.spells(selection.known, name.terms, form) { run_cuts }
     } by {
       spelling_matches(extractor, documents, selection, name, form, min_count)
       always_cuts_agrees(extractor, documents, run, words, name, form)
@@ -180,13 +180,13 @@ spec fn first_form(documents: [List<Text>], run: Run) -> [Text] {
 proof fn first_form_spells(
   extractor: Extractor,
   documents: [List<Text>],
-  keys: [Text],
+  known: [Text],
   text: [List<Term?>],
   run: Run,
 ) {
-  require extractor.encodes(documents, keys, text), runs.is_exact(text, run), run.places.size >= 1
+  require extractor.encodes(documents, known, text), runs.is_exact(text, run), run.places.size >= 1
 
-  claim extractor.spells(keys, run.terms, first_form(documents, run))
+  claim extractor.spells(known, run.terms, first_form(documents, run))
 }
 
 proof fn always_cuts_agrees(

@@ -20,12 +20,12 @@ spec fn show_choices(
 spec fn Extractor.is_fit_to_list(
   self,
   documents: [List<Text>],
-  keys: [Text],
+  known: [Text],
   words: [Text],
   run: Run,
   min_count: Int,
 ) -> Bool {
-  @stands_for(documents, keys, words, run)
+  @stands_for(documents, known, words, run)
     and run.places.size == @times_in_all(documents, words)
     and @qualifies(documents, words, min_count)
     and not @cuts_a_name(documents, words, min_count)
@@ -43,9 +43,9 @@ proof fn shown_phrase_is_fit(
   require extractor.has_selected(documents, selection, min_count), shows(documents, phrase, run)
   require any choice in selection.chosen { choice.run == run }
 
-  claim extractor.is_fit_to_list(documents, selection.keys, phrase.words, run, min_count)
+  claim extractor.is_fit_to_list(documents, selection.known, phrase.words, run, min_count)
 
-  form_stands_for_its_run(extractor, documents, selection.keys, selection.text, run, phrase.words)
+  form_stands_for_its_run(extractor, documents, selection.known, selection.text, run, phrase.words)
   spelling_matches(extractor, documents, selection, run, phrase.words, min_count)
   cuts_agree(extractor, documents, selection, run, phrase.words, min_count)
 }
@@ -64,7 +64,7 @@ spec fn Extractor.are_fit_to_list(
       0 <= best[at] < selection.chosen.size
         and @is_fit_to_list(
           documents,
-          selection.keys,
+          selection.known,
           phrase.words,
           selection.chosen[best[at]].run,
           min_count,
@@ -85,7 +85,7 @@ proof fn shown_phrases_are_fit(
   phrases: [Phrase],
   min_count: Int,
 ) {
-  spec keys = selection.keys
+  spec known = selection.known
   spec chosen = selection.chosen
 
   require extractor.has_selected(documents, selection, min_count)
@@ -106,10 +106,10 @@ proof fn shown_phrases_are_fit(
       min_count,
     )
     prove every at in 0..last {
-      lexicon.spell(keys, chosen[best[at]].run.terms)
-        != lexicon.spell(keys, chosen[best[last]].run.terms)
+      lexicon.spell(known, chosen[best[at]].run.terms)
+        != lexicon.spell(known, chosen[best[last]].run.terms)
     } by {
-      lexicon.keys_tell_terms_apart(keys, chosen[best[at]].run.terms, chosen[best[last]].run.terms)
+      lexicon.keys_tell_terms_apart(known, chosen[best[at]].run.terms, chosen[best[last]].run.terms)
     }
   }
 }
@@ -117,30 +117,30 @@ proof fn shown_phrases_are_fit(
 spec fn Extractor.stands_for(
   self,
   documents: [List<Text>],
-  keys: [Text],
+  known: [Text],
   words: [Text],
   run: Run,
 ) -> Bool {
   @has_exact_places(documents, words, run.places)
     and (every word in words { not @is_boundary(word) })
-    and @spells(keys, run.terms, words)
-    and lexicon.are_known(keys, run.terms)
-    and @keys_of(words) == lexicon.spell(keys, run.terms)
+    and @spells(known, run.terms, words)
+    and lexicon.are_known(known, run.terms)
+    and @keys_of(words) == lexicon.spell(known, run.terms)
 }
 
 proof fn form_stands_for_its_run(
   extractor: Extractor,
   documents: [List<Text>],
-  keys: [Text],
+  known: [Text],
   text: [List<Term?>],
   run: Run,
   words: [Text],
 ) {
-  require lexicon.encodes_all(extractor.lexicon, keys, documents, text), lexicon.is_distinct(keys)
+  require lexicon.encodes_all(extractor.lexicon, known, documents, text), lexicon.is_distinct(known)
   require runs.is_exact(text, run), is_verbatim(documents, words, run.places)
   require words.size == run.terms.size, words.size >= 1
 
-  claim extractor.stands_for(documents, keys, words, run)
+  claim extractor.stands_for(documents, known, words, run)
 }
 
 proof fn given_names_are_held(extractor: Extractor, given: [List<Text>], words: [Text]) {
@@ -151,21 +151,21 @@ proof fn given_names_are_held(extractor: Extractor, given: [List<Text>], words: 
   claim extractor.is_name(words) == any name in given { extractor.are_variants(name, words) }
 }
 
-spec fn Extractor.spells(self, keys: [Text], terms: [Term], words: [Text]) -> Bool {
+spec fn Extractor.spells(self, known: [Text], terms: [Term], words: [Text]) -> Bool {
   terms.size == words.size and every k in 0..terms.size {
-    terms[k] < keys.size and @lexicon.key(words[k]) == keys[terms[k]]
+    terms[k] < known.size and @lexicon.key(words[k]) == known[terms[k]]
   }
 }
 
 proof fn counts_agree(
   extractor: Extractor,
   documents: [List<Text>],
-  keys: [Text],
+  known: [Text],
   text: [List<Term?>],
   terms: [Term],
   words: [Text],
 ) {
-  require extractor.encodes(documents, keys, text), extractor.spells(keys, terms, words)
+  require extractor.encodes(documents, known, text), extractor.spells(known, terms, words)
 
   claim extractor.times_in_all(documents, words) == runs.times(text, terms)
 
@@ -185,26 +185,26 @@ proof fn counts_agree(
 proof fn candidate_qualifies(
   extractor: Extractor,
   documents: [List<Text>],
-  keys: [Text],
+  known: [Text],
   text: [List<Term?>],
   terms: [Term],
   words: [Text],
   min_count: Int,
 ) {
-  require extractor.encodes(documents, keys, text), extractor.spells(keys, terms, words)
+  require extractor.encodes(documents, known, text), extractor.spells(known, terms, words)
 
   claim extractor.times_in_all(documents, words) == runs.times(text, terms)
   claim extractor.qualifies(documents, words, min_count)
-    == extractor.is_candidate(keys, text, size_of(documents), terms, min_count)
+    == extractor.is_candidate(known, text, size_of(documents), terms, min_count)
 
-  counts_agree(extractor, documents, keys, text, terms, words)
-  prove extractor.keys_of(words) == lexicon.spell(keys, terms)
+  counts_agree(extractor, documents, known, text, terms, words)
+  prove extractor.keys_of(words) == lexicon.spell(known, terms)
   prove every cut in 1..terms.size {
     extractor.times_in_all(documents, words[..cut]) == runs.times(text, terms[..cut])
       and extractor.times_in_all(documents, words[cut..]) == runs.times(text, terms[cut..])
   } by {
-    counts_agree(extractor, documents, keys, text, terms[..cut], words[..cut])
-    counts_agree(extractor, documents, keys, text, terms[cut..], words[cut..])
+    counts_agree(extractor, documents, known, text, terms[..cut], words[..cut])
+    counts_agree(extractor, documents, known, text, terms[cut..], words[cut..])
   }
 
   prove extractor.holds_together(documents, words) == is_cohesive(text, size_of(documents), terms)
@@ -225,47 +225,47 @@ proof fn qualifying_exceeds_chance(
 proof fn words_have_terms(
   extractor: Extractor,
   documents: [List<Text>],
-  keys: [Text],
+  known: [Text],
   text: [List<Term?>],
   words: [Text],
 ) {
-  require extractor.encodes(documents, keys, text), extractor.times_in_all(documents, words) >= 1
-  require keys.size <= Size.max_items()
+  require extractor.encodes(documents, known, text), extractor.times_in_all(documents, words) >= 1
+  require known.size <= Size.max_items()
 
-  claim extractor.spells(keys, extractor.terms_of(keys, words), words)
+  claim extractor.spells(known, extractor.terms_of(known, words), words)
 
-  wanted = extractor.keys_of(words)
+  keys = extractor.keys_of(words)
   prove every at in 0..documents.size {
-    if extractor.times_in(documents[at], words) >= 1 { has_keys(keys, wanted) }
+    if extractor.times_in(documents[at], words) >= 1 { has_keys(known, keys) }
   } by {
-    keys_are_known(extractor.lexicon, keys, documents[at], text[at], wanted, documents[at].size)
+    keys_are_known(extractor.lexicon, known, documents[at], text[at], keys, documents[at].size)
   }
 }
 
-spec fn has_keys(keys: [Text], wanted: [Text]) -> Bool {
-  every key in wanted { key != "" and keys.has(key) }
+spec fn has_keys(known: [Text], keys: [Text]) -> Bool {
+  every key in keys { key != "" and known.has(key) }
 }
 
 proof fn keys_are_known(
   rules: Lexicon,
-  keys: [Text],
+  known: [Text],
   tokens: [Text],
   slots: [Term?],
-  wanted: [Text],
+  keys: [Text],
   end: Int,
 ) {
-  require lexicon.encodes(rules, keys, tokens, slots), rules.times_before(tokens, wanted, end) >= 1
+  require lexicon.encodes(rules, known, tokens, slots), rules.times_before(tokens, keys, end) >= 1
   decreases end
 
-  claim has_keys(keys, wanted)
+  claim has_keys(known, keys)
 
-  if not rules.begins_at(tokens, wanted, end - 1) {
-    keys_are_known(rules, keys, tokens, slots, wanted, end - 1)
+  if not rules.begins_at(tokens, keys, end - 1) {
+    keys_are_known(rules, known, tokens, slots, keys, end - 1)
   }
 }
 
-spec fn Extractor.terms_of(self, keys: [Text], words: [Text]) -> [Term] {
-  @keys_of(words).map(key => Term(min(keys.find(key) else 0, 1 << 56)))
+spec fn Extractor.terms_of(self, known: [Text], words: [Text]) -> [Term] {
+  @keys_of(words).map(key => Term(min(known.find(key) else 0, 1 << 56)))
 }
 
 // The words qualify, and have the run's size and places. They're a name just when it is.
@@ -293,27 +293,27 @@ proof fn spelling_matches(
   words: [Text],
   min_count: Int,
 ) {
-  spec keys = selection.keys
+  spec known = selection.known
 
   require extractor.has_selected(documents, selection, min_count), selection.proposed.has(run)
-  require extractor.spells(keys, run.terms, words)
+  require extractor.spells(known, run.terms, words)
 
   claim extractor.matches(documents, selection, run, words, min_count)
 
-  candidate_qualifies(extractor, documents, keys, selection.text, run.terms, words, min_count)
-  places_agree(extractor, documents, keys, selection.text, run, words)
-  prove extractor.keys_of(words) == lexicon.spell(keys, run.terms)
+  candidate_qualifies(extractor, documents, known, selection.text, run.terms, words, min_count)
+  places_agree(extractor, documents, known, selection.text, run, words)
+  prove extractor.keys_of(words) == lexicon.spell(known, run.terms)
 }
 
 proof fn places_agree(
   extractor: Extractor,
   documents: [List<Text>],
-  keys: [Text],
+  known: [Text],
   text: [List<Term?>],
   run: Run,
   words: [Text],
 ) {
-  require extractor.encodes(documents, keys, text), extractor.spells(keys, run.terms, words)
+  require extractor.encodes(documents, known, text), extractor.spells(known, run.terms, words)
   require words.size >= 1, runs.is_exact(text, run)
 
   claim extractor.has_exact_places(documents, words, run.places)

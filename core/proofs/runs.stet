@@ -136,16 +136,16 @@ spec fn count_before(places: [Place], document: Int, start: Int) -> Int {
   })
 }
 
-pub spec fn uses_only(keys: [Text], text: [List<Term?>]) -> Bool {
+pub spec fn uses_only(known: [Text], text: [List<Term?>]) -> Bool {
   every document in text {
     every slot in document {
-      if slot is some(term) { term < keys.size }
+      if slot is some(term) { term < known.size }
     }
   }
 }
 
-pub proof fn terms_are_known(keys: [Text], text: [List<Term?>], run: Run) {
-  require uses_only(keys, text), is_exact(text, run), run.places.size >= 1
+pub proof fn terms_are_known(known: [Text], text: [List<Term?>], run: Run) {
+  require uses_only(known, text), is_exact(text, run), run.places.size >= 1
 
-  claim lexicon.are_known(keys, run.terms)
+  claim lexicon.are_known(known, run.terms)
 }

@@ -5,7 +5,7 @@ part of phrases
 // An eligible run is either a repeated one that was kept, or a long name, and never both.
 proof fn short_and_long_are_all(
   extractor: Extractor,
-  keys: [Text],
+  known: [Text],
   text: [List<Term?>],
   token_count: Int,
   repeated: [Run],
@@ -16,26 +16,26 @@ proof fn short_and_long_are_all(
   spec names = extractor.names
 
   require runs.are_runs(text, repeated, 1, extractor.max_words, min_count)
-  require names.are_names(keys, text, long, extractor.max_words + 1, names.longest, min_count)
+  require names.are_names(known, text, long, extractor.max_words + 1, names.longest, min_count)
   require every run in repeated {
-    run.places.size == runs.times(text, run.terms) and lexicon.are_known(keys, run.terms)
+    run.places.size == runs.times(text, run.terms) and lexicon.are_known(known, run.terms)
   }
 
   require short.all_distinct(run => run.terms)
   require every run in short {
-    repeated.has(run) and extractor.is_eligible(keys, text, token_count, run.terms, min_count)
+    repeated.has(run) and extractor.is_eligible(known, text, token_count, run.terms, min_count)
   }
 
   require every run in repeated {
-    if extractor.is_eligible(keys, text, token_count, run.terms, min_count) { short.has(run) }
+    if extractor.is_eligible(known, text, token_count, run.terms, min_count) { short.has(run) }
   }
 
   require every run in long { run.places.size == runs.times(text, run.terms) }
 
-  claim are_counted(keys, text, short + long)
+  claim are_counted(known, text, short + long)
   claim every terms: List<Term> {
     runs.lists(short + long, terms)
-      == extractor.is_eligible(keys, text, token_count, terms, min_count)
+      == extractor.is_eligible(known, text, token_count, terms, min_count)
   }
 }
 
@@ -69,10 +69,10 @@ proof fn parts_are_counted(
 proof fn sizes_agree(
   extractor: Extractor,
   documents: [List<Text>],
-  keys: [Text],
+  known: [Text],
   text: [List<Term?>],
 ) {
-  require extractor.encodes(documents, keys, text)
+  require extractor.encodes(documents, known, text)
 
   claim size_of(documents) == text.sum(terms => terms.size)
 }
