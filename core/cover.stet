@@ -51,22 +51,22 @@ pub fn Cover.overlaps(self, run: Run) -> Bool {
 }
 
 // Says whether the mark is on any word of one occurrence.
-fn Cover.is_on(self, place: Place, words: Size, mark: Int) -> Bool {
-  proved require @has_room(place, words)
+fn Cover.is_on(self, place: Place, size: Size, mark: Int) -> Bool {
+  proved require @has_room(place, size)
 
-  claim result == @touches(place, words, mark)
+  claim result == @touches(place, size, mark)
 
-  @marks[place.document][place.start..place.start + words].any(marks => marks.has(mark))
+  @marks[place.document][place.start..place.start + size].any(marks => marks.has(mark))
 }
 
 // Lists the marks that are on any word of one occurrence.
-pub fn Cover.marks_on(self, place: Place, words: Size) -> List<Int> {
-  proved require @has_room(place, words)
+pub fn Cover.marks_on(self, place: Place, size: Size) -> List<Int> {
+  proved require @has_room(place, size)
 
-  claim every mark: Int { result.has(mark) == @touches(place, words, mark) }
+  claim every mark: Int { result.has(mark) == @touches(place, size, mark) }
 
   var found = List<Int>()
-  for marks in @marks[place.document][place.start..place.start + words] {
+  for marks in @marks[place.document][place.start..place.start + size] {
     spec before = found
     for n, mark in marks {
       invariant every other: Int {
@@ -90,7 +90,7 @@ pub fn Cover.most_covered(self, run: Run) -> i128 {
   var covered = Map<Int, i128>()
   for done, place in run.places {
     invariant every mark: Int {
-      (covered.get(mark) else 0) == @words_marked(run.places[..done], run.terms.size, mark)
+      (covered.get(mark) else 0) == @count_marked(run.places[..done], run.terms.size, mark)
         and 0 <= (covered.get(mark) else 0) <= done * run.terms.size
     }
 
@@ -142,13 +142,13 @@ pub spec fn Cover.is_marked(self, run: Run, mark: Int) -> Bool {
 }
 
 // The mark is on some word of one occurrence.
-pub spec fn Cover.touches(self, place: Place, words: Int, mark: Int) -> Bool {
-  any at in place.start..place.start + words { @has_mark(place.document, at, mark) }
+pub spec fn Cover.touches(self, place: Place, size: Int, mark: Int) -> Bool {
+  any at in place.start..place.start + size { @has_mark(place.document, at, mark) }
 }
 
 // How many words of a phrase, over all its occurrences, have the mark.
-pub spec fn Cover.words_marked(self, places: [Place], words: Int, mark: Int) -> Int {
-  places.sum(place => @marked_between(place.document, place.start, place.start + words, mark))
+pub spec fn Cover.count_marked(self, places: [Place], size: Int, mark: Int) -> Int {
+  places.sum(place => @marked_between(place.document, place.start, place.start + size, mark))
 }
 
 spec fn Cover.marked_between(self, document: Int, from: Int, to: Int, mark: Int) -> Int {
@@ -159,8 +159,8 @@ spec fn Cover.marked_between(self, document: Int, from: Int, to: Int, mark: Int)
 pub spec fn Cover.is_most_marked(self, run: Run, most: Int) -> Bool {
   opaque
 
-  (every mark: Int { @words_marked(run.places, run.terms.size, mark) <= most })
-    and (most == 0 or any mark: Int { @words_marked(run.places, run.terms.size, mark) == most })
+  (every mark: Int { @count_marked(run.places, run.terms.size, mark) <= most })
+    and (most == 0 or any mark: Int { @count_marked(run.places, run.terms.size, mark) == most })
 }
 
 pub spec fn Cover.has_shape_of<T: Exact>(self, text: [List<T>]) -> Bool {
@@ -170,8 +170,8 @@ pub spec fn Cover.has_shape_of<T: Exact>(self, text: [List<T>]) -> Bool {
 
 pub spec fn Cover.fits(self, run: Run) -> Bool { runs.fits(@marks, run) }
 
-pub spec fn Cover.has_room(self, place: Place, words: Int) -> Bool {
-  place.document < @marks.size and place.start + words <= @marks[place.document].size
+pub spec fn Cover.has_room(self, place: Place, size: Int) -> Bool {
+  place.document < @marks.size and place.start + size <= @marks[place.document].size
 }
 
 spec fn has_no_repeats(marks: [List<List<Int>>]) -> Bool {

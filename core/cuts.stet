@@ -57,14 +57,14 @@ fn cuts_everywhere(run: Run, name: Run) -> Bool {
 }
 
 // A run cuts a name that begins inside it and ends after it, or begins before it and ends inside.
-fn cuts_at(place: Place, words: Size, name: Run) -> Bool {
+fn cuts_at(place: Place, size: Size, name: Run) -> Bool {
   proved require runs.in_reading_order(name.places)
 
-  claim result == any other in name.places { cuts(place, words, other, name.terms.size) }
+  claim result == any other in name.places { cuts(place, size, other, name.terms.size) }
 
-  (start, end, size) = (place.start, place.start + words, name.terms.size)
-  begins_between(name.places, place.document, max(start, end - size), end)
-    or begins_between(name.places, place.document, start - size, min(start, end - size))
+  (start, end, name_size) = (place.start, place.start + size, name.terms.size)
+  begins_between(name.places, place.document, max(start, end - name_size), end)
+    or begins_between(name.places, place.document, start - name_size, min(start, end - name_size))
 }
 
 // Says whether one of the places is after one token of a document, and before another.
@@ -96,9 +96,9 @@ pub spec fn always_cuts(run: Run, name: Run) -> Bool {
 }
 
 // An occurrence of a phrase has some but not all of the words of a name's, and a word outside it.
-pub spec fn cuts(place: Place, words: Int, name: Place, name_words: Int) -> Bool {
-  shared = min(place.start + words, name.start + name_words) - max(place.start, name.start)
-  place.document == name.document and 0 < shared < name_words and shared < words
+pub spec fn cuts(place: Place, size: Int, name: Place, name_size: Int) -> Bool {
+  shared = min(place.start + size, name.start + name_size) - max(place.start, name.start)
+  place.document == name.document and 0 < shared < name_size and shared < size
 }
 
 // Each run is marked with its index, and there are no other marks.

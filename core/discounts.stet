@@ -8,7 +8,7 @@ part of fragments
 
 // Returns how many words of all the run's occurrences are left after the discount. The cover has
 // the runs that were chosen before it.
-fn standalone_words(cover: Cover, run: Run) -> i128 {
+fn standalone_count(cover: Cover, run: Run) -> i128 {
   proved require cover.fits(run)
 
   claim result >= 0 and cover.is_most_marked(run, run.places.size * run.terms.size - result)
@@ -34,14 +34,14 @@ spec fn is_left_by(earlier: [Choice], run: Run, standalone: Int) -> Bool {
   opaque
 
   lost = run.places.size * run.terms.size - standalone
-  (every other in earlier { words_covered(other.run, run.places, run.terms.size) <= lost })
+  (every other in earlier { count_covered(other.run, run.places, run.terms.size) <= lost })
     and (lost == 0
-      or any other in earlier { words_covered(other.run, run.places, run.terms.size) == lost })
+      or any other in earlier { count_covered(other.run, run.places, run.terms.size) == lost })
 }
 
 // How many words of a phrase, over all its occurrences, lie in occurrences of the run.
-spec fn words_covered(run: Run, places: [Place], words: Int) -> Int {
+spec fn count_covered(run: Run, places: [Place], size: Int) -> Int {
   places.sum(place => {
-    range_list(place.start, place.start + words).count(at => lies_over(run, place.document, at))
+    range_list(place.start, place.start + size).count(at => lies_over(run, place.document, at))
   })
 }

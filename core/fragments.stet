@@ -57,7 +57,7 @@ pub fn choose(
       continue
     }
 
-    standalone = standalone_words(cover, run)
+    standalone = standalone_count(cover, run)
     proof marks_give_the_discount(text, cover, chosen, run, standalone)
     proof discount_tells_what_is_covered(chosen, run, standalone)
     if standalone == 0 { continue }
@@ -135,9 +135,9 @@ pub spec fn goes_first(a: Run, b: Run) -> Bool {
   has_priority(a.places, a.terms.size, b.places, b.terms.size)
 }
 
-// A phrase of `words` words is longer than another, or else commoner, or else earlier.
-pub spec fn has_priority(places: [Place], words: Int, other: [Place], other_words: Int) -> Bool {
-  if words != other_words { return words > other_words }
+// A phrase of `size` words is longer than another, or else commoner, or else earlier.
+pub spec fn has_priority(places: [Place], size: Int, other: [Place], other_size: Int) -> Bool {
+  if size != other_size { return size > other_size }
   if places.size != other.size { return places.size > other.size }
   places.size > 0 and runs.comes_before(places[0], other[0])
 }

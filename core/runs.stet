@@ -150,10 +150,10 @@ pub fn extensions(text: [List<Term?>], run: Run, min_count: Int) -> List<Run> {
 }
 
 // Returns none at a boundary, and at the end of the document.
-fn term_after(text: [List<Term?>], place: Place, words: Size) -> Term? {
+fn term_after(text: [List<Term?>], place: Place, size: Size) -> Term? {
   proved require place.document < text.size
 
-  try text[place.document].get(place.start + words)
+  try text[place.document].get(place.start + size)
 }
 
 // These are all the runs of `shortest` to `longest` words that are common enough, once each.

@@ -9,49 +9,49 @@ proof fn marks_give_the_discount(
   run: Run,
   standalone: Int,
 ) {
-  spec words = run.terms.size
+  spec size = run.terms.size
 
   require marks_choices(cover, chosen),
     runs.is_exact(text, run),
-    words >= 1,
+    size >= 1,
     chosen.size <= Size.max_items()
   require every choice in chosen {
     runs.is_exact(text, choice.run)
-      and choice.run.terms.size >= words
+      and choice.run.terms.size >= size
       and choice.run.terms != run.terms
   }
 
-  require cover.is_most_marked(run, run.places.size * words - standalone)
+  require cover.is_most_marked(run, run.places.size * size - standalone)
 
   claim is_left_by(chosen, run, standalone)
 
   prove every index, choice in chosen {
-    cover.words_marked(run.places, words, index) == words_covered(choice.run, run.places, words)
+    cover.count_marked(run.places, size, index) == count_covered(choice.run, run.places, size)
   } by {
-    marks_are_counted(cover, index, choice.run, run.places, words)
+    marks_are_counted(cover, index, choice.run, run.places, size)
   }
 
   prove every index: Int {
-    if not 0 <= index < chosen.size { cover.words_marked(run.places, words, index) == 0 }
+    if not 0 <= index < chosen.size { cover.count_marked(run.places, size, index) == 0 }
   } by {
-    nothing_is_marked(cover, index, run.places, words)
+    nothing_is_marked(cover, index, run.places, size)
   }
 }
 
-proof fn marks_are_counted(cover: Cover, index: Int, run: Run, places: [Place], words: Int) {
+proof fn marks_are_counted(cover: Cover, index: Int, run: Run, places: [Place], size: Int) {
   require every place in places {
-    every at in place.start..place.start + words {
+    every at in place.start..place.start + size {
       cover.has_mark(place.document, at, index) == lies_over(run, place.document, at)
     }
   }
 
-  claim cover.words_marked(places, words, index) == words_covered(run, places, words)
+  claim cover.count_marked(places, size, index) == count_covered(run, places, size)
 }
 
-proof fn nothing_is_marked(cover: Cover, index: Int, places: [Place], words: Int) {
-  require every place in places { not cover.touches(place, words, index) }
+proof fn nothing_is_marked(cover: Cover, index: Int, places: [Place], size: Int) {
+  require every place in places { not cover.touches(place, size, index) }
 
-  claim cover.words_marked(places, words, index) == 0
+  claim cover.count_marked(places, size, index) == 0
 }
 
 // A run has no words left just when a choice covers all of it, as one does that it's a fragment of.
@@ -71,7 +71,7 @@ proof fn discount_tells_what_is_covered(chosen: [Choice], run: Run, standalone: 
 
   prove every other in chosen {
     covers_all(other.run, run)
-      == (words_covered(other.run, run.places, run.terms.size) == run.places.size * run.terms.size)
+      == (count_covered(other.run, run.places, run.terms.size) == run.places.size * run.terms.size)
   } by {
     covered_words_are_bounded(other.run, run.places, run.terms.size)
   }
@@ -85,33 +85,33 @@ proof fn discount_tells_what_is_covered(chosen: [Choice], run: Run, standalone: 
   }
 }
 
-spec fn covers_one(run: Run, place: Place, words: Int) -> Bool {
+spec fn covers_one(run: Run, place: Place, size: Int) -> Bool {
   opaque
 
-  every at in place.start..place.start + words { lies_over(run, place.document, at) }
+  every at in place.start..place.start + size { lies_over(run, place.document, at) }
 }
 
-proof fn covered_words_are_bounded(run: Run, places: [Place], words: Int) {
-  require words >= 0
+proof fn covered_words_are_bounded(run: Run, places: [Place], size: Int) {
+  require size >= 0
   decreases places.size
 
-  claim words_covered(run, places, words) <= places.size * words
-  claim (words_covered(run, places, words) == places.size * words)
-    == every place in places { covers_one(run, place, words) }
+  claim count_covered(run, places, size) <= places.size * size
+  claim (count_covered(run, places, size) == places.size * size)
+    == every place in places { covers_one(run, place, size) }
 
   if places.size > 0 {
     (others, last) = (places[..places.size - 1], places[places.size - 1])
-    covered_words_are_bounded(run, others, words)
-    one_is_counted(run, last, words)
+    covered_words_are_bounded(run, others, size)
+    one_is_counted(run, last, size)
   }
 }
 
-proof fn one_is_counted(run: Run, place: Place, words: Int) {
-  require words >= 0
+proof fn one_is_counted(run: Run, place: Place, size: Int) {
+  require size >= 0
 
-  claim words_covered(run, [place], words) <= words
-  claim (words_covered(run, [place], words) == words) == covers_one(run, place, words)
+  claim count_covered(run, [place], size) <= size
+  claim (count_covered(run, [place], size) == size) == covers_one(run, place, size)
 
-  tokens = range_list(place.start, place.start + words)
-  prove every at in place.start..place.start + words { tokens[at - place.start] == at }
+  tokens = range_list(place.start, place.start + size)
+  prove every at in place.start..place.start + size { tokens[at - place.start] == at }
 }
