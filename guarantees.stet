@@ -6,7 +6,7 @@ part of phrases
 pub spec fn Extractor.is_boundary(self, token: Str) -> Bool { @lexicon.key(token) is none }
 
 // The claim of `new` says which words these are.
-pub spec fn Extractor.is_name(self, words: [Text]) -> Bool { @names.has(@keys_of(words)) }
+pub spec fn Extractor.is_name(self, words: [Text]) -> Bool { @name_trie.has(@keys_of(words)) }
 
 // There's at least one word, none is a boundary, and each is a variant of the other's.
 pub spec fn Extractor.are_variants(self, words: [Text], other: [Text]) -> Bool {

@@ -13,7 +13,7 @@ import ./core/background { Background }
 import ./core/cohesion { Frequencies }
 import ./core/fragments { Choice }
 import ./core/lexicon { Lexicon, Term, Vocabulary }
-import ./core/names { Names }
+import ./core/names { NameTrie }
 import ./core/picking { Candidate }
 import ./core/runs { Run }
 import ./core/scoring
@@ -55,12 +55,17 @@ pub data Options {
 
 // Holds the background along with the rules that it was counted by, so that a text is always
 // compared with it by the same rules. Make one, and use it for any number of texts.
-pub type Extractor { lexicon: Lexicon, max_words: Positive, names: Names, background: Background }
+pub type Extractor {
+  lexicon: Lexicon,
+  max_words: Positive,
+  name_trie: NameTrie,
+  background: Background,
+}
   claim @background.follows(@lexicon)
   claim every pub method {
     identical(@lexicon, old @lexicon)
       and @max_words == old @max_words
-      and identical(@names, old @names)
+      and identical(@name_trie, old @name_trie)
   }
 
 // No phrase will contain one of the boundaries, which are usually stop words and punctuation, and
@@ -103,7 +108,7 @@ pub fn Extractor.new(
   Extractor {
     lexicon: rules,
     max_words,
-    names: Names.new(rules, names),
+    name_trie: NameTrie.new(rules, names),
     background: Background.new(),
   }
 }
@@ -118,7 +123,7 @@ pub fn Extractor.add_background(edit self, tokens: [Text]) {
     }
   }
 
-  @background.add_document(@lexicon, tokens, @max_words, @names)
+  @background.add_document(@lexicon, tokens, @max_words, @name_trie)
 }
 
 // Adds a frequency table to the background. token_count is the size of the collection that it was

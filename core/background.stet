@@ -3,7 +3,7 @@
 part proofs/background
 
 import ./lexicon { Lexicon, Term, Vocabulary, begins_with }
-import ./names { Names }
+import ./names { NameTrie }
 import ./trie { Trie, beginning_has_an_entry, last_key, root }
 
 pub type Background {
@@ -48,7 +48,7 @@ pub fn Background.add_document(
   lexicon: Lexicon,
   tokens: [Text],
   max_words: Int,
-  names: Names,
+  name_trie: NameTrie,
 ) {
   proved require @follows(lexicon), max_words >= 1
 
@@ -56,7 +56,7 @@ pub fn Background.add_document(
   claim every keys: List<Text> {
     @times(keys)
       == (old self).times(keys)
-        + if is_counted(keys, max_words, names) { lexicon.times_in(tokens, keys) } else { 0 }
+        + if is_counted(keys, max_words, name_trie) { lexicon.times_in(tokens, keys) } else { 0 }
   }
 
   terms = @vocabulary.encode(lexicon, tokens)
@@ -68,15 +68,15 @@ pub fn Background.add_document(
     invariant every keys: List<Text> {
       @times(keys)
         == (old self).times(keys)
-          + if is_counted(keys, max_words, names) {
+          + if is_counted(keys, max_words, name_trie) {
             lexicon.times_before(tokens, keys, start)
           } else {
             0
           }
     }
 
-    reach = if names.longest > max_words {
-      names.reach(@vocabulary.known, terms[start..])
+    reach = if name_trie.longest > max_words {
+      name_trie.reach(@vocabulary.known, terms[start..])
     } else {
       0
     }
@@ -84,14 +84,14 @@ pub fn Background.add_document(
     size = max(max_words, reach)
     prove every keys: List<Text> {
       if begins_with(known, terms[start..], keys) {
-        is_counted(keys, max_words, names) == (keys.size <= size)
+        is_counted(keys, max_words, name_trie) == (keys.size <= size)
       }
     }
 
     @add_token(terms[start..].first_items(size))
     prove every keys: List<Text> {
       begins_with(known, terms[start..].first_items(size), keys)
-        == (is_counted(keys, max_words, names) and lexicon.begins_at(tokens, keys, start))
+        == (is_counted(keys, max_words, name_trie) and lexicon.begins_at(tokens, keys, start))
     } by {
       window_matches_tokens(lexicon, known, tokens, terms, start, size, keys)
     }
@@ -275,8 +275,8 @@ pub spec fn Background.has_less(self, keys: [Text], count: Int, token_count: Int
 }
 
 // A document adds its occurrences of the phrase with these keys.
-pub spec fn is_counted(keys: [Text], max_words: Int, names: Names) -> Bool {
-  keys.size >= 1 and (keys.size <= max_words or names.has_beginning(keys))
+pub spec fn is_counted(keys: [Text], max_words: Int, name_trie: NameTrie) -> Bool {
+  keys.size >= 1 and (keys.size <= max_words or name_trie.has_beginning(keys))
 }
 
 // How often the phrase with these keys has been counted.

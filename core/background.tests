@@ -2,7 +2,7 @@ import ../folding
 import ../helpers { tokens }
 
 const rules = Lexicon.new(["."], folding.ignore_case)
-const no_names = Names.new(rules, [])
+const no_names = NameTrie.new(rules, [])
 
 test "runs are counted across variants, but not across boundaries or documents" {
   var background = Background.new()
@@ -14,10 +14,10 @@ test "runs are counted across variants, but not across boundaries or documents" 
 }
 
 test "a name is counted however long it is, and other long runs aren't" {
-  names = Names.new(rules, [tokens("a b c d"), tokens("b c d"), tokens("a b")])
+  name_trie = NameTrie.new(rules, [tokens("a b c d"), tokens("b c d"), tokens("a b")])
   var background = Background.new()
-  background.add_document(rules, tokens("A b c d e . a b c . d a b C D a b c"), 2, names)
-  background.add_document(rules, tokens("d"), 2, names)
+  background.add_document(rules, tokens("A b c d e . a b c . d a b C D a b c"), 2, name_trie)
+  background.add_document(rules, tokens("d"), 2, name_trie)
   expect background.count(tokens("a b c d")) == 2 and background.count(tokens("b c d")) == 2
   expect background.count(tokens("a b")) == 4
   expect background.count(tokens("c d e")) == 0 and background.count(tokens("a b c d e")) == 0

@@ -3,33 +3,33 @@
 part of fragments
 
 // Drops each run that isn't a name, and cuts the same name wherever it occurs.
-fn drop_cutting(text: [List<Term?>], edit candidates: List<Run>, names: Set<List<Term>>) {
+fn drop_cutting(text: [List<Term?>], edit candidates: List<Run>, name_terms: Set<List<Term>>) {
   proved require are_found_in(text, candidates)
 
   claim are_found_in(text, candidates)
   claim every run in candidates {
-    (old candidates).has(run) and not cuts_a_name(old candidates, names, run)
+    (old candidates).has(run) and not cuts_a_name(old candidates, name_terms, run)
   }
 
   claim every run in old candidates {
-    candidates.has(run) or cuts_a_name(old candidates, names, run)
+    candidates.has(run) or cuts_a_name(old candidates, name_terms, run)
   }
 
-  if names.is_empty() { return }
+  if name_terms.is_empty() { return }
 
-  named = candidates.filter(run => names.has(run.terms))
-  cover = cover_of(text, named)
-  candidates.retain(run => names.has(run.terms) or not cuts_any(cover, named, run))
+  name_runs = candidates.filter(run => name_terms.has(run.terms))
+  cover = cover_of(text, name_runs)
+  candidates.retain(run => name_terms.has(run.terms) or not cuts_any(cover, name_runs, run))
 }
 
-fn cover_of(text: [List<Term?>], named: [Run]) -> Cover {
-  proved require every name in named { runs.fits(text, name) }
+fn cover_of(text: [List<Term?>], name_runs: [Run]) -> Cover {
+  proved require every name in name_runs { runs.fits(text, name) }
 
-  claim result.has_shape_of(text) and marks_each(result, named)
+  claim result.has_shape_of(text) and marks_each(result, name_runs)
 
   var cover = Cover.new(text)
-  for index, name in named {
-    invariant cover.has_shape_of(text) and marks_each(cover, named[..index])
+  for index, name in name_runs {
+    invariant cover.has_shape_of(text) and marks_each(cover, name_runs[..index])
 
     cover.add(name, index)
   }
@@ -38,14 +38,14 @@ fn cover_of(text: [List<Term?>], named: [Run]) -> Cover {
 }
 
 // Only the names that overlap the run's first occurrence have to be tried.
-fn cuts_any(cover: Cover, named: [Run], run: Run) -> Bool {
-  proved require marks_each(cover, named), run.places.size >= 1, cover.fits(run)
-  proved require every name in named { runs.in_reading_order(name.places) }
+fn cuts_any(cover: Cover, name_runs: [Run], run: Run) -> Bool {
+  proved require marks_each(cover, name_runs), run.places.size >= 1, cover.fits(run)
+  proved require every name in name_runs { runs.in_reading_order(name.places) }
 
-  claim result == any name in named { always_cuts(run, name) }
+  claim result == any name in name_runs { always_cuts(run, name) }
 
   touched = cover.marks_on(run.places[0], run.terms.size)
-  touched.any(index => cuts_everywhere(run, named[index]))
+  touched.any(index => cuts_everywhere(run, name_runs[index]))
 }
 
 fn cuts_everywhere(run: Run, name: Run) -> Bool {
@@ -82,9 +82,9 @@ fn begins_between(places: [Place], document: Size, after: Int, before: Int) -> B
 }
 
 // The run isn't a name, and cuts the same one wherever it occurs.
-pub spec fn cuts_a_name(candidates: [Run], names: Set<List<Term>>, run: Run) -> Bool {
-  not names.has(run.terms)
-    and any name in candidates { names.has(name.terms) and always_cuts(run, name) }
+pub spec fn cuts_a_name(candidates: [Run], name_terms: Set<List<Term>>, run: Run) -> Bool {
+  not name_terms.has(run.terms)
+    and any name in candidates { name_terms.has(name.terms) and always_cuts(run, name) }
 }
 
 pub spec fn always_cuts(run: Run, name: Run) -> Bool {

@@ -15,19 +15,19 @@ import ./spans { covers_all, is_fragment, lies_over, overlaps_all }
 // `standalone` is how many words of all the run's occurrences are left after the discount.
 pub data Choice { run: Run, standalone: i128 }
 
-// Goes through the candidates longest first, then commonest, then earliest. `names` has the terms
-// of those that are names.
+// Goes through the candidates longest first, then commonest, then earliest. `name_terms` has the
+// terms of those that are names.
 pub fn choose(
   text: [List<Term?>],
   take candidates: List<Run>,
-  names: Set<List<Term>>,
+  name_terms: Set<List<Term>>,
 ) -> List<Choice> {
   proved require are_found_in(text, candidates)
 
-  claim are_chosen_from(old candidates, names, result)
+  claim are_chosen_from(old candidates, name_terms, result)
   claim are_discounted(result)
 
-  drop_cutting(text, edit candidates, names)
+  drop_cutting(text, edit candidates, name_terms)
   candidates.sort_by(run => (-run.terms.size, -run.places.size, run.places[0]))
 
   var cover = Cover.new(text)
@@ -44,7 +44,7 @@ pub fn choose(
     invariant every choice in chosen { sorted.has(choice.run) }
     invariant every done in sorted[..at] { is_overlapped_by_earlier(done, chosen) }
     invariant every done in sorted[..at] {
-      if names.has(done.terms) { is_covered(done, chosen) }
+      if name_terms.has(done.terms) { is_covered(done, chosen) }
     }
 
     invariant marks_choices(cover, chosen) and cover.has_shape_of(text)
@@ -52,7 +52,7 @@ pub fn choose(
     // A choice's discount depends only on those before it.
     invariant are_discounted(chosen)
 
-    if not names.has(run.terms) and cover.overlaps(run) {
+    if not name_terms.has(run.terms) and cover.overlaps(run) {
       proof marks_show_the_overlap(cover, chosen, run)
       continue
     }
@@ -88,15 +88,19 @@ pub spec fn are_found_in(text: [List<Term?>], found: [Run]) -> Bool {
 
 // Each choice is a different candidate, and no fragment of another. They're in order of priority,
 // and a candidate is only left out if it cuts a name, or one of them overlaps it everywhere.
-pub spec fn are_chosen_from(candidates: [Run], names: Set<List<Term>>, chosen: [Choice]) -> Bool {
+pub spec fn are_chosen_from(
+  candidates: [Run],
+  name_terms: Set<List<Term>>,
+  chosen: [Choice],
+) -> Bool {
   (every choice in chosen {
-    candidates.has(choice.run) and not cuts_a_name(candidates, names, choice.run)
+    candidates.has(choice.run) and not cuts_a_name(candidates, name_terms, choice.run)
   })
     and (every run in candidates {
-      is_overlapped_by_earlier(run, chosen) or cuts_a_name(candidates, names, run)
+      is_overlapped_by_earlier(run, chosen) or cuts_a_name(candidates, name_terms, run)
     })
     and (every run in candidates {
-      if names.has(run.terms) { is_covered(run, chosen) }
+      if name_terms.has(run.terms) { is_covered(run, chosen) }
     })
     and chosen.all_distinct(choice => choice.run.terms)
     and chosen.sorted((a, b) => goes_first(a.run, b.run))

@@ -6,7 +6,7 @@ import ./lexicon { Lexicon, Term, begins_with }
 import ./runs { Run }
 import ./trie { Trie, beginning_has_an_entry, last_key, root }
 
-pub type Names {
+pub type NameTrie {
   // Each beginning of a name has an entry, whose value says whether it's a whole name.
   trie: Trie<Text, Bool> = Trie.new(),
   // How many words the longest name has.
@@ -21,20 +21,20 @@ pub type Names {
 data Beginning { run: Run, entry: Int }
 
 // Leaves out the names that no phrase could match, since they have no words or have a boundary.
-pub fn Names.new(lexicon: Lexicon, given: [List<Text>]) -> Names {
+pub fn NameTrie.new(lexicon: Lexicon, names: [List<Text>]) -> NameTrie {
   claim every keys: List<Text> {
-    result.has(keys) == any words in given { lexicon.is_phrase(words, keys) }
+    result.has(keys) == any words in names { lexicon.is_phrase(words, keys) }
   }
 
-  var names = Names {}
-  for words in given {
-    if lexicon.phrase_keys(words) is some(keys) { names.add(keys) }
+  var name_trie = NameTrie {}
+  for words in names {
+    if lexicon.phrase_keys(words) is some(keys) { name_trie.add(keys) }
   }
 
-  names
+  name_trie
 }
 
-fn Names.add(edit self, keys: [Text]) {
+fn NameTrie.add(edit self, keys: [Text]) {
   proved require not keys.is_empty()
 
   claim every other: List<Text> { @has(other) == ((old self).has(other) or other == keys) }
@@ -52,7 +52,7 @@ fn Names.add(edit self, keys: [Text]) {
 }
 
 // Returns the entry for another's words and one more, which it adds if it's new.
-fn Names.add_next(edit self, entry: Int, key: Text) -> Int {
+fn NameTrie.add_next(edit self, entry: Int, key: Text) -> Int {
   proved require @trie.is_entry(entry), @trie.phrase(entry).size < @longest
 
   claim @trie.is_entry_of(result, (old @trie).phrase(entry) + [key]) and @longest == old @longest
@@ -62,7 +62,7 @@ fn Names.add_next(edit self, entry: Int, key: Text) -> Int {
 }
 
 // Says whether the terms are a name.
-pub fn Names.includes(self, known: [Text], terms: [Term]) -> Bool {
+pub fn NameTrie.includes(self, known: [Text], terms: [Term]) -> Bool {
   proved require not terms.is_empty(), lexicon.are_known(known, terms)
 
   claim result == @is_name(known, terms)
@@ -71,25 +71,25 @@ pub fn Names.includes(self, known: [Text], terms: [Term]) -> Bool {
 }
 
 // Returns the terms of the runs that are names.
-pub fn Names.among(self, known: [Text], found: [Run]) -> Set<List<Term>> {
+pub fn NameTrie.among(self, known: [Text], found: [Run]) -> Set<List<Term>> {
   proved require every run in found {
     not run.terms.is_empty() and lexicon.are_known(known, run.terms)
   }
 
   claim @are_among(known, found, result)
 
-  var named = Set<List<Term>>()
+  var name_terms = Set<List<Term>>()
   for run in found {
-    invariant every terms in named { @is_name(known, terms) }
+    invariant every terms in name_terms { @is_name(known, terms) }
 
-    if @includes(known, run.terms) { named.add(run.terms) }
+    if @includes(known, run.terms) { name_terms.add(run.terms) }
   }
 
-  named
+  name_terms
 }
 
 // Returns how many of the slots, from the first, are a name or the beginning of one.
-pub fn Names.reach(self, known: [Text], slots: [Term?]) -> Size {
+pub fn NameTrie.reach(self, known: [Text], slots: [Term?]) -> Size {
   proved require every slot in slots {
     if slot is some(term) { term < known.size }
   }
@@ -123,7 +123,7 @@ pub fn Names.reach(self, known: [Text], slots: [Term?]) -> Size {
 
 // Returns each name of more than max_words words that occurs at least min_count times. `found` has
 // the runs of up to max_words words that do, and only those that begin a name are followed further.
-pub fn Names.find_long(
+pub fn NameTrie.find_long(
   self,
   known: [Text],
   text: [List<Term?>],
@@ -145,7 +145,7 @@ pub fn Names.find_long(
     invariant @are_names(known, text, long, max_words + 1, size, min_count)
 
     beginnings = @extend_all(known, text, beginnings, size, min_count)
-    whole = @names_among(beginnings)
+    whole = @whole_ones(beginnings)
     proof names_are_all(self, known, text, beginnings, whole, size + 1, min_count)
     long.append(whole)
   }
@@ -154,7 +154,7 @@ pub fn Names.find_long(
 }
 
 // Returns the beginnings of one size.
-fn Names.beginnings_among(
+fn NameTrie.beginnings_among(
   self,
   known: [Text],
   text: [List<Term?>],
@@ -183,7 +183,7 @@ fn Names.beginnings_among(
 }
 
 // Returns the beginnings that are whole names.
-fn Names.names_among(self, beginnings: [Beginning]) -> List<Run> {
+fn NameTrie.whole_ones(self, beginnings: [Beginning]) -> List<Run> {
   proved require every beginning in beginnings { 0 <= beginning.entry < @trie.phrases.size }
   proved require beginnings.all_distinct(beginning => beginning.run.terms)
 
@@ -195,7 +195,7 @@ fn Names.names_among(self, beginnings: [Beginning]) -> List<Run> {
 }
 
 // Given the beginnings of one size, returns those of the next.
-fn Names.extend_all(
+fn NameTrie.extend_all(
   self,
   known: [Text],
   text: [List<Term?>],
@@ -223,7 +223,7 @@ fn Names.extend_all(
 }
 
 // Returns the beginnings that are one word longer than this one, and common enough.
-fn Names.extensions(
+fn NameTrie.extensions(
   self,
   known: [Text],
   text: [List<Term?>],
@@ -263,7 +263,7 @@ fn Names.extensions(
 }
 
 // Returns none if no name begins with the terms.
-fn Names.entry_of(self, known: [Text], terms: [Term]) -> Int? {
+fn NameTrie.entry_of(self, known: [Text], terms: [Term]) -> Int? {
   proved require not terms.is_empty(), lexicon.are_known(known, terms)
 
   spec keys = lexicon.spell(known, terms)
@@ -286,7 +286,7 @@ fn Names.entry_of(self, known: [Text], terms: [Term]) -> Int? {
 }
 
 // Returns the entry for another's words and one more, or none if no name goes on that way.
-fn Names.find_next(self, entry: Int, key: Text) -> Int? {
+fn NameTrie.find_next(self, entry: Int, key: Text) -> Int? {
   proved require @trie.is_entry(entry)
 
   spec keys = @trie.phrase(entry) + [key]
@@ -296,16 +296,16 @@ fn Names.find_next(self, entry: Int, key: Text) -> Int? {
 }
 
 // The phrase with these keys is a name.
-pub spec fn Names.has(self, keys: [Text]) -> Bool { @trie.get(keys, false) }
+pub spec fn NameTrie.has(self, keys: [Text]) -> Bool { @trie.get(keys, false) }
 
 // The phrase with these keys is a name or the beginning of one.
-pub spec fn Names.has_beginning(self, keys: [Text]) -> Bool {
+pub spec fn NameTrie.has_beginning(self, keys: [Text]) -> Bool {
   claim if result { keys.size <= @longest }
 
   @trie.has(keys)
 }
 
-pub spec fn Names.is_name(self, known: [Text], terms: [Term]) -> Bool {
+pub spec fn NameTrie.is_name(self, known: [Text], terms: [Term]) -> Bool {
   opaque
 
   claim if result { 1 <= terms.size <= @longest }
@@ -314,12 +314,17 @@ pub spec fn Names.is_name(self, known: [Text], terms: [Term]) -> Bool {
 }
 
 // The set has a run's terms just when they're a name.
-pub spec fn Names.are_among(self, known: [Text], found: [Run], named: Set<List<Term>>) -> Bool {
-  every run in found { named.has(run.terms) == @is_name(known, run.terms) }
+pub spec fn NameTrie.are_among(
+  self,
+  known: [Text],
+  found: [Run],
+  name_terms: Set<List<Term>>,
+) -> Bool {
+  every run in found { name_terms.has(run.terms) == @is_name(known, run.terms) }
 }
 
 // These are all the names of `shortest` to `longest` words that are common enough, once each.
-pub spec fn Names.are_names(
+pub spec fn NameTrie.are_names(
   self,
   known: [Text],
   text: [List<Term?>],

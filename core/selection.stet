@@ -12,7 +12,7 @@ data Selection {
   // The documents' encoding, the runs that were chosen from, and the terms of those that are names.
   text: ProofOnly<List<List<Term?>>>,
   proposed: ProofOnly<List<Run>>,
-  named: ProofOnly<Set<List<Term>>>,
+  name_terms: ProofOnly<Set<List<Term>>>,
 }
 
 // Does all the work that doesn't depend on the limit.
@@ -29,8 +29,8 @@ fn Extractor.select(self, documents: [List<Text>], min_count: Positive) -> Selec
   candidates = @propose(vocabulary, text, empty, min_count)
   spec proposed = candidates
 
-  named = @names.among(vocabulary.known, candidates)
-  chosen = fragments.choose(text, candidates, named)
+  name_terms = @name_trie.among(vocabulary.known, candidates)
+  chosen = fragments.choose(text, candidates, name_terms)
   scores = scoring.level_ties(chosen.map(choice => {
     @score(documents, token_count, choice, vocabulary.keys_of(choice.run.terms))
   }))
@@ -41,7 +41,7 @@ fn Extractor.select(self, documents: [List<Text>], min_count: Positive) -> Selec
     known: vocabulary.known,
     text: proof_only(text),
     proposed: proof_only(proposed),
-    named: proof_only(named),
+    name_terms: proof_only(name_terms),
   }
 }
 
@@ -112,9 +112,9 @@ fn Extractor.find_eligible(
 
   spec repeated = found
 
-  long = @names.find_long(known, text, found, @max_words, min_count)
+  long = @name_trie.find_long(known, text, found, @max_words, min_count)
   found.retain(run => {
-    frequencies.holds_together(run.terms) or @names.includes(known, run.terms)
+    frequencies.holds_together(run.terms) or @name_trie.includes(known, run.terms)
   })
 
   proof short_and_long_are_all(self, known, text, token_count, repeated, found, long, min_count)
@@ -196,8 +196,8 @@ spec fn Extractor.has_selected(
     and @encodes(documents, known, text)
     and known.size <= Size.max_items()
     and @are_candidates(known, text, size_of(documents), selection.proposed, min_count)
-    and @names.are_among(known, selection.proposed, selection.named)
-    and fragments.are_chosen_from(selection.proposed, selection.named, selection.chosen)
+    and @name_trie.are_among(known, selection.proposed, selection.name_terms)
+    and fragments.are_chosen_from(selection.proposed, selection.name_terms, selection.chosen)
     and selection.scores.size == selection.chosen.size
     and every choice in selection.chosen { runs.fits(documents, choice.run) }
 }
@@ -255,7 +255,7 @@ spec fn Extractor.is_eligible(
 ) -> Bool {
   terms.size >= 1
     and runs.times(text, terms) >= min_count
-    and (@names.is_name(known, terms)
+    and (@name_trie.is_name(known, terms)
       or terms.size <= @max_words and is_cohesive(text, token_count, terms))
 }
 

@@ -163,8 +163,8 @@ fn always_cuts(places: [Place], size: Int, name_places: [Place], name_size: Int)
 // Returns the places of each name that has the least count, and is rarer in the background.
 fn qualifying_names(case: Case) -> Map<List<Text>, List<Place>> {
   there = places_by_stems(case.background, longest_name)
-  var names = places_by_stems(case.text, longest_name)
-  names.retain((key, places) => {
+  var places_by_name = places_by_stems(case.text, longest_name)
+  places_by_name.retain((key, places) => {
     count_there = there.get(key)?.size else 0
     is_name(case, key)
       and places.size >= case.min_count
@@ -172,7 +172,7 @@ fn qualifying_names(case: Case) -> Map<List<Text>, List<Place>> {
         or count_there * size_of(case.text) < places.size * size_of(case.background))
   })
 
-  names
+  places_by_name
 }
 
 fn model_spread(text: Documents, places: [Place]) -> F64 {
@@ -206,7 +206,7 @@ fn model(case: Case) -> List<Phrase> {
   here = places_by_stems(case.text, max(case.max_words, longest_name))
   there = places_by_stems(case.background, max(case.max_words, longest_name))
   (total, total_there) = (size_of(case.text), size_of(case.background))
-  names = qualifying_names(case)
+  places_by_name = qualifying_names(case)
 
   var chosen = List<Phrase>()
   for key in here.keys().sorted_by(key => (-key.size, -here[key].size)) {
@@ -224,7 +224,7 @@ fn model(case: Case) -> List<Phrase> {
     })
 
     cuts_a_name =
-      names.any((name, its_places) => always_cuts(places, key.size, its_places, name.size))
+      places_by_name.any((name, its_places) => always_cuts(places, key.size, its_places, name.size))
     if not is_name(case, key) and (not is_collocation or is_overlapped or cuts_a_name) { continue }
 
     discount = chosen.map(other => covered_share(places, key.size, other)).max() else 0.0
@@ -381,8 +381,8 @@ test "the random names are often long and listed, ruled out by the background, o
 test "the sparse names are often cut by a phrase that would be listed without them" {
   cases = List.filled_by(100, seed => sparsely_named_case(u64(seed)))
   expect cases.count(case => {
-    names = qualifying_names(case)
-    extract(Case { ..case, names: [] }).any(phrase => names.any((name, places) => {
+    places_by_name = qualifying_names(case)
+    extract(Case { ..case, names: [] }).any(phrase => places_by_name.any((name, places) => {
       always_cuts(phrase.occurrences, phrase.words.size, places, name.size)
     }))
   }) >= 20

@@ -34,16 +34,16 @@ spec fn marks_choices(cover: Cover, chosen: [Choice]) -> Bool {
 // Even a run that cuts a name is overlapped everywhere, by the choice that covers that name.
 pub proof fn each_is_overlapped(
   candidates: [Run],
-  names: Set<List<Term>>,
+  name_terms: Set<List<Term>>,
   chosen: [Choice],
   run: Run,
 ) {
-  require are_chosen_from(candidates, names, chosen), candidates.has(run)
+  require are_chosen_from(candidates, name_terms, chosen), candidates.has(run)
 
   claim is_overlapped(run, chosen)
 
   prove every name in candidates {
-    if names.has(name.terms) and always_cuts(run, name) { is_overlapped(run, chosen) }
+    if name_terms.has(name.terms) and always_cuts(run, name) { is_overlapped(run, chosen) }
   } by {
     prove every choice in chosen {
       if covers_all(choice.run, name) {

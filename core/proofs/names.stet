@@ -2,13 +2,18 @@
 
 part of names
 
-spec fn Names.begins_name(self, known: [Text], terms: [Term]) -> Bool {
+spec fn NameTrie.begins_name(self, known: [Text], terms: [Term]) -> Bool {
   opaque
 
   lexicon.are_known(known, terms) and @has_beginning(lexicon.spell(known, terms))
 }
 
-spec fn Names.is_beginning(self, known: [Text], text: [List<Term?>], beginning: Beginning) -> Bool {
+spec fn NameTrie.is_beginning(
+  self,
+  known: [Text],
+  text: [List<Term?>],
+  beginning: Beginning,
+) -> Bool {
   opaque
 
   runs.is_exact(text, beginning.run)
@@ -17,7 +22,7 @@ spec fn Names.is_beginning(self, known: [Text], text: [List<Term?>], beginning: 
     and @trie.is_entry_of(beginning.entry, lexicon.spell(known, beginning.run.terms))
 }
 
-spec fn Names.are_some_beginnings(
+spec fn NameTrie.are_some_beginnings(
   self,
   known: [Text],
   text: [List<Term?>],
@@ -33,7 +38,7 @@ spec fn Names.are_some_beginnings(
 }
 
 // These are all the beginnings of one size that are common enough, once each.
-spec fn Names.are_beginnings(
+spec fn NameTrie.are_beginnings(
   self,
   known: [Text],
   text: [List<Term?>],
@@ -52,7 +57,7 @@ spec fn lists(beginnings: [Beginning], terms: [Term]) -> Bool {
   any beginning in beginnings { beginning.run.terms == terms }
 }
 
-spec fn Names.has_extensions(
+spec fn NameTrie.has_extensions(
   self,
   known: [Text],
   text: [List<Term?>],
@@ -68,7 +73,7 @@ spec fn Names.has_extensions(
 }
 
 proof fn extensions_are_all(
-  names: Names,
+  name_trie: NameTrie,
   known: [Text],
   text: [List<Term?>],
   beginnings: [Beginning],
@@ -76,17 +81,17 @@ proof fn extensions_are_all(
   size: Int,
   min_count: Int,
 ) {
-  require size >= 1, names.are_beginnings(known, text, beginnings, size, min_count)
-  require names.are_some_beginnings(known, text, longer, size + 1, min_count)
+  require size >= 1, name_trie.are_beginnings(known, text, beginnings, size, min_count)
+  require name_trie.are_some_beginnings(known, text, longer, size + 1, min_count)
   require every beginning in beginnings {
-    names.has_extensions(known, text, longer, beginning.run.terms, min_count)
+    name_trie.has_extensions(known, text, longer, beginning.run.terms, min_count)
   }
 
-  claim names.are_beginnings(known, text, longer, size + 1, min_count)
+  claim name_trie.are_beginnings(known, text, longer, size + 1, min_count)
 
   prove every terms: List<Term> {
     if terms.size == size + 1
-        and names.begins_name(known, terms)
+        and name_trie.begins_name(known, terms)
         and runs.times(text, terms) >= min_count {
       lists(longer, terms)
     }
@@ -97,11 +102,11 @@ proof fn extensions_are_all(
   }
 }
 
-spec fn Names.is_whole(self, entry: Int) -> Bool {
+spec fn NameTrie.is_whole(self, entry: Int) -> Bool {
   0 <= entry < @trie.entries.size and @trie.entries.entry_list()[entry].value
 }
 
-spec fn Names.are_whole_ones(self, beginnings: [Beginning], whole: [Run]) -> Bool {
+spec fn NameTrie.are_whole_ones(self, beginnings: [Beginning], whole: [Run]) -> Bool {
   whole.all_distinct(run => run.terms)
     and (every run in whole {
       any beginning in beginnings { beginning.run == run and @is_whole(beginning.entry) }
@@ -112,7 +117,7 @@ spec fn Names.are_whole_ones(self, beginnings: [Beginning], whole: [Run]) -> Boo
 }
 
 proof fn names_are_all(
-  names: Names,
+  name_trie: NameTrie,
   known: [Text],
   text: [List<Term?>],
   beginnings: [Beginning],
@@ -120,8 +125,8 @@ proof fn names_are_all(
   size: Int,
   min_count: Int,
 ) {
-  require names.are_beginnings(known, text, beginnings, size, min_count)
-  require names.are_whole_ones(beginnings, whole)
+  require name_trie.are_beginnings(known, text, beginnings, size, min_count)
+  require name_trie.are_whole_ones(beginnings, whole)
 
-  claim names.are_names(known, text, whole, size, size, min_count)
+  claim name_trie.are_names(known, text, whole, size, size, min_count)
 }

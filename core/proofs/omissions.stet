@@ -59,7 +59,7 @@ proof fn none_is_missed(
   } by {
     spelling_matches(extractor, documents, selection, run, words, min_count)
     cuts_agree(extractor, documents, selection, run, words, min_count)
-    fragments.each_is_overlapped(selection.proposed, selection.named, selection.chosen, run)
+    fragments.each_is_overlapped(selection.proposed, selection.name_terms, selection.chosen, run)
     overlaps_agree(extractor, documents, run, selection.chosen, phrases, words)
   }
 }
@@ -129,7 +129,7 @@ proof fn cuts_agree(
   words: [Text],
   min_count: Int,
 ) {
-  spec run_cuts = fragments.cuts_a_name(selection.proposed, selection.named, run)
+  spec run_cuts = fragments.cuts_a_name(selection.proposed, selection.name_terms, run)
 
   require extractor.has_selected(documents, selection, min_count), selection.proposed.has(run)
   require extractor.spells(selection.known, run.terms, words)
@@ -140,8 +140,8 @@ proof fn cuts_agree(
 
   // A name that the run cuts is spelled by the tokens at its first place.
   prove every name in selection.proposed {
-    if not selection.named.has(run.terms)
-        and selection.named.has(name.terms)
+    if not selection.name_terms.has(run.terms)
+        and selection.name_terms.has(name.terms)
         and fragments.always_cuts(run, name) {
       extractor.cuts_a_name(documents, words, min_count)
     }

@@ -143,12 +143,13 @@ proof fn form_stands_for_its_run(
   claim extractor.stands_for(documents, known, words, run)
 }
 
-proof fn given_names_are_held(extractor: Extractor, given: [List<Text>], words: [Text]) {
+proof fn given_names_are_held(extractor: Extractor, names: [List<Text>], words: [Text]) {
   spec keys = extractor.keys_of(words)
 
-  require extractor.names.has(keys) == any name in given { extractor.lexicon.is_phrase(name, keys) }
+  require extractor.name_trie.has(keys)
+    == any name in names { extractor.lexicon.is_phrase(name, keys) }
 
-  claim extractor.is_name(words) == any name in given { extractor.are_variants(name, words) }
+  claim extractor.is_name(words) == any name in names { extractor.are_variants(name, words) }
 }
 
 spec fn Extractor.spells(self, known: [Text], terms: [Term], words: [Text]) -> Bool {
@@ -282,7 +283,7 @@ spec fn Extractor.matches(
     and @qualifies(documents, words, min_count)
     and @times_in_all(documents, words) == run.places.size
     and @has_exact_places(documents, words, run.places)
-    and @is_name(words) == selection.named.has(run.terms)
+    and @is_name(words) == selection.name_terms.has(run.terms)
 }
 
 proof fn spelling_matches(

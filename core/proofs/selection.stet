@@ -13,10 +13,17 @@ proof fn short_and_long_are_all(
   long: [Run],
   min_count: Int,
 ) {
-  spec names = extractor.names
+  spec name_trie = extractor.name_trie
 
   require runs.are_runs(text, repeated, 1, extractor.max_words, min_count)
-  require names.are_names(known, text, long, extractor.max_words + 1, names.longest, min_count)
+  require name_trie.are_names(
+    known,
+    text,
+    long,
+    extractor.max_words + 1,
+    name_trie.longest,
+    min_count,
+  )
   require every run in repeated {
     run.places.size == runs.times(text, run.terms) and lexicon.are_known(known, run.terms)
   }
