@@ -51,22 +51,22 @@ pub fn Extractor.related_searches(
   prove @has_selected(results, selection, options.min_count)
 
   in_query = @terms_in(selection.known, query)
-  var candidates = find_candidates(selection, in_query)
-  spec found = candidates
-  prove every candidate in found { picking.leads_within(candidate, results.size) } by {
-    candidate_leads_within(self, results, selection, options.min_count, in_query, candidate)
+  var drafts = find_drafts(selection, in_query)
+  spec found = drafts
+  prove every draft in found { picking.leads_within(draft, results.size) } by {
+    draft_leads_within(self, results, selection, options.min_count, in_query, draft)
   }
 
-  candidates.retain(candidate => can_link(candidate, results.size, min_results))
-  picked = picking.pick(candidates, results.size, options.limit)
-  prove every candidate in picked {
-    comes_from(selection, in_query, candidate) and can_link(candidate, results.size, min_results)
+  drafts.retain(draft => can_link(draft, results.size, min_results))
+  picked = picking.pick(drafts, results.size, options.limit)
+  prove every draft in picked {
+    comes_from(selection, in_query, draft) and can_link(draft, results.size, min_results)
   }
 
   // Finding a phrase's commonest form is slow, so it's left until the phrase has been picked.
-  links = picked.map(candidate => @link_for(results, query, selection.run_of(candidate), candidate))
+  links = picked.map(draft => @link_for(results, query, selection.run_of(draft), draft))
 
-  proof links_match_their_candidates(
+  proof links_match_their_drafts(
     self, results, query, selection, options.min_count, in_query, picked, links,
   )
   prove if links.size < options.limit {
@@ -117,24 +117,24 @@ pub proof fn no_link_is_missed(
   }
 }
 
-// Returns a candidate for each phrase of the ordinary list, in its order.
-fn find_candidates(selection: Selection, in_query: Set<Term>) -> List<Candidate> {
+// Returns a draft for each phrase of the ordinary list, in its order.
+fn find_drafts(selection: Selection, in_query: Set<Term>) -> List<Draft> {
   proved require selection.scores.size == selection.chosen.size
   proved require every choice in selection.chosen { runs.in_reading_order(choice.run.places) }
 
-  claim are_all_candidates(selection, in_query, result)
+  claim are_all_drafts(selection, in_query, result)
 
-  scoring.rank(selection.scores).map(index => candidate_for(selection, in_query, index))
+  scoring.rank(selection.scores).map(index => draft_for(selection, in_query, index))
 }
 
-fn candidate_for(selection: Selection, in_query: Set<Term>, index: Int) -> Candidate {
+fn draft_for(selection: Selection, in_query: Set<Term>, index: Int) -> Draft {
   proved require 0 <= index < selection.chosen.size, selection.scores.size == selection.chosen.size
   proved require runs.in_reading_order(selection.chosen[index].run.places)
 
   claim result.index == index and comes_from(selection, in_query, result)
 
   run = selection.chosen[index].run
-  Candidate {
+  Draft {
     index,
     score: selection.scores[index],
     results: documents_of(run.places),
@@ -142,24 +142,18 @@ fn candidate_for(selection: Selection, in_query: Set<Term>, index: Int) -> Candi
   }
 }
 
-fn can_link(candidate: Candidate, result_count: Size, min_results: Positive) -> Bool {
-  min_results <= candidate.results.size < result_count and not candidate.added.is_empty()
+fn can_link(draft: Draft, result_count: Size, min_results: Positive) -> Bool {
+  min_results <= draft.results.size < result_count and not draft.added.is_empty()
 }
 
 // Written at its call, this index is a guard that an importer's release can fail to prove.
-fn Selection.run_of(self, candidate: Candidate) -> read Run {
-  proved require 0 <= candidate.index < @chosen.size
+fn Selection.run_of(self, draft: Draft) -> read Run {
+  proved require 0 <= draft.index < @chosen.size
 
-  @chosen[candidate.index].run
+  @chosen[draft.index].run
 }
 
-fn Extractor.link_for(
-  self,
-  results: [List<Text>],
-  query: [Text],
-  run: Run,
-  candidate: Candidate,
-) -> Link {
+fn Extractor.link_for(self, results: [List<Text>], query: [Text], run: Run, draft: Draft) -> Link {
   proved require run.places.size >= 1, runs.fits(results, run)
 
   claim is_form_of(results, result.phrase.words, run)
@@ -167,14 +161,14 @@ fn Extractor.link_for(
   // Without the `if`, a program that imports the package can't prove its call of related_searches.
   claim if commonest_form(results, run) returns form { result.phrase.words == form }
   claim result.phrase.occurrences == run.places
-  claim identical(result.phrase.score, candidate.score) and result.results == candidate.results
+  claim identical(result.phrase.score, draft.score) and result.results == draft.results
   claim result.search
     == query.filter(token => not @has_variant(result.phrase.words, token)) + result.phrase.words
 
   words = commonest_form(results, run)
   Link {
-    phrase: Phrase { words, occurrences: run.places, score: candidate.score },
-    results: candidate.results,
+    phrase: Phrase { words, occurrences: run.places, score: draft.score },
+    results: draft.results,
     search: @search_for(query, words),
   }
 }

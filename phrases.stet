@@ -14,7 +14,7 @@ import ./core/cohesion { Frequencies }
 import ./core/fragments { Choice }
 import ./core/lexicon { Lexicon, Term, Vocabulary }
 import ./core/names { NameTrie }
-import ./core/picking { Candidate }
+import ./core/picking { Draft }
 import ./core/runs { Run }
 import ./core/scoring
 import ./core/spans

@@ -1,4 +1,4 @@
-// Carries what's known of a candidate's terms over to the words of its link.
+// Carries what's known of a draft's terms over to the words of its link.
 
 part of phrases
 
@@ -18,25 +18,25 @@ spec fn Extractor.are_terms_in(self, known: [Text], tokens: [Text], terms: Set<T
   }
 }
 
-// The candidate has the score, the documents and the added terms of the choice at its index.
-spec fn comes_from(selection: Selection, in_query: Set<Term>, candidate: Candidate) -> Bool {
-  0 <= candidate.index < min(selection.chosen.size, selection.scores.size)
-    and identical(candidate.score, selection.scores[candidate.index])
-    and sums_up(candidate, selection.chosen[candidate.index].run, in_query)
+// The draft has the score, the documents and the added terms of the choice at its index.
+spec fn comes_from(selection: Selection, in_query: Set<Term>, draft: Draft) -> Bool {
+  0 <= draft.index < min(selection.chosen.size, selection.scores.size)
+    and identical(draft.score, selection.scores[draft.index])
+    and sums_up(draft, selection.chosen[draft.index].run, in_query)
 }
 
-spec fn sums_up(candidate: Candidate, run: Run, in_query: Set<Term>) -> Bool {
+spec fn sums_up(draft: Draft, run: Run, in_query: Set<Term>) -> Bool {
   opaque
 
-  are_documents_of(run.places, candidate.results) and every term: Term {
-    candidate.added.has(term) == (run.terms.has(term) and not in_query.has(term))
+  are_documents_of(run.places, draft.results) and every term: Term {
+    draft.added.has(term) == (run.terms.has(term) and not in_query.has(term))
   }
 }
 
-spec fn are_all_candidates(selection: Selection, in_query: Set<Term>, found: [Candidate]) -> Bool {
-  (every candidate in found { comes_from(selection, in_query, candidate) })
+spec fn are_all_drafts(selection: Selection, in_query: Set<Term>, found: [Draft]) -> Bool {
+  (every draft in found { comes_from(selection, in_query, draft) })
     and every index in 0..selection.chosen.size {
-      any candidate in found { candidate.index == index }
+      any draft in found { draft.index == index }
     }
 }
 
@@ -47,12 +47,12 @@ spec fn is_form_of(documents: [List<Text>], words: [Text], run: Run) -> Bool {
 spec fn is_link_for(
   documents: [List<Text>],
   selection: Selection,
-  candidate: Candidate,
+  draft: Draft,
   link: Link,
 ) -> Bool {
-  0 <= candidate.index < selection.chosen.size
-    and is_form_of(documents, link.phrase.words, selection.chosen[candidate.index].run)
-    and link.results == candidate.results
+  0 <= draft.index < selection.chosen.size
+    and is_form_of(documents, link.phrase.words, selection.chosen[draft.index].run)
+    and link.results == draft.results
 }
 
 // Each choice is offered or ruled out, in whichever form it's shown.
@@ -75,60 +75,60 @@ spec fn Extractor.misses_none(
   }
 }
 
-// The candidate has the results that the words occur in, and the terms of those that they add.
+// The draft has the results that the words occur in, and the terms of those that they add.
 spec fn Extractor.describes(
   self,
   documents: [List<Text>],
   query: [Text],
   known: [Text],
   words: [Text],
-  candidate: Candidate,
+  draft: Draft,
 ) -> Bool {
   opaque
 
-  @are_results_of(documents, words, candidate.results)
+  @are_results_of(documents, words, draft.results)
     and (every word in words {
       any term: Term { term < known.size and @lexicon.key(word) == known[term] }
     })
     and every term: Term {
-      candidate.added.has(term)
+      draft.added.has(term)
         == (term < known.size and @has_key(words, known[term]) and not @has_key(query, known[term]))
     }
 }
 
-proof fn candidate_leads_within(
+proof fn draft_leads_within(
   extractor: Extractor,
   documents: [List<Text>],
   selection: Selection,
   min_count: Int,
   in_query: Set<Term>,
-  candidate: Candidate,
+  draft: Draft,
 ) {
   require extractor.has_selected(documents, selection, min_count)
-  require comes_from(selection, in_query, candidate)
+  require comes_from(selection, in_query, draft)
 
-  claim picking.leads_within(candidate, documents.size)
+  claim picking.leads_within(draft, documents.size)
 }
 
-proof fn form_describes_candidate(
+proof fn form_describes_draft(
   extractor: Extractor,
   documents: [List<Text>],
   query: [Text],
   selection: Selection,
   min_count: Int,
   in_query: Set<Term>,
-  candidate: Candidate,
+  draft: Draft,
   words: [Text],
 ) {
   spec known = selection.known
 
   require extractor.has_selected(documents, selection, min_count)
-  require extractor.are_terms_in(known, query, in_query), comes_from(selection, in_query, candidate)
-  require is_form_of(documents, words, selection.chosen[candidate.index].run)
+  require extractor.are_terms_in(known, query, in_query), comes_from(selection, in_query, draft)
+  require is_form_of(documents, words, selection.chosen[draft.index].run)
 
-  claim extractor.describes(documents, query, known, words, candidate)
+  claim extractor.describes(documents, query, known, words, draft)
 
-  run = selection.chosen[candidate.index].run
+  run = selection.chosen[draft.index].run
   form_stands_for_its_run(extractor, documents, known, selection.text, run, words)
 }
 
@@ -138,12 +138,12 @@ proof fn words_match_terms(
   query: [Text],
   known: [Text],
   words: [Text],
-  candidate: Candidate,
+  draft: Draft,
 ) {
-  require extractor.describes(documents, query, known, words, candidate)
+  require extractor.describes(documents, query, known, words, draft)
 
-  claim extractor.are_results_of(documents, words, candidate.results)
-  claim extractor.adds_a_word(query, words) == not candidate.added.is_empty()
+  claim extractor.are_results_of(documents, words, draft.results)
+  claim extractor.adds_a_word(query, words) == not draft.added.is_empty()
 }
 
 proof fn repeats_match(
@@ -152,25 +152,25 @@ proof fn repeats_match(
   query: [Text],
   known: [Text],
   words: [Text],
-  candidate: Candidate,
+  draft: Draft,
   other_words: [Text],
-  other: Candidate,
+  other: Draft,
 ) {
-  require extractor.describes(documents, query, known, words, candidate)
+  require extractor.describes(documents, query, known, words, draft)
   require extractor.describes(documents, query, known, other_words, other)
 
-  claim picking.repeats(other, candidate)
-    == (candidate.results == other.results or extractor.add_the_same(query, words, other_words))
+  claim picking.repeats(other, draft)
+    == (draft.results == other.results or extractor.add_the_same(query, words, other_words))
 }
 
-proof fn links_match_their_candidates(
+proof fn links_match_their_drafts(
   extractor: Extractor,
   documents: [List<Text>],
   query: [Text],
   selection: Selection,
   min_count: Int,
   in_query: Set<Term>,
-  picked: [Candidate],
+  picked: [Draft],
   links: [Link],
 ) {
   spec known = selection.known
@@ -178,10 +178,10 @@ proof fn links_match_their_candidates(
   require extractor.has_selected(documents, selection, min_count)
   require extractor.are_terms_in(known, query, in_query)
   require links.size == picked.size, picking.has_no_repeats(picked)
-  require every at, candidate in picked {
-    comes_from(selection, in_query, candidate)
-      and not candidate.added.is_empty()
-      and is_link_for(documents, selection, candidate, links[at])
+  require every at, draft in picked {
+    comes_from(selection, in_query, draft)
+      and not draft.added.is_empty()
+      and is_link_for(documents, selection, draft, links[at])
   }
 
   claim every at, link in links {
@@ -201,7 +201,7 @@ proof fn links_match_their_candidates(
       and extractor.adds_a_word(query, link.phrase.words)
   } by {
     words = link.phrase.words
-    form_describes_candidate(
+    form_describes_draft(
       extractor,
       documents,
       query,
@@ -234,53 +234,43 @@ proof fn ascending_lists_match(a: [Size], b: [Size]) {
   if a.size > 0 and b.size > 0 { ascending_lists_match(a[..a.size - 1], b[..b.size - 1]) }
 }
 
-proof fn candidate_is_offered(
+proof fn draft_is_offered(
   extractor: Extractor,
   documents: [List<Text>],
   query: [Text],
   known: [Text],
   words: [Text],
-  candidate: Candidate,
+  draft: Draft,
   min_results: Positive,
-  picked: [Candidate],
+  picked: [Draft],
   links: [Link],
 ) {
-  require extractor.describes(documents, query, known, words, candidate), links.size == picked.size
+  require extractor.describes(documents, query, known, words, draft), links.size == picked.size
   require every at, link in links {
     link.results == picked[at].results
       and extractor.describes(documents, query, known, link.phrase.words, picked[at])
   }
 
-  require if min_results <= candidate.results.size < documents.size
-      and not candidate.added.is_empty() {
-    picking.is_repeated_in(candidate, picked)
+  require if min_results <= draft.results.size < documents.size and not draft.added.is_empty() {
+    picking.is_repeated_in(draft, picked)
   }
 
   claim extractor.is_offered_or_ruled_out(documents, query, words, min_results, links)
 
   prove every reached: List<Size> {
-    if extractor.are_results_of(documents, words, reached) { reached == candidate.results }
+    if extractor.are_results_of(documents, words, reached) { reached == draft.results }
   } by {
-    ascending_lists_match(reached, candidate.results)
+    ascending_lists_match(reached, draft.results)
   }
 
   // A repeat in terms is a repeat in words.
   prove every at, link in links {
-    if picking.repeats(candidate, picked[at]) {
-      link.results == candidate.results or extractor.add_the_same(query, link.phrase.words, words)
+    if picking.repeats(draft, picked[at]) {
+      link.results == draft.results or extractor.add_the_same(query, link.phrase.words, words)
     }
   } by {
-    // Each candidate describes its own words.
-    repeats_match(
-      extractor,
-      documents,
-      query,
-      known,
-      link.phrase.words,
-      picked[at],
-      words,
-      candidate,
-    )
+    // Each draft describes its own words.
+    repeats_match(extractor, documents, query, known, link.phrase.words, picked[at], words, draft)
   }
 }
 
@@ -292,41 +282,37 @@ proof fn choices_are_offered(
   min_count: Int,
   in_query: Set<Term>,
   min_results: Positive,
-  found: [Candidate],
-  picked: [Candidate],
+  found: [Draft],
+  picked: [Draft],
   links: [Link],
 ) {
   spec known = selection.known
 
   require extractor.has_selected(documents, selection, min_count)
   require extractor.are_terms_in(known, query, in_query)
-  require are_all_candidates(selection, in_query, found), links.size == picked.size
+  require are_all_drafts(selection, in_query, found), links.size == picked.size
   require every at, link in links {
     link.results == picked[at].results
       and extractor.describes(documents, query, known, link.phrase.words, picked[at])
   }
 
-  require every candidate in found {
-    if min_results <= candidate.results.size < documents.size and not candidate.added.is_empty() {
-      picking.is_repeated_in(candidate, picked)
+  require every draft in found {
+    if min_results <= draft.results.size < documents.size and not draft.added.is_empty() {
+      picking.is_repeated_in(draft, picked)
     }
   }
 
   claim extractor.misses_none(documents, query, selection, min_results, links)
 
-  prove every candidate in found {
+  prove every draft in found {
     every words: List<Text> {
-      if is_form_of(documents, words, selection.chosen[candidate.index].run) {
+      if is_form_of(documents, words, selection.chosen[draft.index].run) {
         extractor.is_offered_or_ruled_out(documents, query, words, min_results, links)
       }
     }
   } by {
-    form_describes_candidate(
-      extractor, documents, query, selection, min_count, in_query, candidate, words,
-    )
-    candidate_is_offered(
-      extractor, documents, query, known, words, candidate, min_results, picked, links,
-    )
+    form_describes_draft(extractor, documents, query, selection, min_count, in_query, draft, words)
+    draft_is_offered(extractor, documents, query, known, words, draft, min_results, picked, links)
   }
 }
 
