@@ -13,7 +13,7 @@ test "a run that only appears inside one longer run is dropped" {
   expect choices(["121", "121"]) == ["121 x6"]
 }
 
-test "a run that also appears alone keeps just those occurrences" {
+test "a run that also appears alone only has the words there left" {
   expect choices(["123", "123", "12"]) == ["123 x6", "12 x2"]
 }
 

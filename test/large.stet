@@ -1,4 +1,7 @@
 // Runs large texts through the package, and prints how long each takes.
+//
+// This is in test/ because that's where `stet test --scripts` looks for programs to build and run.
+// Ordinary tests of the public calls are in tests/.
 import phrases { Extractor, Options }
 import random
 

@@ -1,11 +1,9 @@
-// Examples of related searches. The first seven tests are the owner's cases.
+// Examples of related searches.
 import phrases { Extractor, Link, Options, Positive }
 import phrases/folding
-import ../helpers { tokens }
+import ../helpers { split, tokens }
 
 fn new_extractor() -> Extractor { Extractor.new([".", "of"], folding.english_plurals) }
-
-fn split(results: Str) -> List<List<Text>> { results.split('|').map(text => tokens(text)) }
 
 fn links(
   results: Str,

@@ -1,13 +1,11 @@
-// Examples of names. The first seven tests are the owner's cases.
+// Examples of names.
 import phrases { Count, Extractor, Options, Phrase, Positive }
 import phrases/folding
-import ../helpers { documents, tokens }
+import ../helpers { documents, split, tokens }
 
 fn new_extractor(names: [Text], max_words: Positive = 4) -> Extractor {
   Extractor.new([".", "the"], folding.english_plurals, max_words, documents(names))
 }
-
-fn split(text: Str) -> List<List<Text>> { text.split('|').map(document => tokens(document)) }
 
 fn found(text: Str, names: [Text], options: Options = Options {}) -> List<Phrase> {
   new_extractor(names).extract(split(text), options)
