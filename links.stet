@@ -48,7 +48,7 @@ pub fn Extractor.related_searches(
   selection = @select(results, options.min_count)
 
   // A program that imports the package needs this step, though `stet prove --prune` here doesn't.
-  prove @has_selected(results, selection, options.min_count)
+  proof choices_occur(self, results, selection, options.min_count)
 
   in_query = @terms_in(selection.known, query)
   var drafts = find_drafts(selection, in_query)
@@ -209,5 +209,8 @@ fn Extractor.search_for(self, query: [Text], words: [Text]) -> List<Text> {
   claim result == query.filter(token => not @has_variant(words, token)) + words
 
   keys = words.map(word => @lexicon.key(word))
+
+  // Without this step the search is long, and a program that imports the package can lose it.
+  prove every token in query { keys.has(@lexicon.key(token)) == @has_variant(words, token) }
   query.filter(token => not keys.has(@lexicon.key(token))) + words
 }

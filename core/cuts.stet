@@ -19,6 +19,14 @@ fn drop_cutting(text: [List<Term?>], edit candidates: List<Run>, name_terms: Set
 
   name_runs = candidates.filter(run => name_terms.has(run.terms))
   cover = cover_of(text, name_runs)
+
+  // A program that imports the package needs this step, though `stet prove --prune` here doesn't.
+  prove every run in candidates {
+    cover.fits(run)
+      and cuts_a_name(candidates, name_terms, run)
+        == (not name_terms.has(run.terms) and any name in name_runs { always_cuts(run, name) })
+  }
+
   candidates.retain(run => name_terms.has(run.terms) or not cuts_any(cover, name_runs, run))
 }
 

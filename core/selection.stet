@@ -191,6 +191,8 @@ spec fn Extractor.has_selected(
   selection: Selection,
   min_count: Int,
 ) -> Bool {
+  opaque
+
   (known, text) = (selection.known, selection.text)
   min_count >= 1
     and @encodes(documents, known, text)

@@ -96,6 +96,23 @@ spec fn Extractor.describes(
     }
 }
 
+// This is what it takes to make a draft of each choice, and then a link.
+proof fn choices_occur(
+  extractor: Extractor,
+  documents: [List<Text>],
+  selection: Selection,
+  min_count: Int,
+) {
+  require extractor.has_selected(documents, selection, min_count)
+
+  claim selection.scores.size == selection.chosen.size
+  claim every choice in selection.chosen {
+    choice.run.places.size >= 1
+      and runs.in_reading_order(choice.run.places)
+      and runs.fits(documents, choice.run)
+  }
+}
+
 proof fn draft_leads_within(
   extractor: Extractor,
   documents: [List<Text>],
@@ -130,6 +147,24 @@ proof fn form_describes_draft(
 
   run = selection.chosen[draft.index].run
   form_stands_for_its_run(extractor, documents, known, selection.text, run, words)
+  run_describes_draft(extractor, documents, query, known, in_query, run, draft, words)
+}
+
+// With a whole selection in view, the search for this is long.
+proof fn run_describes_draft(
+  extractor: Extractor,
+  documents: [List<Text>],
+  query: [Text],
+  known: [Text],
+  in_query: Set<Term>,
+  run: Run,
+  draft: Draft,
+  words: [Text],
+) {
+  require extractor.stands_for(documents, known, words, run), lexicon.is_distinct(known)
+  require extractor.are_terms_in(known, query, in_query), sums_up(draft, run, in_query)
+
+  claim extractor.describes(documents, query, known, words, draft)
 }
 
 proof fn words_match_terms(
