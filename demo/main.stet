@@ -35,25 +35,43 @@ Arguments is cli.Cli {
 fn tokenize(text: Str) -> List<Text> {
   var tokens = List<Text>()
   for piece in unicode.split_where(text, is_gap) {
-    var start = 0, rest = piece
+    var rest = piece
     while not rest.is_empty() {
-      (part, after) = unicode.split_prefix_where(rest, c => not unicode.is_punctuation_or_symbol(c))
-      (marks, next) = unicode.split_prefix_where(after, unicode.is_punctuation_or_symbol)
-      rest = next
-      if not part.is_empty() and not rest.is_empty() and not separates_words(marks) { continue }
-
-      word_end = piece.size - after.size + kept_ending(part, marks).size
-      marks_end = piece.size - rest.size
-      for token in [piece[start..word_end], piece[word_end..marks_end]] {
-        if not token.is_empty() { tokens.push(token) }
-      }
-
-      start = marks_end
+      (word, marks, after) = split_first_word(rest)
+      if not word.is_empty() { tokens.push(word) }
+      if not marks.is_empty() { tokens.push(marks) }
+      rest = after
     }
   }
 
   tokens
 }
+
+// Splits a text with no whitespace into its first word, the punctuation after that, and the rest.
+// The word is empty if the text begins with punctuation.
+//
+// It measures the word and then slices it out, since joining copies of its parts is much slower.
+inline fn split_first_word(piece: Str) -> (Str, Str, Str) {
+  var word_size = 0, unread = piece
+  loop {
+    (part, after_part) = unicode.split_prefix_where(unread, c => not is_mark(c))
+    if after_part.is_empty() { return (piece, "", "") }
+
+    (marks, rest) = unicode.split_prefix_where(after_part, is_mark)
+    word_size += part.size
+
+    joins_two_parts = not part.is_empty() and not rest.is_empty() and not separates_words(marks)
+    if not joins_two_parts {
+      ending = kept_ending(part, marks)
+      return (piece[..word_size + ending.size], marks[ending.size..], rest)
+    }
+
+    word_size += marks.size
+    unread = rest
+  }
+}
+
+fn is_mark(c: Char) -> Bool { unicode.is_punctuation_or_symbol(c) }
 
 // Other punctuation may be inside a word, as in "well-kept", "user's" and "Node.js".
 fn separates_words(marks: Str) -> Bool {
