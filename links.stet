@@ -210,7 +210,7 @@ fn Extractor.search_for(self, query: [Text], words: [Text]) -> List<Text> {
 
   keys = words.map(word => @lexicon.key(word))
 
-  // Without this step the search is long, and a program that imports the package can lose it.
+  // Without this step, a program that imports the package may not find the proof.
   prove every token in query { keys.has(@lexicon.key(token)) == @has_variant(words, token) }
   query.filter(token => not keys.has(@lexicon.key(token))) + words
 }
