@@ -30,12 +30,6 @@ proof fn marks_give_the_discount(
   } by {
     marks_are_counted(cover, index, choice.run, run.places, size)
   }
-
-  prove every index: Int {
-    if not 0 <= index < chosen.size { cover.count_marked(run.places, size, index) == 0 }
-  } by {
-    nothing_is_marked(cover, index, run.places, size)
-  }
 }
 
 proof fn marks_are_counted(cover: Cover, index: Int, run: Run, places: [Place], size: Int) {
@@ -46,12 +40,6 @@ proof fn marks_are_counted(cover: Cover, index: Int, run: Run, places: [Place], 
   }
 
   claim cover.count_marked(places, size, index) == count_covered(run, places, size)
-}
-
-proof fn nothing_is_marked(cover: Cover, index: Int, places: [Place], size: Int) {
-  require every place in places { not cover.touches(place, size, index) }
-
-  claim cover.count_marked(places, size, index) == 0
 }
 
 // A run has no words left just when a choice covers all of it, as one does that it's a fragment of.

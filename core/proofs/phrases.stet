@@ -199,7 +199,6 @@ proof fn candidate_qualifies(
     == extractor.is_candidate(known, text, size_of(documents), terms, min_count)
 
   counts_agree(extractor, documents, known, text, terms, words)
-  prove extractor.keys_of(words) == lexicon.spell(known, terms)
   prove every cut in 1..terms.size {
     extractor.times_in_all(documents, words[..cut]) == runs.times(text, terms[..cut])
       and extractor.times_in_all(documents, words[cut..]) == runs.times(text, terms[cut..])
