@@ -29,7 +29,6 @@ These are the ones that neither SPEC.md nor README.md gives.
 - A repeated passage that's longer than `max_words` is listed in pieces, and not once for each word in it, unless it's a name.
 - Phrases of one length are chosen commonest first, and then earliest.
 - Scores that differ by no more than one part in 10^10 are equal, and are reported as the same number.
-- Of written forms that are equally common, the first in the text is shown.
 - A fragment stays out even if the limit cuts off its longer phrase. So does a run that always cuts a name, even if that name is cut off or dropped.
 - Two links add the same words even if they have them in another order, or repeat some.
 

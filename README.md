@@ -166,7 +166,7 @@ The package runs on one core.
 - **Proving** a program that imports the package takes about 30 s the first time, on four cores.
 
 ## What's proved
-Stet's compiler proves these for every input. The claims are in phrases.stet and links.stet, and the terms that they use are in guarantees.stet.
+Stet's compiler proves each rule in this section, unless it says otherwise. The claims are in phrases.stet and links.stet, and the terms that they use are in guarantees.stet.
 
 ### The list that `extract` returns
 - Each phrase is in the text word for word, and no other form of it is written more often.

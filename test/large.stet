@@ -80,7 +80,8 @@ fn check_links(extractor: Extractor, edit rng: random.Rng) {
   check("the near copies", near.size == 10 and near.all(link => link.results.size < 1_000))
 }
 
-// With a thousand names, extracting should take at most about twice as long as with none.
+// With a thousand names, ordinary text should take at most about twice as long as with none. A text
+// of nothing but names has no such target.
 fn check_names(edit rng: random.Rng) {
   // They have 5 to 54 words, and all begin with the commonest word, twice.
   names: List<List<Text>> = List.filled_by(1_000, n => {
